@@ -1,0 +1,76 @@
+// When a calibration is good, and when two of them are close enough to be joined.
+import ./array { Channel, Dish, Pair, Selection, channels, pairs }
+import ./instruments { Scan }
+
+// A pair is steady if its phase wobbles by no more than this many degrees during a scan.
+pub const wobble_limit = 25
+
+// Each noisy channel that's left in adds this many degrees to every pair's wobble.
+const wobble_from_interference = 40
+
+// If a pair drifts by more than this many degrees between two calibrations, nobody can say what its
+// phase was in between.
+pub const drift_limit = 60
+
+// A scan, and the dishes and channels that it was solved with. It fills the minutes start..end.
+pub data Calibration { start: Int, end: Int, scan: Scan, selection: Selection }
+
+// The channels that had interference during the scan and were left in.
+pub fn Calibration.noisy_channels(self) -> List<Channel> {
+  channels.filter(channel => @scan.had_interference[channel] and @selection.has_channel(channel))
+}
+
+pub fn Calibration.wobble(self, pair: Pair) -> Int {
+  Int(@scan.wobbles[pair.index()]) + wobble_from_interference * @noisy_channels().size
+}
+
+pub fn Calibration.is_steady(self, pair: Pair) -> Bool { @wobble(pair) <= wobble_limit }
+
+// A dish's error is solved from all the pairs that it's in, so each of them has to be steady. That
+// is how one unstable dish, if it's left in, spoils the calibration of the rest.
+pub fn Calibration.is_good_for(self, dish: Dish) -> Bool {
+  own_pairs = pairs.filter(pair => pair.contains(dish) and @selection.has_pair(pair))
+  not own_pairs.is_empty()
+    and not @selection.channels().is_empty()
+    and own_pairs.all(pair => @is_steady(pair))
+}
+
+pub fn Calibration.good_dishes(self) -> List<Dish> { Dish.all.filter(dish => @is_good_for(dish)) }
+
+pub fn Calibration.drift_since(self, earlier: Calibration, pair: Pair) -> Int {
+  @scan.shift_since(earlier.scan, pair).abs()
+}
+
+// Each dish's share of the drift, in degrees. This is the least-squares answer to all the pairs
+// that are in use, measured from the average of their dishes.
+pub fn Calibration.error_since(self, earlier: Calibration, dish: Dish) -> F64 {
+  var total = 0, dishes = 1
+  for pair in @selection.pairs() {
+    if not pair.contains(dish) { continue }
+    shift = @scan.shift_since(earlier.scan, pair)
+    total += if dish == pair.second { shift } else { -shift }
+    dishes += 1
+  }
+
+  F64(total) / F64(dishes)
+}
+
+// Nobody is told to trust a dish that was excluded, that shook against another dish in use, or that
+// was measured through interference.
+pub proof fn a_good_calibration_is_clean(calibration: Calibration, pair: Pair, channel: Channel) {
+  spec is_trusted = calibration.is_good_for(pair.first) or calibration.is_good_for(pair.second)
+  claim every dish: Dish {
+    if calibration.is_good_for(dish) { calibration.selection.has_dish(dish) }
+  }
+
+  claim if is_trusted and calibration.selection.has_pair(pair) {
+    calibration.scan.wobbles[pair.index()] <= 25
+  }
+
+  claim if is_trusted and calibration.selection.has_channel(channel) {
+    not calibration.scan.had_interference[channel]
+  }
+
+  array.every_pair_is_listed_once(pair)
+  prove channels.has(channel)
+}
