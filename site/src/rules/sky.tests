@@ -1,0 +1,54 @@
+test "a seed gives the same night every time, and another seed doesn't" (program: Program) {
+  expect Sky(program, 7) == Sky(program, 7)
+  expect Sky(program, 7).scan(30, 33) != Sky(program, 8).scan(30, 33)
+}
+
+test "a channel is noisy only while a transmitter is on it" {
+  sky = Sky(each(Program.all), each(1..6))
+  for minute in 0..night_minutes {
+    for channel in channels {
+      burst = sky.bursts.first_where(b => b.channel == channel and b.start <= minute < b.end)
+      if burst is none { expect not sky.reading(minute).is_noisy(channel) }
+      if burst?.transmitter == :satellite { expect sky.reading(minute).is_noisy(channel) }
+    }
+  }
+}
+
+test "in calm air, just the pairs of a faulty dish wobble, and only while it's faulty" {
+  sky = Sky(:first_light, each(1..20))
+  fault = sky.faults[0]
+  during = sky.scan(fault.start, fault.start + 3)
+  before = sky.scan(fault.start - 3, fault.start)
+  for index, pair in pairs {
+    expect (during.wobbles[index] > 25) == pair.contains(fault.dish)
+    expect before.wobbles[index] <= 25
+  }
+}
+
+test "a scan hears interference in any one of its minutes" {
+  sky = Sky(:first_light, each(1..6))
+  burst = sky.bursts[0]
+  expect not sky.scan(burst.start - 3, burst.start).had_interference[burst.channel]
+  expect sky.scan(burst.start - 2, burst.start + 1).had_interference[burst.channel]
+  expect sky.scan(burst.end - 1, burst.end + 2).had_interference[burst.channel]
+}
+
+test "long pairs drift further than short ones" {
+  sky = Sky(:cold_front, each(1..6))
+  by_length = pairs
+    .sorted_by(pair => pair.meters().to_int_clamped())
+    .filter(pair => not pair.contains(sky.faults[0].dish))
+  expect total_drift(sky, by_length.last_items(3)) > total_drift(sky, by_length[..3])
+}
+
+fn total_drift(sky: Sky, chosen: [Pair]) -> Int {
+  var total = 0
+  for start in 0..330 by 30 {
+    (earlier, later) = (sky.scan(start, start + 3), sky.scan(start + 30, start + 33))
+    total += chosen.sum(pair => later.shift_since(earlier, pair).abs())
+  }
+
+  total
+}
+
+expect pairs.all(pair => pair.meters() < longest_pair_meters + 1.0)
