@@ -1,0 +1,161 @@
+// One night at the telescope: where the dishes point, and the log of what they did.
+import ./array { Selection }
+import ./calibration { Calibration }
+import ./instruments { Reading, Scan }
+import ./programs { night_minutes }
+import ./sky { Sky }
+
+// A turn between the target and the calibrator takes this long, in either direction.
+pub const turn_minutes = 2
+pub const scan_minutes = 3
+
+// A calibration that's ordered after this minute wouldn't be finished by dawn.
+pub const last_call = night_minutes - turn_minutes - scan_minutes
+
+// The stages follow each other in this order, round and round. The clock stands still in a review,
+// while the observer chooses what to solve the scan with.
+pub type Stage =
+  | scanning(done: Int)
+  | reviewing(Scan)
+  | returning(turned: Int)
+  | observing
+  | leaving(turned: Int)
+
+// How many minutes of turning separate the dishes from the target.
+pub fn Stage.distance(self) -> Int {
+  match self {
+    :scanning(_) | :reviewing(_) => turn_minutes
+    :returning(turned) => turn_minutes - turned
+    :observing => 0
+    :leaving(turned) => turned
+  }
+}
+
+fn Stage.minutes_scanned(self) -> Int {
+  match self {
+    :scanning(done) => done
+    :reviewing(_) => scan_minutes
+    :returning(_) | :observing | :leaving(_) => 0
+  }
+}
+
+pub type Activity = on_target | turning | on_calibrator
+
+pub data Minute { activity: Activity, selection: Selection, reading: Reading }
+
+pub type Night {
+  pub readonly minutes: List<Minute>,
+  pub readonly calibrations: List<Calibration>,
+  pub readonly selection: Selection,
+  pub readonly stage: Stage,
+}
+  // No minute is logged on the target unless a whole turn separates it from every minute on the
+  // calibrator.
+  claim every i in 0..@minutes.size {
+    every j in 0..@minutes.size {
+      if @minutes[i].activity == :on_target and @minutes[j].activity == :on_calibrator {
+        i + turn_minutes < j or j + turn_minutes < i
+      }
+    }
+  }
+  // Every calibration is a whole scan that was really made.
+  claim every made in @calibrations {
+    0 <= made.start
+      and made.start + scan_minutes == made.end
+      and made.end <= @minutes.size
+      and every i in made.start..made.end { @minutes[i].activity == :on_calibrator }
+  }
+  claim @minutes.size <= night_minutes
+  // The rest say that the stage agrees with the log, which is what keeps those true.
+  claim match @stage {
+    :scanning(done) => 0 <= done < scan_minutes
+    :returning(turned) | :leaving(turned) => 0 <= turned < turn_minutes
+    :reviewing(_) | :observing => true
+  }
+  claim @stage.minutes_scanned() <= @minutes.size
+  claim every i in 0..@minutes.size {
+    minutes_ago = @minutes.size - 1 - i
+    match @minutes[i].activity {
+      :on_target => minutes_ago >= @stage.distance() + @stage.minutes_scanned()
+      :turning => minutes_ago >= @stage.minutes_scanned()
+      :on_calibrator => minutes_ago >= turn_minutes - @stage.distance()
+    }
+  }
+
+// The night opens with the dishes on the calibrator.
+pub fn Night.new() -> Night {
+  Night { minutes: [], calibrations: [], selection: Selection(), stage: :scanning(0) }
+}
+
+pub fn Night.now(self) -> Int { @minutes.size }
+
+pub fn Night.can_advance(self) -> Bool { @now() < night_minutes and @stage is not :reviewing(_) }
+
+// A scan that ends just at dawn still gets its review.
+pub fn Night.is_over(self) -> Bool { @now() == night_minutes and @stage is not :reviewing(_) }
+
+pub fn Night.can_calibrate(self) -> Bool { @stage == :observing and @now() <= last_call }
+
+// Lets one minute pass, unless the night is over or a scan awaits its review.
+pub fn Night.advance(edit self, sky: Sky) {
+  claim if not (old self).can_advance() { identical(self, old self) }
+  claim if (old self).can_advance() {
+    @minutes.size == old @minutes.size + 1 and @minutes[..old @minutes.size] == old @minutes
+  }
+
+  // A minute is on the target just when the dishes point there at both its start and its end.
+  claim if (old self).can_advance() {
+    (@minutes[old @minutes.size].activity == :on_target)
+      == ((old @stage).distance() == 0 and @stage.distance() == 0)
+  }
+
+  claim -1 <= @stage.distance() - (old @stage).distance() <= 1
+
+  if not @can_advance() { return }
+  now = @now()
+  activity: Activity = match @stage {
+    :scanning(_) | :reviewing(_) => :on_calibrator
+    :returning(_) | :leaving(_) => :turning
+    :observing => :on_target
+  }
+
+  @stage = next_stage(@stage, sky, now + 1)
+  @minutes.push(Minute { activity, selection: @selection, reading: sky.reading(now) })
+}
+
+fn next_stage(stage: Stage, sky: Sky, then: Int) -> Stage {
+  match stage {
+    :scanning(done) if done + 1 < scan_minutes => :scanning(done + 1)
+    :scanning(_) => :reviewing(sky.scan(then - scan_minutes, then))
+    :returning(turned) if turned + 1 < turn_minutes => :returning(turned + 1)
+    :returning(_) => :observing
+    :leaving(turned) if turned + 1 < turn_minutes => :leaving(turned + 1)
+    :leaving(_) => :scanning(0)
+    :reviewing(_) | :observing => stage
+  }
+}
+
+// Leaves the target for the calibrator, if that can be done now.
+pub fn Night.calibrate(edit self) {
+  if @can_calibrate() { @stage = :leaving(0) }
+}
+
+// The calibration that the scan under review would make, with what's selected now.
+pub fn Night.draft(self) -> Calibration? {
+  :reviewing(scan) = @stage else return none
+  Calibration { start: @now() - scan_minutes, end: @now(), scan, selection: @selection }
+}
+
+// Ends the review, if there is one, and turns back to the target.
+pub fn Night.accept(edit self) {
+  made = @draft() else return
+  @calibrations.push(made)
+  @stage = :returning(0)
+}
+
+// A selection holds from now on, and for the scan under review. It never rewrites the log.
+pub fn Night.select(edit self, selection: Selection) {
+  claim @minutes == old @minutes and @calibrations == old @calibrations
+
+  if not @is_over() { @selection = selection }
+}

@@ -1,0 +1,77 @@
+fn pass(edit night: Night, minutes: Int) {
+  sky = Sky(:first_light, 1)
+  for _ in 0..minutes { night.advance(sky) }
+}
+
+fn log_of(night: Night) -> Text {
+  night.minutes
+    .map(minute => Text(match minute.activity {
+      :on_target => "T"
+      :turning => "-"
+      :on_calibrator => "c"
+    }))
+    .join("")
+}
+
+fn observing_at(minute: Int) -> Night {
+  var night = Night()
+  pass(edit night, 3)
+  night.accept()
+  pass(edit night, minute - 3)
+  night
+}
+
+test "a calibration costs two turns and a scan" {
+  var night = observing_at(9)
+  night.calibrate()
+  pass(edit night, 5)
+  night.accept()
+  pass(edit night, 4)
+  expect log_of(night) == "ccc--TTTT--ccc--TT"
+  expect night.calibrations.map(made => (made.start, made.end)) == [(0, 3), (11, 14)]
+}
+
+test "the clock stands still in a review, and accepting twice makes one calibration" {
+  var night = Night()
+  pass(edit night, 50)
+  expect night.now() == 3 and night.calibrations.is_empty()
+  night.accept()
+  night.accept()
+  expect night.calibrations.size == 1
+}
+
+test "an order to calibrate doesn't restart or cut short a turn" {
+  var night = observing_at(6)
+  for _ in 0..5 {
+    night.calibrate()
+    pass(edit night, 1)
+  }
+
+  night.accept()
+  for _ in 0..2 {
+    night.calibrate()
+    pass(edit night, 1)
+  }
+
+  expect log_of(night) == "ccc--T--ccc--" and night.stage == :observing
+}
+
+test "a scan is solved with what's selected when it's accepted" {
+  var night = Night(), selection = Selection()
+  pass(edit night, 3)
+  selection.exclude(:d)
+  night.select(selection)
+  night.accept()
+  night.select(Selection())
+  expect night.calibrations[0].selection == selection
+}
+
+test "the last call leaves just time for a scan and its review" {
+  var night = observing_at(355)
+  night.calibrate()
+  pass(edit night, 20)
+  expect night.now() == 360 and not night.is_over()
+  night.accept()
+  expect night.is_over() and night.calibrations.size == 2
+  expect not observing_at(356).can_calibrate()
+}
