@@ -29,13 +29,21 @@ pub fn Calibration.is_steady(self, pair: Pair) -> Bool { @wobble(pair) <= wobble
 // A dish's error is solved from all the pairs that it's in, so each of them has to be steady. That
 // is how one unstable dish, if it's left in, spoils the calibration of the rest.
 pub fn Calibration.is_good_for(self, dish: Dish) -> Bool {
-  own_pairs = pairs.filter(pair => pair.contains(dish) and @selection.has_pair(pair))
-  not own_pairs.is_empty()
-    and not @selection.channels().is_empty()
-    and own_pairs.all(pair => @is_steady(pair))
+  pairs.any(pair => @solves(dish, pair))
+    and pairs.all(pair => not @solves(dish, pair) or @is_steady(pair))
+    and channels.any(channel => @selection.has_channel(channel))
 }
 
-pub fn Calibration.good_dishes(self) -> List<Dish> { Dish.all.filter(dish => @is_good_for(dish)) }
+// Whether the pair has a part in solving for the dish's error.
+fn Calibration.solves(self, dish: Dish, pair: Pair) -> Bool {
+  pair.contains(dish) and @selection.has_pair(pair)
+}
+
+pub fn Calibration.good_dishes(self) -> List<Dish> {
+  claim every dish: Dish { result.has(dish) == @is_good_for(dish) }
+
+  Dish.all.filter(dish => @is_good_for(dish))
+}
 
 pub fn Calibration.drift_since(self, earlier: Calibration, pair: Pair) -> Int {
   @scan.shift_since(earlier.scan, pair).abs()
@@ -73,4 +81,28 @@ pub proof fn a_good_calibration_is_clean(calibration: Calibration, pair: Pair, c
 
   array.every_pair_is_listed_once(pair)
   prove channels.has(channel)
+}
+
+// Excluding a dish never costs a pair that doesn't contain it its good calibration.
+pub proof fn excluding_spares_other_pairs(
+  with_dish: Calibration,
+  without: Calibration,
+  dish: Dish,
+  pair: Pair,
+) {
+  require without.scan == with_dish.scan and not pair.contains(dish)
+  require every channel: Channel {
+    without.selection.has_channel(channel) == with_dish.selection.has_channel(channel)
+  }
+
+  require every other: Dish {
+    without.selection.has_dish(other) == (with_dish.selection.has_dish(other) and other != dish)
+  }
+
+  claim if with_dish.is_good_for(pair.first) and with_dish.is_good_for(pair.second) {
+    without.is_good_for(pair.first) and without.is_good_for(pair.second)
+  }
+
+  array.every_pair_is_listed_once(pair)
+  prove without.noisy_channels() == with_dish.noisy_channels()
 }

@@ -156,6 +156,7 @@ pub fn Night.accept(edit self) {
 // A selection holds from now on, and for the scan under review. It never rewrites the log.
 pub fn Night.select(edit self, selection: Selection) {
   claim @minutes == old @minutes and @calibrations == old @calibrations
+  claim @selection == if @is_over() { old @selection } else { selection }
 
   if not @is_over() { @selection = selection }
 }

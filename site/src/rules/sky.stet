@@ -34,7 +34,12 @@ pub fn Sky.new(program: Program, seed: Int) -> Sky {
   var rng = random.new(seed)
   faults = draw_faults(edit rng, program.faults)
   bursts = draw_bursts(edit rng, program.bursts)
-  turbulence = draw_turbulence(edit rng, program)
+  Sky.scripted(draw_turbulence(edit rng, program), faults, bursts, seed)
+}
+
+// A sky with the given turbulence in each minute, and the given troubles.
+pub fn Sky.scripted(turbulence: [F64], faults: [Fault], bursts: [Burst], seed: Int) -> Sky {
+  var rng = random.stream(seed, 0)
   phases = draw_phases(edit rng, turbulence, faults)
   readings = List.filled_by(night_minutes, minute => Reading {
     turbulence: to_byte(turbulence[minute] * 10.0),

@@ -1,0 +1,54 @@
+// Nights for the tests, in which a fault happens just when a test says so.
+import ./array { Channel, Dish }
+import ./night { Night }
+import ./sky { Burst, Fault, Sky }
+
+// The air is perfectly still, so whatever goes wrong is in these lists.
+pub fn still_sky(faults: List<Fault> = [], bursts: List<Burst> = []) -> Sky {
+  Sky.scripted(List.filled(360, 0.0), faults, bursts, 1)
+}
+
+pub fn shaking(dish: Dish, start: Int, end: Int) -> Fault {
+  Fault { dish, start, end, jitter: 40.0, slip: 0.0 }
+}
+
+pub fn satellite(channel: Channel, start: Int, end: Int) -> Burst {
+  Burst { transmitter: :satellite, channel, start, end }
+}
+
+pub fn pass(edit night: Night, sky: Sky, minutes: Int) {
+  for _ in 0..minutes { night.advance(sky) }
+}
+
+// A night whose first calibration has been accepted, and that reaches the target at minute 5.
+pub fn opened(sky: Sky) -> Night {
+  var night = Night()
+  pass(edit night, sky, 3)
+  night.accept()
+  pass(edit night, sky, 2)
+  night
+}
+
+// Stays on the target for a while, and then goes to the calibrator as far as the review.
+pub fn observe_then_scan(edit night: Night, sky: Sky, minutes: Int) {
+  pass(edit night, sky, minutes)
+  night.calibrate()
+  pass(edit night, sky, 5)
+}
+
+pub fn accept_and_return(edit night: Night, sky: Sky) {
+  night.accept()
+  pass(edit night, sky, 2)
+}
+
+pub fn exclude(edit night: Night, dish: Dish) {
+  var selection = copy night.selection
+  selection.exclude(dish)
+  night.select(selection)
+}
+
+pub fn drop(edit night: Night, channel: Channel) {
+  var selection = copy night.selection
+  selection.set_channel(channel, false)
+  night.select(selection)
+}

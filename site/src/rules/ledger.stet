@@ -1,0 +1,157 @@
+// What became of the night's data. It's counted in samples, and a sample is one pair's signal in
+// one channel for one minute.
+import ./array { Dish, Pair, channel_count, channels, pair_count, pairs }
+import ./calibration { Calibration, drift_limit }
+import ./night { Minute, Night }
+
+// What the whole array collects in one minute.
+pub const samples_a_minute = pair_count * channel_count
+
+pub table Fate | title: Str {
+  usable       | "Usable"
+  waiting      | "No closing calibration"
+  turning      | "Turning"
+  calibrating  | "On the calibrator"
+  excluded     | "Excluded dishes"
+  dropped      | "Dropped channels"
+  swamped      | "Interference"
+  uncalibrated | "Bad calibration"
+  drifted      | "Drifted too far"
+}
+
+// One minute of the ledger. A pair's fate is that of its samples in the channels that were kept.
+pub type Row { fates: List<Fate>, pub readonly kept_channels: Int }
+  claim @fates.size == pair_count and 0 <= @kept_channels <= channel_count
+
+pub fn Row.fate(self, pair: Pair) -> Fate { @fates[pair.index()] }
+
+// How many of the pair's samples in this minute met the given fate.
+pub fn Row.samples(self, pair: Pair, fate: Fate) -> Int {
+  claim if fate == :usable {
+    result == if @fate(pair) == :usable { @kept_channels } else { 0 }
+  }
+
+  own = @fate(pair)
+  dropped = if own is :turning | :calibrating | :excluded {
+    0
+  } else {
+    channel_count - @kept_channels
+  }
+
+  (if fate == own { channel_count - dropped } else { 0 })
+    + (if fate == :dropped { dropped } else { 0 })
+}
+
+pub fn samples_of_pair(rows: [Row], pair: Pair, fate: Fate) -> Int {
+  rows.sum(row => row.samples(pair, fate))
+}
+
+pub fn samples(rows: [Row], fate: Fate) -> Int {
+  pairs.sum(pair => samples_of_pair(rows, pair, fate))
+}
+
+// A row for each minute so far.
+pub fn rows_of(night: Night) -> List<Row> {
+  claim result.size == night.minutes.size
+  claim every at in 0..result.size {
+    result[at].kept_channels == night.minutes[at].selection.channels().size and every pair: Pair {
+      (result[at].fate(pair) == :usable) == is_usable(night, at, pair)
+    }
+  }
+
+  // Judging a calibration is the slow part, so each is judged once and not once for every minute.
+  judged = night.calibrations.map(made => Judged { made, good: made.good_dishes() })
+  List.filled_by(night.minutes.size, at => row_at(night, at, judged))
+}
+
+type Judged { made: Calibration, good: List<Dish> }
+  claim every dish: Dish { @good.has(dish) == @made.is_good_for(dish) }
+
+fn Judged.is_good_for(self, pair: Pair) -> Bool { @good.has(pair.first) and @good.has(pair.second) }
+
+fn row_at(night: Night, at: Int, judged: [Judged]) -> Row {
+  proved require judged.size == night.calibrations.size
+  proved require every i in 0..judged.size { judged[i].made == night.calibrations[i] }
+  claim every pair: Pair { (result.fate(pair) == :usable) == is_usable(night, at, pair) }
+
+  minute = night.minutes[at]
+  before: read Judged? = judged.last_where(it => it.made.end <= at)
+  after: read Judged? = judged.first_where(it => it.made.start > at)
+  kept = minute.selection.channels()
+
+  // The channels are added together, so interference in one of them drowns them all.
+  is_swamped = kept.any(channel => minute.reading.is_noisy(channel))
+  fates = pairs.map(pair => match minute.activity {
+    :turning => Fate.turning
+    :on_calibrator => :calibrating
+    :on_target if not minute.selection.has_pair(pair) => :excluded
+    :on_target if kept.is_empty() => :dropped
+    :on_target if is_swamped => :swamped
+    :on_target => fate_between(before, after, pair)
+  })
+
+  prove before.map(it => it.made) == night.calibrations.last_where(made => made.end <= at)
+  prove after.map(it => it.made) == night.calibrations.first_where(made => made.start > at)
+  prove every pair: Pair { pairs[pair.index()] == pair } by {
+    array.every_pair_is_listed_once(pair)
+  }
+
+  prove kept.is_empty() == not channels.any(channel => minute.selection.has_channel(channel))
+  prove is_swamped == channels.any(
+    channel => minute.selection.has_channel(channel) and minute.reading.noise[channel] >= 30
+  )
+  Row { fates, kept_channels: kept.size }
+}
+
+fn fate_between(before: read Judged?, after: read Judged?, pair: Pair) -> Fate {
+  opening = before else return :uncalibrated
+  if not opening.is_good_for(pair) { return :uncalibrated }
+  closing = after else return :waiting
+  if not closing.is_good_for(pair) { return :uncalibrated }
+  if closing.made.drift_since(opening.made, pair) > drift_limit { :drifted } else { :usable }
+}
+
+// The rule for usable data, as the README gives it.
+spec fn is_usable(night: Night, at: Int, pair: Pair) -> Bool {
+  minute = night.minutes[at]
+  before = night.calibrations.last_where(made => made.end <= at) else return false
+  after = night.calibrations.first_where(made => made.start > at) else return false
+  minute.activity == :on_target
+    and minute.selection.has_dish(pair.first)
+    and minute.selection.has_dish(pair.second)
+    and before.is_good_for(pair.first)
+    and before.is_good_for(pair.second)
+    and after.is_good_for(pair.first)
+    and after.is_good_for(pair.second)
+    and -60 <= Int(after.scan.phases[pair.index()]) - Int(before.scan.phases[pair.index()]) <= 60
+    and channels.any(channel => minute.selection.has_channel(channel))
+    and channels.all(
+      channel => not minute.selection.has_channel(channel) or minute.reading.noise[channel] < 30
+    )
+}
+
+// No sample is lost from the tally, and none is counted twice.
+pub proof fn each_sample_has_one_fate(row: Row, pair: Pair) {
+  claim Fate.all.sum(fate => row.samples(pair, fate)) == channel_count
+  claim every fate: Fate { row.samples(pair, fate) >= 0 }
+}
+
+// Nobody is handed data that has no good calibration of both dishes on one side of it, or that was
+// taken while the dishes were turning.
+pub proof fn usable_data_can_be_trusted(night: Night, at: Int, pair: Pair) {
+  require 0 <= at < night.minutes.size
+
+  spec is_counted = rows_of(night)[at].samples(pair, :usable) > 0
+  claim if is_counted { night.minutes[at].activity == :on_target }
+  claim if is_counted {
+    any made in night.calibrations {
+      made.end <= at and made.is_good_for(pair.first) and made.is_good_for(pair.second)
+    }
+  }
+
+  claim if is_counted {
+    any made in night.calibrations {
+      at < made.start and made.is_good_for(pair.first) and made.is_good_for(pair.second)
+    }
+  }
+}
