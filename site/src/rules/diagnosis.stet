@@ -1,0 +1,88 @@
+// Which dishes and channels the console would discard. It goes by measurements alone.
+import ./array { Channel, Dish, Pair, Selection, channels, pairs }
+import ./calibration { Calibration, wobble_limit }
+import ./instruments { Scan }
+import ./night { Night }
+
+// Some transmitters come and go, so a channel has to be quiet this long before it's trusted again.
+pub const quiet_minutes = 5
+
+fn is_shaky(scan: Scan, pair: Pair) -> Bool { scan.wobbles[pair.index()] > wobble_limit }
+
+pub fn shaky_pair_count(scan: Scan, dish: Dish) -> Int {
+  pairs.count(pair => pair.contains(dish) and is_shaky(scan, pair))
+}
+
+// One pair can't say which of its dishes is at fault, but all the pairs can: an unstable dish
+// shakes against everyone, and its partners shake only against it.
+fn blame(scan: Scan, dish: Dish) -> (Int, Int) {
+  own_pairs = pairs.filter(pair => pair.contains(dish))
+  (shaky_pair_count(scan, dish), own_pairs.sum(pair => Int(scan.wobbles[pair.index()])))
+}
+
+// The dishes to exclude so that every pair that's left is steady.
+pub fn unstable_dishes(scan: Scan) -> List<Dish> {
+  claim every pair in pairs {
+    if is_shaky(scan, pair) { result.has(pair.first) or result.has(pair.second) }
+  }
+
+  // A dish whose pairs are all steady is never accused.
+  claim every dish in result {
+    pairs.any(pair => pair.contains(dish) and is_shaky(scan, pair))
+  }
+
+  var unstable = List<Dish>()
+  for pair in pairs {
+    if not is_shaky(scan, pair) or unstable.has(pair.first) or unstable.has(pair.second) {
+      continue
+    }
+
+    is_first_worse = blame(scan, pair.first) > blame(scan, pair.second)
+    unstable.push(if is_first_worse { pair.first } else { pair.second })
+  }
+
+  unstable
+}
+
+// Whether the channel has had interference lately, or in the scan that's under review.
+pub fn is_suspect(night: Night, channel: Channel) -> Bool {
+  if night.stage is :reviewing(scan) and scan.had_interference[channel] { return true }
+  night.minutes.last_items(quiet_minutes).any(minute => minute.reading.is_noisy(channel))
+}
+
+// What the console would have in use now. Only a scan says anything about the dishes, so outside a
+// review it leaves them as they are.
+pub fn recommended(night: Night) -> Selection {
+  claim every channel: Channel {
+    result.has_channel(channel) == not is_suspect(night, channel)
+  }
+
+  claim every dish: Dish {
+    result.has_dish(dish) == match night.stage {
+      :reviewing(scan) => not unstable_dishes(scan).has(dish)
+      else => night.selection.has_dish(dish)
+    }
+  }
+
+  var selection = copy night.selection
+  if night.stage is :reviewing(scan) {
+    selection = Selection()
+    for dish in unstable_dishes(scan) { selection.exclude(dish) }
+  }
+
+  for channel in channels {
+    selection.set_channel(channel, not is_suspect(night, channel))
+  }
+
+  selection
+}
+
+// Whoever takes the console's advice in a review is left with no unsteady pair.
+pub proof fn advice_steadies_every_pair(night: Night, pair: Pair) {
+  claim if night.draft() is some(draft) {
+    advised = Calibration { ..draft, selection: recommended(night) }
+    not advised.selection.has_pair(pair) or advised.is_steady(pair)
+  }
+
+  array.every_pair_is_listed_once(pair)
+}

@@ -1,0 +1,71 @@
+import ./fixtures {
+  accept_and_return, exclude, observe_then_scan, opened, pass, satellite, shaking, still_sky,
+}
+import ./programs { Program }
+import ./sky { Sky }
+
+test "any one, two or three unstable dishes are told from their partners" {
+  faulty = Set.of([each(Dish.all), each(Dish.all), each(Dish.all)])
+  var scan = Scan {}
+  for index, pair in pairs {
+    scan.wobbles[index] = if faulty.has(pair.first) or faulty.has(pair.second) { 30 } else { 20 }
+  }
+
+  found = unstable_dishes(scan)
+  expect found.size == faulty.size and found.all(dish => faulty.has(dish))
+}
+
+test "of a single shaky pair, the dish that wobbles more against the others is blamed" {
+  worse = each(Dish.f, Dish.g)
+  var scan = Scan {}
+  for index, pair in pairs {
+    scan.wobbles[index] = if pair.name() == "F–G" {
+      26
+    } else if pair.contains(worse) {
+      20
+    } else {
+      10
+    }
+  }
+
+  expect unstable_dishes(scan) == [worse]
+}
+
+test "every simulated fault is found, whatever the weather" {
+  sky = Sky(each(Program.all), each(1..11))
+  for fault in sky.faults {
+    expect unstable_dishes(sky.scan(fault.start + 10, fault.start + 13)).has(fault.dish)
+  }
+}
+
+test "interference isn't blamed on a dish" {
+  sky = still_sky(bursts: [satellite(6, 10, 30)])
+  var night = opened(sky)
+  observe_then_scan(edit night, sky, 10)
+  expect recommended(night).pairs().size == 28
+  expect recommended(night).channels() == [0, 1, 2, 3, 4, 5, 7]
+}
+
+test "a channel is suspect from its first noisy minute until it has had five quiet ones" {
+  sky = still_sky(bursts: [satellite(1, 10, 12)])
+  var night = opened(sky), suspect_at = List<Int>()
+  for _ in 0..20 {
+    pass(edit night, sky, 1)
+    if is_suspect(night, 1) { suspect_at.push(night.now()) }
+  }
+
+  expect suspect_at == [11, 12, 13, 14, 15, 16]
+}
+
+test "an excluded dish is invited back only by a scan that shows it steady" {
+  sky = still_sky(faults: [shaking(:e, 10, 25)])
+  var night = opened(sky)
+  observe_then_scan(edit night, sky, 10)
+  expect not recommended(night).has_dish(:e)
+  exclude(edit night, :e)
+  accept_and_return(edit night, sky)
+  pass(edit night, sky, 10)
+  expect not recommended(night).has_dish(:e)
+  observe_then_scan(edit night, sky, 0)
+  expect recommended(night).has_dish(:e)
+}
