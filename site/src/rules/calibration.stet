@@ -34,6 +34,10 @@ pub fn Calibration.is_good_for(self, dish: Dish) -> Bool {
     and channels.any(channel => @selection.has_channel(channel))
 }
 
+pub fn Calibration.is_good_for_both(self, pair: Pair) -> Bool {
+  @is_good_for(pair.first) and @is_good_for(pair.second)
+}
+
 // Whether the pair has a part in solving for the dish's error.
 fn Calibration.solves(self, dish: Dish, pair: Pair) -> Bool {
   pair.contains(dish) and @selection.has_pair(pair)
