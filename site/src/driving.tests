@@ -1,0 +1,46 @@
+// Steps that the page tests share. In the sky that the page opens on, a satellite is on channel 3
+// in minutes 33..52, and dish H is unstable in minutes 69..137.
+import test_tabs { BrowserTab, css, open_tab, wait }
+
+pub fn text(tab: BrowserTab, selector: Str) -> Text { tab.texts(css(selector)).join(" | ") }
+
+// Waits for as long as these minutes take at normal speed, and a moment more.
+pub fn pass(minutes: Int) { wait(500ms * minutes + 20ms) }
+
+pub fn at_first_review() -> BrowserTab {
+  tab = open_tab("/")
+  tab.click("Begin the night")
+  pass(3)
+  tab
+}
+
+// The dishes have just reached the target, at 22:05.
+pub fn on_target() -> BrowserTab {
+  tab = at_first_review()
+  tab.click("Accept the calibration")
+  pass(2)
+  tab
+}
+
+pub fn scan(tab: BrowserTab) {
+  tab.click("Calibrate now")
+  pass(5)
+}
+
+// Stays on the target whatever the console says.
+pub fn ignoring_alarms() -> BrowserTab {
+  tab = on_target()
+  tab.click("Stop for alarms")
+  tab
+}
+
+// The scan of minutes 72..75, which finds dish H unstable, is under review.
+pub fn at_bad_review() -> BrowserTab {
+  tab = ignoring_alarms()
+  pass(48)
+  scan(tab)
+  tab.click("Accept the calibration")
+  pass(12)
+  scan(tab)
+  tab
+}

@@ -1,0 +1,43 @@
+// What the console has to say at any moment, and which of those things can't wait.
+import ./array { Channel, Dish, channels }
+import ./diagnosis
+import ./night { Night, last_call }
+import ./schedule
+
+// Something that costs data for every minute that it's ignored.
+pub type Alarm = interference(Channel) | due | last_call
+
+pub fn alarms(night: Night) -> List<Alarm> {
+  if night.stage != :observing { return [] }
+  due = schedule.next_calibration(night) else return []
+  var raised = changes(night).drop.map(channel => Alarm.interference(channel))
+  if due == night.now() {
+    raised.push(if due == last_call { :last_call } else { :due })
+  }
+
+  raised
+}
+
+// The difference between what's in use and what the console recommends.
+pub data Changes {
+  exclude: List<Dish>,
+  include: List<Dish>,
+  drop: List<Channel>,
+  restore: List<Channel>,
+}
+
+pub fn Changes.is_empty(self) -> Bool {
+  @exclude.is_empty() and @include.is_empty() and @drop.is_empty() and @restore.is_empty()
+}
+
+pub fn changes(night: Night) -> Changes {
+  (now, advised) = (night.selection, diagnosis.recommended(night))
+  Changes {
+    exclude: Dish.all.filter(dish => now.has_dish(dish) and not advised.has_dish(dish)),
+    include: Dish.all.filter(dish => advised.has_dish(dish) and not now.has_dish(dish)),
+    drop: channels.filter(channel => now.has_channel(channel) and not advised.has_channel(channel)),
+    restore: channels.filter(
+      channel => advised.has_channel(channel) and not now.has_channel(channel)
+    ),
+  }
+}

@@ -1,0 +1,83 @@
+// The night that's being run, its clock, and the orders that the trainee can give.
+import ./rules/advice { Alarm }
+import ./rules/diagnosis
+import ./rules/ledger
+import ./rules/night { Night }
+import ./rules/programs { Program }
+import ./rules/sky { Sky }
+
+pub table Speed | label: Str | minute: Duration {
+  normal        | "1×"       | 500ms
+  fast          | "4×"       | 125ms
+}
+
+// This sky has its two troubles early, and one at a time, which suits a first visit.
+const opening_seed = 25
+
+pub var program = Program.first_light
+pub var seed = opening_seed
+pub live sky = Sky(@program, @seed)
+pub var night = Night()
+pub live rows = ledger.rows_of(@night)
+
+pub var has_begun = false
+pub var is_paused = false
+pub var speed = Speed.normal
+pub var waits_for_alarms = true
+
+// The alarms that the trainee has seen and chosen to go past.
+var waved_off: List<Alarm> = []
+
+pub live alarms = advice.alarms(@night)
+pub live is_held = @waits_for_alarms and @alarms.any(alarm => not @waved_off.has(alarm))
+pub live is_running = @has_begun and not @is_paused and not @is_held and @night.can_advance()
+
+task keep_time {
+  run while @is_running
+
+  loop {
+    await sleep(@speed.minute)
+    @night.advance(@sky)
+
+    // An alarm that has ended is news again if it comes back.
+    raised = @alarms
+    @waved_off = @waved_off.filter(alarm => raised.has(alarm))
+  }
+}
+
+// The one thing that moves the night along at each stage.
+pub table Order | label: Str {
+  begin         | "Begin the night"
+  calibrate     | "Calibrate now"
+  accept        | "Accept the calibration"
+}
+
+pub live order: Order? = if not @has_begun {
+  :begin
+} else if @night.stage is :reviewing(_) {
+  :accept
+} else if @night.can_calibrate() {
+  :calibrate
+} else {
+  none
+}
+
+pub fn give_order() {
+  match @order else return {
+    :begin => @has_begun = true
+    :calibrate => @night.calibrate()
+    :accept => @night.accept()
+  }
+
+  @is_paused = false
+}
+
+pub fn take_advice() { @night.select(diagnosis.recommended(@night)) }
+
+pub fn wave_off() { @waved_off = @alarms }
+
+pub fn toggle_pause() { @is_paused = not @is_paused }
+
+pub fn set_speed(chosen: Speed) { @speed = chosen }
+
+pub fn set_waits_for_alarms(waits: Bool) { @waits_for_alarms = waits }

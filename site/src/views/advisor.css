@@ -1,0 +1,21 @@
+.console {
+  --tone: var(--line);
+  border-color: var(--tone);
+  box-shadow: 0 0 28px -14px var(--tone);
+  transition: border-color 0.3s, box-shadow 0.3s;
+}
+.console[data-tone="good"] { --tone: var(--usable); }
+.console[data-tone="urgent"] { --tone: var(--calibrating); }
+
+/* The message has room for its longest usual text, so that the buttons stay under the pointer. */
+.message { display: grid; align-content: start; gap: 6px; min-height: 7.4rem; }
+h2 { font-size: 1.15rem; letter-spacing: -0.01em; text-transform: none; color: var(--foreground); }
+.console[data-tone="good"] h2, .console[data-tone="urgent"] h2 { color: var(--tone); }
+p { color: var(--quiet); }
+
+.suggestions { display: grid; justify-items: start; gap: 8px; }
+ul { margin: 0; padding: 0; list-style: none; }
+
+.orders { display: flex; gap: 8px; }
+.orders button { min-height: 2.6rem; }
+.orders .primary { flex: 1; font-size: 1rem; font-weight: 650; }

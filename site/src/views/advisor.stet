@@ -1,0 +1,36 @@
+// The card in which the console advises, and the trainee answers.
+import ../session
+import ../wording
+
+pub view Advisor() {
+  live message = wording.message(session.night)
+  live suggestions = wording.suggestions(session.night)
+
+  <section class="panel console" aria-label="The console's advice" data-tone={@message.tone.name}>
+    <div class="message">
+      <h2 id="headline">{@message.headline}</h2>
+      if @suggestions.is_empty() {
+        <p id="detail">{@message.detail}</p>
+      } else {
+        <div class="suggestions">
+          <ul>
+            for line in @suggestions { <li>{line}</li> }
+          </ul>
+          <button class="small" on.click={session.take_advice()}>"Take the advice"</button>
+        </div>
+      }
+    </div>
+    <Orders/>
+  </section>
+}
+
+view Orders() {
+  <div class="orders">
+    <button class="primary" disabled={session.order is none} on.click={session.give_order()}>
+      {(session.order else session.Order.calibrate).label}
+    </button>
+    if session.is_held {
+      <button on.click={session.wave_off()}>"Keep going"</button>
+    }
+  </div>
+}

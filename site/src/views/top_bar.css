@@ -1,0 +1,8 @@
+header { display: flex; flex-wrap: wrap; align-items: center; gap: 8px 24px; }
+h1 { display: flex; align-items: center; gap: 10px; font-size: 1.1rem; }
+h1 :global(svg) { color: var(--usable); font-size: 1.3rem; }
+
+.clock { display: flex; flex: 1; align-items: baseline; gap: 10px; min-width: 19rem; color: var(--quiet); }
+time { font: 600 1.5rem var(--figures); color: var(--foreground); }
+
+.controls { display: flex; flex-wrap: wrap; align-items: center; gap: 8px 14px; }

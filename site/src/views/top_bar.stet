@@ -1,0 +1,50 @@
+// The title, the clock and the controls for its pace.
+import icons { Icon }
+import ../rules/programs { clock_time }
+import ../session { Speed }
+import ../wording
+
+pub view TopBar() {
+  <header>
+    <h1><Icon name={icons.satellite_dish}/>"Keeping the Dishes in Step"</h1>
+    <p class="clock">
+      <time id="clock">{clock_time(session.night.now())}</time>
+      <span id="activity" role="status">
+        {wording.activity(session.night)}
+        if session.has_begun and not session.is_running and not session.night.is_over() {
+          " · clock stopped"
+        }
+      </span>
+    </p>
+    <Pace/>
+  </header>
+}
+
+view Pace() {
+  <div class="controls">
+    <button
+      class="icon ghost"
+      aria-label={if session.is_paused { "Resume" } else { "Pause" }}
+      disabled={not session.has_begun or session.night.is_over()}
+      on.click={session.toggle_pause()}
+    >
+      <Icon name={if session.is_paused { icons.play } else { icons.pause }}/>
+    </button>
+    <div class="segmented" role="group" aria-label="Speed">
+      for speed in Speed.all {
+        <button aria-pressed={session.speed == speed} on.click={session.set_speed(speed)}>
+          {speed.label}
+        </button>
+      }
+    </div>
+    <label>
+      <input
+        type="checkbox"
+        role="switch"
+        checked={session.waits_for_alarms}
+        on.change={session.set_waits_for_alarms(checked)}
+      />
+      "Stop for alarms"
+    </label>
+  </div>
+}

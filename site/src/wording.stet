@@ -1,0 +1,130 @@
+// The console's advice and its figures, in words.
+import ./rules/advice
+import ./rules/array { channel_name }
+import ./rules/calibration { Calibration }
+import ./rules/diagnosis
+import ./rules/ledger { samples_a_minute }
+import ./rules/night { Night, last_call }
+import ./rules/programs { clock_time }
+import ./rules/schedule
+
+// Samples are shown as the minutes that the whole array would take to collect them.
+pub fn minutes(samples: Int) -> Text { (F64(samples) / F64(samples_a_minute)).to_fixed(1) }
+
+pub fn activity(night: Night) -> Str {
+  if night.is_over() { return "Dawn" }
+  match night.stage {
+    :scanning(_) | :reviewing(_) => "On the calibrator"
+    :returning(_) => "Turning to the target"
+    :observing => "On the target"
+    :leaving(_) => "Turning to the calibrator"
+  }
+}
+
+pub type Tone = calm | good | urgent
+
+pub data Message { tone: Tone = :calm, headline: Text, detail: Text }
+
+pub fn message(night: Night) -> Message {
+  if night.draft() is some(draft) { return review(draft) }
+  match night.stage {
+    :scanning(_) if night.now() == 0 => Message {
+      headline: "Keep eight dishes in step until dawn",
+      detail: "The air pulls their signals apart. Data counts only between two good calibrations,"
+        + " and each one takes seven minutes from the target.",
+    }
+    :scanning(_) | :reviewing(_) => Message {
+      headline: "Measuring every pair",
+      detail: "The calibrator is a known point of light, so any difference between two dishes is error.",
+    }
+    :leaving(_) => Message {
+      headline: "Leaving the target",
+      detail: "Nothing is collected during a turn.",
+    }
+    :returning(_) | :observing => plan(night)
+  }
+}
+
+fn review(draft: Calibration) -> Message {
+  good = draft.good_dishes().size
+  in_use = array.Dish.all.count(dish => draft.selection.has_dish(dish))
+  if good > 0 and good == in_use {
+    return Message {
+      tone: :good,
+      headline: "Good calibration for {good} dishes",
+      detail: "Every pair in use held steady.",
+    }
+  }
+
+  Message {
+    tone: :urgent,
+    headline: if good == 0 {
+      "This calibration is bad"
+    } else {
+      "Good for only {good} of {in_use} dishes"
+    },
+    detail: "A bad calibration loses the data on both sides of it. You can mend it before you accept it.",
+  }
+}
+
+fn plan(night: Night) -> Message {
+  due = schedule.next_calibration(night) else return Message {
+    headline: "No time for another calibration",
+    detail: "Whatever is collected from now until dawn won't count.",
+  }
+
+  if night.stage == :observing and due == night.now() { return call_to_calibrate(night) }
+  if not advice.changes(night).drop.is_empty() {
+    return Message {
+      tone: :urgent,
+      headline: "Interference in the band",
+      detail: "One noisy channel drowns the other seven for as long as it's left in.",
+    }
+  }
+
+  Message {
+    headline: "Calibrate at {clock_time(due)}, in {due - night.now()} min",
+    detail: if due == last_call {
+      "That's the last call before dawn."
+    } else {
+      "Stay longer and you collect more, but pairs that drift past 60° are lost."
+    },
+  }
+}
+
+fn call_to_calibrate(night: Night) -> Message {
+  if night.now() == last_call {
+    return Message {
+      tone: :urgent,
+      headline: "Last call: calibrate now",
+      detail: "A minute later, dawn would cut the scan short, and the data since the last one would be lost.",
+    }
+  }
+
+  Message {
+    tone: :urgent,
+    headline: "Time to calibrate",
+    detail: if schedule.is_anchored(night) {
+      "The drift goes on during the turn and the scan, and the longest pairs go first."
+    } else {
+      "No pair in use has a good calibration behind it, so none of this data can count."
+    },
+  }
+}
+
+// A line for each change that the console recommends, with its evidence.
+pub fn suggestions(night: Night) -> List<Text> {
+  changes = advice.changes(night)
+  var lines = List<Text>()
+  if night.stage is :reviewing(scan) {
+    for dish in changes.exclude {
+      shaky = diagnosis.shaky_pair_count(scan, dish)
+      lines.push("Exclude dish {dish.letter}: it's unsteady in {shaky} of its 7 pairs.")
+    }
+  }
+
+  lines
+    + changes.drop.map(channel => "Drop channel {channel_name(channel)}: it's noisy.")
+    + changes.include.map(dish => "Bring back dish {dish.letter}: it's steady enough.")
+    + changes.restore.map(channel => "Restore channel {channel_name(channel)}: it's quiet.")
+}
