@@ -23,7 +23,11 @@
   --drifted: #ff9550;
 }
 
-body { background: var(--night); }
+html, body { background: var(--night); }
+
+/* The look's controls and dialogs take the night's blues in place of its grays. */
+:root, .dark { --background: #0f1629; --card: #0f1629; --popover: #141d36; --muted: #1a2440; --accent: #1f2b4d; --secondary: #1a2440; --border: #2b3860; }
+
 h1, h2, h3, p { margin: 0; }
 
 .page { display: grid; gap: 12px; max-width: 1560px; margin: 0 auto; padding: 12px 16px 16px; background: none; }

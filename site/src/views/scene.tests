@@ -1,0 +1,20 @@
+import test_tabs { css }
+import ../driving { at_bad_review, at_first_review, pass, text }
+
+with test_tabs
+
+test "the dishes swing from the calibrator to the target" {
+  tab = at_first_review()
+  head = css(".antenna:nth-of-type(8) .head")
+  expect (tab.attribute(head, "style") else "").contains("rotate(36deg)")
+  tab.click("Accept the calibration")
+  pass(2)
+  expect (tab.attribute(head, "style") else "").contains("rotate(-36deg)")
+}
+
+test "an excluded dish is dimmed" {
+  tab = at_bad_review()
+  expect text(tab, ".antenna.excluded") == ""
+  tab.click("Take the advice")
+  expect text(tab, ".antenna.excluded") == "H"
+}
