@@ -34,7 +34,7 @@ h1, h2, h3, p { margin: 0; }
 
 main { display: grid; grid-template-columns: minmax(0, 1fr) 350px; gap: 12px; align-items: start; }
 .workspace, .sidebar { display: grid; grid-template-columns: minmax(0, 1fr); gap: 12px; }
-.sidebar { grid-column: 2; }
+.instruments { display: grid; grid-template-columns: repeat(3, minmax(0, 1fr)); gap: 12px; }
 
 .panel {
   display: flex;

@@ -1,5 +1,8 @@
 // A radio telescope's console, on which a trainee runs a simulated night.
+import widgets/tooltips
 import ./views/advisor { Advisor }
+import ./views/dish_map { DishMap }
+import ./views/pair_grid { PairGrid }
 import ./views/scene { Scene }
 import ./views/top_bar { TopBar }
 
@@ -9,10 +12,15 @@ view Page() {
     <main>
       <div class="workspace">
         <Scene/>
+        <div class="instruments">
+          <DishMap/>
+          <PairGrid/>
+        </div>
       </div>
       <div class="sidebar">
         <Advisor/>
       </div>
     </main>
+    <tooltips.Tooltips/>
   </div>
 }

@@ -1,5 +1,6 @@
 // The night that's being run, its clock, and the orders that the trainee can give.
 import ./rules/advice { Alarm }
+import ./rules/array { Dish }
 import ./rules/diagnosis
 import ./rules/ledger
 import ./rules/night { Night }
@@ -19,6 +20,16 @@ pub var seed = opening_seed
 pub live sky = Sky(@program, @seed)
 pub var night = Night()
 pub live rows = ledger.rows_of(@night)
+
+// The night as it would stand if the scan under review, if there is one, were accepted.
+pub live outlook = accepted(@night)
+pub live latest_calibration = @outlook.calibrations.last()
+pub live previous_calibration = @outlook.calibrations.get(@outlook.calibrations.size - 2)
+
+fn accepted(take night: Night) -> Night {
+  night.accept()
+  night
+}
 
 pub var has_begun = false
 pub var is_paused = false
@@ -73,6 +84,12 @@ pub fn give_order() {
 }
 
 pub fn take_advice() { @night.select(diagnosis.recommended(@night)) }
+
+pub fn toggle_dish(dish: Dish) {
+  var selection = copy @night.selection
+  if selection.has_dish(dish) { selection.exclude(dish) } else { selection.include(dish) }
+  @night.select(selection)
+}
 
 pub fn wave_off() { @waved_off = @alarms }
 

@@ -1,0 +1,32 @@
+import test_tabs { css }
+import ../driving { at_bad_review, at_first_review, text }
+import ../rules/array { pairs }
+import ../rules/sky { Sky }
+
+with test_tabs
+
+test "the first scan has wobbles, but no drift yet" {
+  tab = at_first_review()
+  expect tab.texts(css(".wobble")).all(cell => cell.to_int() is not none)
+  expect tab.texts(css(".drift")).all(cell => cell.is_empty())
+}
+
+test "each cell shows what the sky did to its pair" {
+  tab = at_bad_review()
+  sky = Sky(:first_light, 25)
+  (before, latest) = (sky.scan(55, 58), sky.scan(72, 75))
+  expect text(tab, "#scan-time") == "Scan of 23:15"
+  for index, pair in pairs {
+    drift = (latest.phases[index] - before.phases[index]).abs()
+    expect text(tab, ".wobble[data-pair='{pair.name()}']") == "{latest.wobbles[index]}"
+    expect text(tab, ".drift[data-pair='{pair.name()}']") == "{drift}"
+    expect tab.count(css(".wobble.over[data-pair='{pair.name()}']"))
+      == (if pair.contains(:h) { 1 } else { 0 })
+  }
+}
+
+test "an excluded dish's pairs are struck out in both halves" {
+  tab = at_bad_review()
+  tab.click("Dish H")
+  expect tab.count(css(".removed")) == 14 and tab.count(css(".removed[data-pair$=H]")) == 14
+}
