@@ -4,6 +4,7 @@ import ./views/advisor { Advisor }
 import ./views/dish_map { DishMap }
 import ./views/pair_grid { PairGrid }
 import ./views/scene { Scene }
+import ./views/waterfall { Waterfall }
 import ./views/top_bar { TopBar }
 
 view Page() {
@@ -15,6 +16,7 @@ view Page() {
         <div class="instruments">
           <DishMap/>
           <PairGrid/>
+          <Waterfall/>
         </div>
       </div>
       <div class="sidebar">

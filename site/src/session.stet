@@ -1,6 +1,6 @@
 // The night that's being run, its clock, and the orders that the trainee can give.
 import ./rules/advice { Alarm }
-import ./rules/array { Dish }
+import ./rules/array { Channel, Dish }
 import ./rules/diagnosis
 import ./rules/ledger
 import ./rules/night { Night }
@@ -88,6 +88,12 @@ pub fn take_advice() { @night.select(diagnosis.recommended(@night)) }
 pub fn toggle_dish(dish: Dish) {
   var selection = copy @night.selection
   if selection.has_dish(dish) { selection.exclude(dish) } else { selection.include(dish) }
+  @night.select(selection)
+}
+
+pub fn toggle_channel(channel: Channel) {
+  var selection = copy @night.selection
+  selection.set_channel(channel, not selection.has_channel(channel))
   @night.select(selection)
 }
 
