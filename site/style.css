@@ -49,3 +49,13 @@ main { display: grid; grid-template-columns: minmax(0, 1fr) 350px; gap: 12px; al
 .panel > header { display: flex; flex-wrap: wrap; justify-content: space-between; align-items: baseline; gap: 0 12px; }
 .panel > header h2 { font-size: 0.8rem; letter-spacing: 0.08em; text-transform: uppercase; }
 .note { font-size: 0.85rem; color: var(--quiet); }
+
+[data-fate="usable"] { --fate: var(--usable); }
+[data-fate="waiting"] { --fate: var(--waiting); }
+[data-fate="turning"] { --fate: var(--turning); }
+[data-fate="calibrating"] { --fate: var(--calibrating); }
+[data-fate="excluded"] { --fate: var(--excluded); }
+[data-fate="dropped"] { --fate: var(--dropped); }
+[data-fate="swamped"] { --fate: var(--swamped); }
+[data-fate="uncalibrated"] { --fate: var(--uncalibrated); }
+[data-fate="drifted"] { --fate: var(--drifted); }

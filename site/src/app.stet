@@ -5,6 +5,7 @@ import ./views/dish_map { DishMap }
 import ./views/pair_grid { PairGrid }
 import ./views/scene { Scene }
 import ./views/waterfall { Waterfall }
+import ./views/tally { Tally }
 import ./views/top_bar { TopBar }
 
 view Page() {
@@ -21,6 +22,7 @@ view Page() {
       </div>
       <div class="sidebar">
         <Advisor/>
+        <Tally/>
       </div>
     </main>
     <tooltips.Tooltips/>

@@ -3,13 +3,25 @@ import ./rules/advice
 import ./rules/array { channel_name }
 import ./rules/calibration { Calibration }
 import ./rules/diagnosis
-import ./rules/ledger { samples_a_minute }
+import ./rules/ledger { Fate, samples_a_minute }
 import ./rules/night { Night, last_call }
 import ./rules/programs { clock_time }
 import ./rules/schedule
 
 // Samples are shown as the minutes that the whole array would take to collect them.
 pub fn minutes(samples: Int) -> Text { (F64(samples) / F64(samples_a_minute)).to_fixed(1) }
+
+pub table reason(fate: Fate) -> Str {
+  :usable       => "On the target, between two good calibrations of both dishes"
+  :waiting      => "It will count if a good calibration follows it"
+  :turning      => "Between the target and the calibrator"
+  :calibrating  => "Measuring the dishes' errors"
+  :excluded     => "Pairs that contained an excluded dish"
+  :dropped      => "Channels that were left out"
+  :swamped      => "Minutes in which a noisy channel was left in"
+  :uncalibrated => "The calibration before or after wasn't good for both dishes"
+  :drifted      => "The pair moved more than 60° between its calibrations"
+}
 
 pub fn activity(night: Night) -> Str {
   if night.is_over() { return "Dawn" }

@@ -9,14 +9,14 @@ pub const samples_a_minute = pair_count * channel_count
 
 pub table Fate | title: Str {
   usable       | "Usable"
-  waiting      | "No closing calibration"
+  waiting      | "Unconfirmed"
   turning      | "Turning"
-  calibrating  | "On the calibrator"
-  excluded     | "Excluded dishes"
-  dropped      | "Dropped channels"
+  calibrating  | "Calibrating"
+  excluded     | "Dishes out"
+  dropped      | "Channels out"
   swamped      | "Interference"
-  uncalibrated | "Bad calibration"
-  drifted      | "Drifted too far"
+  uncalibrated | "Uncalibrated"
+  drifted      | "Drifted"
 }
 
 // One minute of the ledger. A pair's fate is that of its samples in the channels that were kept.

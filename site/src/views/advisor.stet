@@ -1,4 +1,5 @@
 // The card in which the console advises, and the trainee answers.
+import ../rules/ledger
 import ../session
 import ../wording
 
@@ -9,6 +10,7 @@ pub view Advisor() {
   <section class="panel console" aria-label="The console's advice" data-tone={@message.tone.name}>
     <div class="message">
       <h2 id="headline">{@message.headline}</h2>
+      if session.night.stage is :reviewing(_) { <Stakes/> }
       if @suggestions.is_empty() {
         <p id="detail">{@message.detail}</p>
       } else {
@@ -22,6 +24,20 @@ pub view Advisor() {
     </div>
     <Orders/>
   </section>
+}
+
+// What accepting the scan would do for the data that has been waiting for it.
+view Stakes() {
+  live waiting = ledger.samples(session.rows, :waiting)
+  live gain =
+    ledger.samples(ledger.rows_of(session.outlook), :usable) - ledger.samples(session.rows, :usable)
+
+  if @waiting > 0 {
+    <p id="stakes">
+      "Accepting it banks "
+      <strong>"{wording.minutes(@gain)} of {wording.minutes(@waiting)} min"</strong> "."
+    </p>
+  }
 }
 
 view Orders() {

@@ -1,0 +1,55 @@
+import test_tabs { BrowserTab, css }
+import ../driving { at_bad_review, ignoring_alarms, on_target, pass, scan, text }
+
+with test_tabs
+
+// The lines of the tally that aren't zero.
+fn tally(tab: BrowserTab) -> List<Text> {
+  figures = tab.texts(css(".sidebar dd"))
+  var lines = List<Text>()
+  for index, title in tab.texts(css(".sidebar dt")) {
+    if figures[index] != "0.0" { lines.push("{title} {figures[index]}") }
+  }
+
+  lines
+}
+
+test "time on the target is banked by the calibration after it, and turning isn't" {
+  tab = on_target()
+  pass(10)
+  scan(tab)
+  expect tally(tab) == ["Unconfirmed 10.0", "Turning 4.0", "Calibrating 6.0"]
+  expect text(tab, "#usable, #stakes") == "Accepting it banks 10.0 of 10.0 min. | 0.0"
+  tab.click("Accept the calibration")
+  expect tally(tab) == ["Usable 10.0", "Turning 4.0", "Calibrating 6.0"]
+  expect text(tab, "#usable") == "10.0"
+}
+
+test "a dish is a quarter of the pairs, and a channel an eighth of what's left" {
+  tab = on_target()
+  tab.click("Dish B")
+  tab.click("Channel 8")
+  pass(8)
+  tab.click("Dish B")
+  scan(tab)
+  tab.click("Accept the calibration")
+
+  // Of 8 minutes, 2 go with the dish, and 0.75 of the other 6 with the channel.
+  expect tally(tab)
+    == ["Usable 5.3", "Turning 4.0", "Calibrating 6.0", "Dishes out 2.0", "Channels out 0.8"]
+}
+
+test "interference that's left in costs whole minutes" {
+  tab = ignoring_alarms()
+  pass(32)
+  expect tally(tab) == ["Unconfirmed 28.0", "Turning 2.0", "Calibrating 3.0", "Interference 4.0"]
+}
+
+test "a review says what accepting would bank, as the selection changes" {
+  tab = at_bad_review()
+  expect text(tab, "#stakes") == "Accepting it banks 0.0 of 10.0 min."
+  tab.click("Dish H")
+  expect text(tab, "#stakes") == "Accepting it banks 7.5 of 10.0 min."
+  tab.click("Accept the calibration")
+  expect text(tab, "[data-fate=uncalibrated] dd") == "2.5"
+}
