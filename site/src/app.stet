@@ -6,6 +6,7 @@ import ./views/pair_grid { PairGrid }
 import ./views/scene { Scene }
 import ./views/waterfall { Waterfall }
 import ./views/tally { Tally }
+import ./views/timeline { Timeline }
 import ./views/top_bar { TopBar }
 
 view Page() {
@@ -19,6 +20,7 @@ view Page() {
           <PairGrid/>
           <Waterfall/>
         </div>
+        <section class="panel" aria-label="The night so far"><Timeline/></section>
       </div>
       <div class="sidebar">
         <Advisor/>
