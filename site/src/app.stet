@@ -5,6 +5,7 @@ import ./views/dish_map { DishMap }
 import ./views/pair_grid { PairGrid }
 import ./views/scene { Scene }
 import ./views/waterfall { Waterfall }
+import ./views/scope { Scope }
 import ./views/tally { Tally }
 import ./views/timeline { Timeline }
 import ./views/top_bar { TopBar }
@@ -24,6 +25,7 @@ view Page() {
       </div>
       <div class="sidebar">
         <Advisor/>
+        <Scope/>
         <Tally/>
       </div>
     </main>
