@@ -47,7 +47,7 @@ main { display: grid; grid-template-columns: minmax(0, 1fr) 350px; gap: 12px; al
   background: var(--panel);
 }
 .panel > header { display: flex; flex-wrap: wrap; justify-content: space-between; align-items: baseline; gap: 0 12px; }
-.panel > header h2 { font-size: 0.8rem; letter-spacing: 0.08em; text-transform: uppercase; }
+.panel header h2 { font-size: 0.8rem; letter-spacing: 0.08em; text-transform: uppercase; }
 .note { font-size: 0.85rem; color: var(--quiet); }
 
 [data-fate="usable"] { --fate: var(--usable); }

@@ -3,6 +3,7 @@ import widgets/tooltips
 import ./views/advisor { Advisor }
 import ./views/dish_map { DishMap }
 import ./views/pair_grid { PairGrid }
+import ./views/picture { TargetPanel }
 import ./views/scene { Scene }
 import ./views/waterfall { Waterfall }
 import ./views/scope { Scope }
@@ -27,6 +28,7 @@ view Page() {
         <Advisor/>
         <Scope/>
         <Tally/>
+        <TargetPanel/>
       </div>
     </main>
     <tooltips.Tooltips/>
