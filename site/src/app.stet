@@ -1,6 +1,8 @@
 // A radio telescope's console, on which a trainee runs a simulated night.
 import widgets/tooltips
+import ./session
 import ./views/advisor { Advisor }
+import ./views/debrief { Results, Truth }
 import ./views/dish_map { DishMap }
 import ./views/pair_grid { PairGrid }
 import ./views/picture { TargetPanel }
@@ -18,17 +20,21 @@ view Page() {
       <div class="workspace">
         <Scene/>
         <div class="instruments">
-          <DishMap/>
-          <PairGrid/>
-          <Waterfall/>
+          if session.night.is_over() {
+            <Results/>
+          } else {
+            <DishMap/>
+            <PairGrid/>
+            <Waterfall/>
+          }
         </div>
         <section class="panel" aria-label="The night so far"><Timeline/></section>
       </div>
       <div class="sidebar">
         <Advisor/>
-        <Scope/>
+        if not session.night.is_over() { <Scope/> }
         <Tally/>
-        <TargetPanel/>
+        if session.night.is_over() { <Truth/> } else { <TargetPanel/> }
       </div>
     </main>
     <tooltips.Tooltips/>

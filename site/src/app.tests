@@ -68,7 +68,7 @@ test "the console names the unstable dish, and excluding it mends the calibratio
 
 test "after a bad calibration is accepted, the console asks for another at once" {
   tab = at_bad_review()
-  tab.click("Accept the calibration")
+  tab.click("Accept it anyway")
   pass(2)
   expect text(tab, "#headline") == "Time to calibrate"
   expect text(tab, "#detail").starts_with("No pair in use has a good calibration")

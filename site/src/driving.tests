@@ -44,3 +44,13 @@ pub fn at_bad_review() -> BrowserTab {
   scan(tab)
   tab
 }
+
+// Does just what the console says, from wherever the night has got to.
+pub fn follow_advice_until_dawn(tab: BrowserTab) {
+  while text(tab, "#activity") != "Dawn" {
+    if tab.is_visible("Take the advice") { tab.click("Take the advice") }
+    is_due = text(tab, "#headline") is "Time to calibrate" | "Last call: calibrate now"
+    if is_due or not tab.is_visible("Calibrate now") { tab.click(css("#order")) }
+    wait(500ms)
+  }
+}

@@ -4,6 +4,7 @@ import ./rules/array { Channel, Dish }
 import ./rules/diagnosis
 import ./rules/ledger
 import ./rules/night { Night }
+import ./rules/observers { Observer }
 import ./rules/programs { Program }
 import ./rules/sky { Sky }
 
@@ -25,6 +26,10 @@ pub live rows = ledger.rows_of(@night)
 pub live outlook = accepted(@night)
 pub live latest_calibration = @outlook.calibrations.last()
 pub live previous_calibration = @outlook.calibrations.get(@outlook.calibrations.size - 2)
+
+// The same sky, as the console would have run it. Nothing reads this before dawn.
+pub live console_night = Observer.console.run(@sky)
+pub live console_rows = ledger.rows_of(@console_night)
 
 fn accepted(take night: Night) -> Night {
   night.accept()
@@ -56,17 +61,26 @@ task keep_time {
   }
 }
 
+pub fn start_over(program: Program, seed: Int) {
+  (@program, @seed, @night) = (program, seed, Night())
+  (@has_begun, @is_paused, @waved_off) = (false, false, [])
+}
+
 // The one thing that moves the night along at each stage.
 pub table Order | label: Str {
   begin         | "Begin the night"
   calibrate     | "Calibrate now"
   accept        | "Accept the calibration"
+  accept_bad    | "Accept it anyway"
+  repeat        | "Run this night again"
 }
 
 pub live order: Order? = if not @has_begun {
   :begin
-} else if @night.stage is :reviewing(_) {
-  :accept
+} else if @night.is_over() {
+  :repeat
+} else if @night.draft() is some(draft) {
+  if draft.is_good_for_all() { :accept } else { :accept_bad }
 } else if @night.can_calibrate() {
   :calibrate
 } else {
@@ -77,7 +91,8 @@ pub fn give_order() {
   match @order else return {
     :begin => @has_begun = true
     :calibrate => @night.calibrate()
-    :accept => @night.accept()
+    :accept | :accept_bad => @night.accept()
+    :repeat => start_over(@program, @seed)
   }
 
   @is_paused = false

@@ -59,8 +59,8 @@ pub fn message(night: Night) -> Message {
 
 fn review(draft: Calibration) -> Message {
   good = draft.good_dishes().size
-  in_use = array.Dish.all.count(dish => draft.selection.has_dish(dish))
-  if good > 0 and good == in_use {
+  in_use = draft.selection.dishes().size
+  if draft.is_good_for_all() {
     return Message {
       tone: :good,
       headline: "Good calibration for {good} dishes",

@@ -72,6 +72,8 @@ pub fn Selection.has_pair(self, pair: Pair) -> Bool {
   @has_dish(pair.first) and @has_dish(pair.second)
 }
 
+pub fn Selection.dishes(self) -> List<Dish> { Dish.all.filter(dish => @has_dish(dish)) }
+
 pub fn Selection.pairs(self) -> List<Pair> { pairs.filter(pair => @has_pair(pair)) }
 
 pub fn Selection.channels(self) -> List<Channel> {

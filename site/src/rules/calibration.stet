@@ -38,6 +38,12 @@ pub fn Calibration.is_good_for_both(self, pair: Pair) -> Bool {
   @is_good_for(pair.first) and @is_good_for(pair.second)
 }
 
+// Whether there are dishes in use, and it's good for each of them.
+pub fn Calibration.is_good_for_all(self) -> Bool {
+  in_use = @selection.dishes()
+  not in_use.is_empty() and in_use.all(dish => @is_good_for(dish))
+}
+
 // Whether the pair has a part in solving for the dish's error.
 fn Calibration.solves(self, dish: Dish, pair: Pair) -> Bool {
   pair.contains(dish) and @selection.has_pair(pair)

@@ -1,11 +1,13 @@
 // The card in which the console advises, and the trainee answers.
 import ../rules/ledger
 import ../session
-import ../wording
+import ../verdict
+import ../wording { Message }
 
 pub view Advisor() {
-  live message = wording.message(session.night)
-  live suggestions = wording.suggestions(session.night)
+  live is_over = session.night.is_over()
+  live message = if @is_over { farewell() } else { wording.message(session.night) }
+  live suggestions = if @is_over { [] } else { wording.suggestions(session.night) }
 
   <section class="panel console" aria-label="The console's advice" data-tone={@message.tone.name}>
     <div class="message">
@@ -26,6 +28,15 @@ pub view Advisor() {
   </section>
 }
 
+fn farewell() -> Message {
+  (own, console) = (session.rows, session.console_rows)
+  Message {
+    tone: :good,
+    headline: "Dawn, with {wording.minutes(ledger.samples(own, :usable))} min usable",
+    detail: "{verdict.standing(own, console)} {verdict.lesson(own, console)}",
+  }
+}
+
 // What accepting the scan would do for the data that has been waiting for it.
 view Stakes() {
   live waiting = ledger.samples(session.rows, :waiting)
@@ -42,7 +53,12 @@ view Stakes() {
 
 view Orders() {
   <div class="orders">
-    <button class="primary" disabled={session.order is none} on.click={session.give_order()}>
+    <button
+      id="order"
+      class.primary={session.order != :accept_bad}
+      disabled={session.order is none}
+      on.click={session.give_order()}
+    >
       {(session.order else session.Order.calibrate).label}
     </button>
     if session.is_held {

@@ -18,7 +18,7 @@ fn wave_point(degrees: Int) -> Text {
 
 data Spread { is_measured: Bool, degrees: Int, offsets: List<(Dish, F64)> }
 
-live dishes = Dish.all.filter(dish => session.night.selection.has_dish(dish))
+live dishes = session.night.selection.dishes()
 live spread = measured() else estimated()
 
 fn measured() -> Spread? {

@@ -1,0 +1,43 @@
+import test_tabs { css, open_tab }
+import ../driving { follow_advice_until_dawn, ignoring_alarms, pass, scan, text }
+
+with test_tabs
+
+test "a trainee who does all that the console says ends level with it" {
+  set_time_limit(120s)
+  tab = open_tab("/")
+  follow_advice_until_dawn(tab)
+  usable = text(tab, "#usable")
+  expect text(tab, "#clock, #headline") == "04:00 | Dawn, with {usable} min usable"
+  expect text(tab, "#detail").starts_with("You matched the console's advice.")
+  expect tab.texts(css(".ranking dd"))[..2] == [usable, usable]
+}
+
+test "a trainee who calibrates once more and then sleeps is told what that cost" {
+  set_time_limit(120s)
+  tab = ignoring_alarms()
+  pass(10)
+  scan(tab)
+  tab.click("Accept the calibration")
+  pass(340)
+  [own, console, ..] = tab.texts(css(".ranking dd")) else panic("no ranking")
+  behind = (console.to_float() else panic("not a number")) - 10.0
+  expect own == "10.0"
+  expect text(tab, "#detail")
+    == "The console's advice would have banked {behind.to_fixed(1)} min more."
+      + " End the night with a calibration."
+  expect tab.texts(css(".troubles li"))
+    == ["22:33–22:52 A satellite on channel 3", "23:09–00:17 Dish H lost its lock"]
+}
+
+test "running the night again starts from a clean slate" {
+  set_time_limit(120s)
+  tab = ignoring_alarms()
+  tab.click("Dish A")
+  pass(355)
+  tab.click("Run this night again")
+  pass(5)
+  expect text(tab, "#clock, #pairs-in-use, #scan-time")
+    == "22:00 | 28 of 28 pairs in use | No scan yet"
+  expect tab.texts(css(".sidebar dd")).all(figure => figure == "0.0")
+}
