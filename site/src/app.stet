@@ -4,6 +4,7 @@ import ./session
 import ./views/advisor { Advisor }
 import ./views/debrief { Results, Truth }
 import ./views/dish_map { DishMap }
+import ./views/night_picker { NightPicker }
 import ./views/pair_grid { PairGrid }
 import ./views/picture { TargetPanel }
 import ./views/scene { Scene }
@@ -37,6 +38,7 @@ view Page() {
         if session.night.is_over() { <Truth/> } else { <TargetPanel/> }
       </div>
     </main>
+    if session.dialog == :night_picker { <NightPicker on.close={session.show(none)}/> }
     <tooltips.Tooltips/>
   </div>
 }

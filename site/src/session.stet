@@ -1,4 +1,5 @@
 // The night that's being run, its clock, and the orders that the trainee can give.
+import ./records
 import ./rules/advice { Alarm }
 import ./rules/array { Channel, Dish }
 import ./rules/diagnosis
@@ -7,6 +8,7 @@ import ./rules/night { Night }
 import ./rules/observers { Observer }
 import ./rules/programs { Program }
 import ./rules/sky { Sky }
+import ./verdict
 
 pub table Speed | label: Str | minute: Duration {
   normal        | "1×"       | 500ms
@@ -41,12 +43,18 @@ pub var is_paused = false
 pub var speed = Speed.normal
 pub var waits_for_alarms = true
 
+// The night waits while a dialog covers it.
+pub type Dialog = night_picker
+
+pub var dialog: Dialog? = none
+
 // The alarms that the trainee has seen and chosen to go past.
 var waved_off: List<Alarm> = []
 
 pub live alarms = advice.alarms(@night)
 pub live is_held = @waits_for_alarms and @alarms.any(alarm => not @waved_off.has(alarm))
-pub live is_running = @has_begun and not @is_paused and not @is_held and @night.can_advance()
+live is_attended = @has_begun and not @is_paused and @dialog is none
+pub live is_running = @is_attended and not @is_held and @night.can_advance()
 
 task keep_time {
   run while @is_running
@@ -59,6 +67,12 @@ task keep_time {
     raised = @alarms
     @waved_off = @waved_off.filter(alarm => raised.has(alarm))
   }
+}
+
+task keep_records {
+  run while @night.is_over()
+
+  records.enter(@program, verdict.percent_of_console(@rows, @console_rows))
 }
 
 pub fn start_over(program: Program, seed: Int) {
@@ -119,3 +133,5 @@ pub fn toggle_pause() { @is_paused = not @is_paused }
 pub fn set_speed(chosen: Speed) { @speed = chosen }
 
 pub fn set_waits_for_alarms(waits: Bool) { @waits_for_alarms = waits }
+
+pub fn show(dialog: Dialog?) { @dialog = dialog }

@@ -17,6 +17,14 @@ pub view TopBar() {
       </span>
     </p>
     <Pace/>
+    <button
+      aria-label="Choose a night"
+      data-tip="Choose a night"
+      on.click={session.show(:night_picker)}
+    >
+      <Icon name={icons.moon_star}/>
+      <span id="night-name">"{session.program.title}, sky {session.seed}"</span>
+    </button>
   </header>
 }
 

@@ -1,0 +1,16 @@
+// The trainee's best result in each program, which the browser keeps.
+import json { Json }
+import storage
+import ./rules/programs { Program }
+
+// Each result is a percentage of what the console banked under the same sky.
+data Records { best: Map<Text, Int> = Map() }
+Records is Json
+
+live records = storage.slot("records", Records {})
+
+pub fn best(program: Program) -> Int? { @records.value.best.get(program.name) }
+
+pub fn enter(program: Program, percent: Int) {
+  @records.change(it => it.best[program.name] = max(percent, it.best.get(program.name) else 0))
+}

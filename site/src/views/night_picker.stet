@@ -1,0 +1,61 @@
+// The dialog for choosing another night.
+import icons { Icon }
+import widgets/dialog
+import ../records
+import ../rules/programs { Program }
+import ../session
+
+const last_seed = 9999
+
+type Seed = Int where 1 <= it <= last_seed, "Choose a number from 1 to 9999."
+
+pub view NightPicker(on.close) {
+  var program = session.program
+  var seed: Seed? = Seed.of(session.seed)
+
+  fn start() {
+    session.start_over(@program, @seed else return)
+    on.close()
+  }
+
+  <dialog.Dialog aria-label="Choose a night" on.close={on.close()}>
+    <form on.submit={start()}>
+      <h2>"Choose a night"</h2>
+      <div class="programs">
+        for choice in Program.all {
+          <Choice program={choice} is_chosen={choice == @program} on.choose={@program = choice}/>
+        }
+      </div>
+      <div class="sky">
+        <label>"Sky number" <input inputmode="numeric" value={edit @seed}/></label>
+        <button type="button" on.click={@seed = Seed.of(1 + Random.below(last_seed))}>
+          <Icon name={icons.dices}/>"Roll"
+        </button>
+        <p class="note">"A number always brings the same weather, so a friend can try yours."</p>
+      </div>
+      if session.has_begun and not session.night.is_over() {
+        <p class="alert warning">"This will end the night that you're running."</p>
+      }
+      <footer>
+        <button type="button" on.click={on.close()}>"Cancel"</button>
+        <button class="primary" disabled={@seed is none}>"Go to this night"</button>
+      </footer>
+    </form>
+  </dialog.Dialog>
+}
+
+view Choice(program: Program, is_chosen: Bool, on.choose) {
+  <button
+    type="button"
+    class="plain program"
+    data-program={program.name}
+    aria-pressed={is_chosen}
+    on.click={on.choose()}
+  >
+    <strong>{program.title}</strong>
+    <span class="note">{programs.forecast(program)}</span>
+    if records.best(program) is some(best) {
+      <span class="best">"Best: {best}% of the console"</span>
+    }
+  </button>
+}
