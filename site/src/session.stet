@@ -43,6 +43,10 @@ pub var is_paused = false
 pub var speed = Speed.normal
 pub var waits_for_alarms = true
 
+// A night in which the autopilot decided anything sets no record.
+pub var is_automatic = false
+var was_flown = false
+
 // The night waits while a dialog covers it.
 pub type Dialog = night_picker
 
@@ -52,7 +56,10 @@ pub var dialog: Dialog? = none
 var waved_off: List<Alarm> = []
 
 pub live alarms = advice.alarms(@night)
-pub live is_held = @waits_for_alarms and @alarms.any(alarm => not @waved_off.has(alarm))
+
+pub live is_held =
+  @waits_for_alarms and not @is_automatic and @alarms.any(alarm => not @waved_off.has(alarm))
+
 live is_attended = @has_begun and not @is_paused and @dialog is none
 pub live is_running = @is_attended and not @is_held and @night.can_advance()
 
@@ -61,6 +68,7 @@ task keep_time {
 
   loop {
     await sleep(@speed.minute)
+    if @is_automatic { fly() }
     @night.advance(@sky)
 
     // An alarm that has ended is news again if it comes back.
@@ -69,8 +77,23 @@ task keep_time {
   }
 }
 
+// The autopilot lingers over a review, so that someone who's watching can follow it.
+task review_automatically {
+  run while @is_automatic and @is_attended and @night.stage is :reviewing(_)
+
+  await sleep(@speed.minute * 2)
+  take_advice()
+  await sleep(@speed.minute)
+  fly()
+}
+
+fn fly() {
+  @was_flown = true
+  Observer.console.act(edit @night)
+}
+
 task keep_records {
-  run while @night.is_over()
+  run while @night.is_over() and not @was_flown
 
   records.enter(@program, verdict.percent_of_console(@rows, @console_rows))
 }
@@ -78,6 +101,7 @@ task keep_records {
 pub fn start_over(program: Program, seed: Int) {
   (@program, @seed, @night) = (program, seed, Night())
   (@has_begun, @is_paused, @waved_off) = (false, false, [])
+  (@is_automatic, @was_flown) = (false, false)
 }
 
 // The one thing that moves the night along at each stage.
@@ -129,6 +153,12 @@ pub fn toggle_channel(channel: Channel) {
 pub fn wave_off() { @waved_off = @alarms }
 
 pub fn toggle_pause() { @is_paused = not @is_paused }
+
+pub fn toggle_autopilot() {
+  if @night.is_over() { return }
+  @is_automatic = not @is_automatic
+  if @is_automatic { (@has_begun, @is_paused) = (true, false) }
+}
 
 pub fn set_speed(chosen: Speed) { @speed = chosen }
 

@@ -64,6 +64,8 @@ view Orders() {
     if session.is_held {
       <button on.click={session.wave_off()}>"Keep going"</button>
     }
-    if session.night.is_over() { <button on.click={session.show(:night_picker)}>"Another night"</button> }
+    if session.night.is_over() {
+      <button on.click={session.show(:night_picker)}>"Another night"</button>
+    }
   </div>
 }

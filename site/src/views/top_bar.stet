@@ -54,5 +54,15 @@ view Pace() {
       />
       "Stop for alarms"
     </label>
+    <label data-tip="Watch the console take its own advice. The night won't set a record.">
+      <input
+        type="checkbox"
+        role="switch"
+        checked={session.is_automatic}
+        disabled={session.night.is_over()}
+        on.change={session.toggle_autopilot()}
+      />
+      "Autopilot"
+    </label>
   </div>
 }
