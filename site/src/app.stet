@@ -1,9 +1,12 @@
 // A radio telescope's console, on which a trainee runs a simulated night.
+import widgets/shortcuts
 import widgets/tooltips
+import ./commands
 import ./session
 import ./views/advisor { Advisor }
 import ./views/debrief { Results, Truth }
 import ./views/dish_map { DishMap }
+import ./views/help { Help }
 import ./views/night_picker { NightPicker }
 import ./views/pair_grid { PairGrid }
 import ./views/picture { TargetPanel }
@@ -15,7 +18,15 @@ import ./views/timeline { Timeline }
 import ./views/top_bar { TopBar }
 
 view Page() {
-  <div class="page dark">
+  var listener = shortcuts.Listener()
+
+  // A key that's held down would otherwise accept a scan the moment that it ended.
+  fn press(event: KeyEvent) {
+    if event.repeat { return }
+    if @listener.press(event, commands.all) is some(action) { commands.run(action) }
+  }
+
+  <div class="page dark" on.keydown={press(event)}>
     <TopBar/>
     <main>
       <div class="workspace">
@@ -39,6 +50,7 @@ view Page() {
       </div>
     </main>
     if session.dialog == :night_picker { <NightPicker on.close={session.show(none)}/> }
+    if session.dialog == :help { <Help on.close={session.show(none)}/> }
     <tooltips.Tooltips/>
   </div>
 }

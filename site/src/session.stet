@@ -48,7 +48,7 @@ pub var is_automatic = false
 var was_flown = false
 
 // The night waits while a dialog covers it.
-pub type Dialog = night_picker
+pub type Dialog = night_picker | help
 
 pub var dialog: Dialog? = none
 
@@ -152,7 +152,11 @@ pub fn toggle_channel(channel: Channel) {
 
 pub fn wave_off() { @waved_off = @alarms }
 
-pub fn toggle_pause() { @is_paused = not @is_paused }
+pub live can_pause = @has_begun and not @night.is_over()
+
+pub fn toggle_pause() {
+  if @can_pause { @is_paused = not @is_paused }
+}
 
 pub fn toggle_autopilot() {
   if @night.is_over() { return }

@@ -61,6 +61,7 @@ view Orders() {
     >
       {(session.order else session.Order.calibrate).label}
     </button>
+    if not session.has_begun { <button on.click={session.show(:help)}>"Explain"</button> }
     if session.is_held {
       <button on.click={session.wave_off()}>"Keep going"</button>
     }

@@ -25,6 +25,14 @@ pub view TopBar() {
       <Icon name={icons.moon_star}/>
       <span id="night-name">"{session.program.title}, sky {session.seed}"</span>
     </button>
+    <button
+      class="icon ghost"
+      aria-label="How it works"
+      data-tip="How it works"
+      on.click={session.show(:help)}
+    >
+      <Icon name={icons.circle_question_mark}/>
+    </button>
   </header>
 }
 
@@ -33,7 +41,7 @@ view Pace() {
     <button
       class="icon ghost"
       aria-label={if session.is_paused { "Resume" } else { "Pause" }}
-      disabled={not session.has_begun or session.night.is_over()}
+      disabled={not session.can_pause}
       on.click={session.toggle_pause()}
     >
       <Icon name={if session.is_paused { icons.play } else { icons.pause }}/>

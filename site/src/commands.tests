@@ -1,0 +1,49 @@
+import test_tabs { open_tab, wait }
+import ./driving { ignoring_alarms, on_target, pass, text }
+
+with test_tabs
+
+test "a night can be run from the keyboard" {
+  tab = open_tab("/")
+  tab.press("n")
+  pass(3)
+  tab.press("c")
+  tab.press("5")
+  expect text(tab, "main [aria-pressed=false]") == "C | 5"
+  tab.press("t")
+  expect text(tab, "main [aria-pressed=false]") == ""
+  tab.press("n")
+  wait(1m)
+  tab.press("k")
+  wait(1m)
+  expect text(tab, "#clock") == "22:34"
+}
+
+test "holding a key down doesn't accept a scan unseen" {
+  tab = on_target()
+  tab.key_down("n")
+  pass(5)
+  tab.key_repeat("n")
+  expect tab.is_visible("Accept the calibration")
+}
+
+test "the help stops the clock, and the keys do nothing behind it" {
+  tab = on_target()
+  tab.press("?")
+  tab.press("a")
+  wait(1m)
+  tab.click("Got it")
+  expect text(tab, "#clock, #pairs-in-use") == "22:05 | 28 of 28 pairs in use"
+  tab.press("p")
+  wait(1m)
+  expect text(tab, "#clock") == "22:05" and tab.is_visible("Resume")
+}
+
+test "at dawn the keys leave the results alone" {
+  set_time_limit(120s)
+  tab = ignoring_alarms()
+  pass(355)
+  for key in ["n", "a", "t"] { tab.press(key) }
+
+  expect text(tab, "#activity") == "Dawn" and text(tab, ".antenna.excluded") == ""
+}

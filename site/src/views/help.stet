@@ -1,0 +1,43 @@
+// The dialog that explains the job.
+import widgets/dialog
+import widgets/shortcuts
+import ../commands
+import ../rules/calibration { drift_limit, wobble_limit }
+import ../rules/night { scan_minutes, turn_minutes }
+
+pub view Help(on.close) {
+  <dialog.Dialog class="help" aria-label="How it works" on.close={on.close()}>
+    <h2 tabindex="-1" autofocus>"How it works"</h2>
+    <p>
+      "Eight dishes act as one telescope only while their signals are in step, and the air keeps"
+      " pulling them apart. You can measure the error only by looking away from your target, at a"
+      " known source. Bank as much usable data as you can by dawn."
+    </p>
+    <ol>
+      <li>
+        <strong>"Calibrate in time. "</strong>
+        "A pair's data counts only between two good calibrations of both its dishes, and only if it"
+        " drifted no more than {drift_limit}° between them. Each costs two turns of {turn_minutes}"
+        " minutes and a scan of {scan_minutes}."
+      </li>
+      <li>
+        <strong>"Exclude an unstable dish. "</strong>
+        "A calibration is good for a dish if none of its pairs in use wobbles more than"
+        " {wobble_limit}°, so one bad dish spoils it for all. The clock stops after each scan, for"
+        " you to mend it."
+      </li>
+      <li>
+        <strong>"Drop a noisy channel. "</strong>
+        "Interference in one channel drowns them all, on the target and in a scan."
+      </li>
+      <li>
+        <strong>"Bring them back. "</strong>
+        "A dish is in a quarter of the pairs, and a channel is an eighth of the band."
+      </li>
+    </ol>
+    <h3>"Keys"</h3>
+    <shortcuts.Sheet commands={commands.general}/>
+    <p class="note">"A to H switch the dishes, and 1 to 8 the channels."</p>
+    <footer><button class="primary" on.click={on.close()}>"Got it"</button></footer>
+  </dialog.Dialog>
+}
