@@ -7,6 +7,7 @@ import ./views/advisor { Advisor }
 import ./views/debrief { Results, Truth }
 import ./views/dish_map { DishMap }
 import ./views/help { Help }
+import ./views/logbook { Logbook }
 import ./views/night_picker { NightPicker }
 import ./views/pair_grid { PairGrid }
 import ./views/picture { TargetPanel }
@@ -14,7 +15,6 @@ import ./views/scene { Scene }
 import ./views/waterfall { Waterfall }
 import ./views/scope { Scope }
 import ./views/tally { Tally }
-import ./views/timeline { Timeline }
 import ./views/top_bar { TopBar }
 
 view Page() {
@@ -40,7 +40,7 @@ view Page() {
             <Waterfall/>
           }
         </div>
-        <section class="panel" aria-label="The night so far"><Timeline/></section>
+        <Logbook/>
       </div>
       <div class="sidebar">
         <Advisor/>

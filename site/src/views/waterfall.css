@@ -1,6 +1,5 @@
 .waterfall { position: relative; flex: 1; min-height: 150px; overflow: hidden; border-radius: 6px; background: var(--well); }
 svg { position: absolute; width: 100%; height: 100%; shape-rendering: crispEdges; }
-.waterfall .note { position: absolute; top: 4px; left: 8px; }
 
 rect { fill: var(--waiting); }
 rect.noisy { fill: var(--swamped); }

@@ -1,0 +1,131 @@
+// The record of the night so far, as a timeline and as two tables.
+import fields
+import extra/data_table { column }
+import widgets/tabs
+import ../rules/array { Dish, Pair, channel_count, channel_name, channels, pairs }
+import ../rules/calibration { Calibration }
+import ../rules/ledger { Fate }
+import ../rules/programs { clock_time }
+import ../session
+import ../wording
+import ./timeline { Timeline }
+
+table Sheet    | title: Str {
+  timeline     | "Timeline"
+  calibrations | "Calibrations"
+  pairs        | "By pair"
+}
+
+pub view Logbook() {
+  var sheet = Sheet.timeline
+
+  <section class="panel" aria-label="The night so far">
+    <tabs.Tabs
+      id="logbook"
+      aria-label="Logbook"
+      items={Sheet.all}
+      selected={@sheet}
+      on.select={@sheet = value}
+    >
+      view label(sheet) { {sheet.title} }
+    </tabs.Tabs>
+    <tabs.Panel id="logbook">
+      match @sheet {
+        :timeline => <Timeline/>
+        :calibrations => <CalibrationTable/>
+        :pairs => <PairTable/>
+      }
+    </tabs.Panel>
+  </section>
+}
+
+data CalibrationLine { end: Int, good_dishes: Int, left_out: Text, banked: Int }
+CalibrationLine is fields.Fields
+
+// A calibration banks the data between itself and the one before.
+fn calibration_lines(calibrations: [Calibration]) -> List<CalibrationLine> {
+  var lines = List<CalibrationLine>(), since = 0
+  for made in calibrations {
+    lines.push(CalibrationLine {
+      end: made.end,
+      good_dishes: made.good_dishes().size,
+      left_out: left_out(made),
+      banked: ledger.samples(session.rows[since..made.start], :usable),
+    })
+
+    since = made.end
+  }
+
+  lines
+}
+
+fn left_out(made: Calibration) -> Text {
+  dishes = Dish.all.filter(dish => not made.selection.has_dish(dish))
+  dropped = channels.filter(channel => not made.selection.has_channel(channel))
+  names = dishes.map(dish => "dish {dish.letter}")
+    + dropped.map(channel => "channel {channel_name(channel)}")
+  if names.is_empty() { "nothing" } else { names.join(", ") }
+}
+
+view CalibrationTable() {
+  live columns = [
+    column("end", "Time"), column("good_dishes", "Good dishes"),
+    column("banked", "Minutes banked"), column("left_out", "Left out"),
+  ]
+  live lines = calibration_lines(session.night.calibrations)
+  live table =
+    data_table.table(@lines, line => "{line.end}", @columns, default_sort: "-end", is_paged: false)
+
+  <data_table.Table
+    table={@table}
+    label="Calibrations"
+    empty="No calibration has been accepted yet."
+    cards={false}
+    class="sheet"
+  >
+    view cell(line, field) {
+      match field {
+        "end" => "{clock_time(line.end)}"
+        "banked" => "{wording.minutes(line.banked)}"
+        else => "{@table.cell_text(line, field)}"
+      }
+    }
+  </data_table.Table>
+}
+
+// Here a minute is that of one pair, with all of its channels.
+data PairLine {
+  name: Text,
+  meters: Int,
+  usable: F64,
+  drifted: F64,
+  uncalibrated: F64,
+  excluded: F64,
+}
+
+PairLine is fields.Fields
+
+fn minutes_of(pair: Pair, fate: Fate) -> F64 {
+  (F64(ledger.samples_of_pair(session.rows, pair, fate)) / F64(channel_count)).round_to(1)
+}
+
+view PairTable() {
+  live columns = [
+    column("name", "Pair"), column("meters", "Meters apart"), column("usable", "Minutes usable"),
+    column("drifted", "Drifted"), column("uncalibrated", "Uncalibrated"),
+    column("excluded", "Dish out"),
+  ]
+  live lines = pairs.map(pair => PairLine {
+    name: pair.name(),
+    meters: pair.meters().round().to_int_clamped(),
+    usable: minutes_of(pair, :usable),
+    drifted: minutes_of(pair, :drifted),
+    uncalibrated: minutes_of(pair, :uncalibrated),
+    excluded: minutes_of(pair, :excluded),
+  })
+
+  live table =
+    data_table.table(@lines, line => line.name, @columns, default_sort: "name", is_paged: false)
+
+  <data_table.Table table={@table} label="By pair" cards={false} class="sheet"/>
+}

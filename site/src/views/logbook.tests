@@ -1,0 +1,39 @@
+import test_tabs { BrowserTab, css, open_tab, role }
+import ../driving { at_bad_review, pass, text }
+
+with test_tabs
+
+fn line_of(tab: BrowserTab, heading: Str) -> List<Text> {
+  cells = tab.texts(css("tbody :is(td, th)"))
+  start = cells.find(heading) else panic("no such line")
+  cells[start..start + tab.count(css("thead th"))].list()
+}
+
+test "each calibration is listed with what it banked, newest first" {
+  tab = at_bad_review()
+  tab.click("Dish H")
+  tab.click("Channel 2")
+  tab.click("Accept the calibration")
+  tab.click(role(:tab, "Calibrations"))
+  expect tab.texts(css("tbody :is(td, th)"))[..4] == ["23:15", "7", "7.5", "dish H, channel 2"]
+
+  // Of 48 minutes on the target, the satellite swamped 19.
+  expect line_of(tab, "22:58") == ["22:58", "8", "29.0", "nothing"]
+  expect line_of(tab, "22:03") == ["22:03", "8", "0.0", "nothing"]
+}
+
+test "each pair is listed with its own minutes" {
+  tab = at_bad_review()
+  tab.click("Dish H")
+  tab.click("Accept the calibration")
+  pass(6)
+  tab.click(role(:tab, "By pair"))
+  expect line_of(tab, "A–B") == ["A–B", "199", "39", "0", "0", "0"]
+  expect line_of(tab, "A–H") == ["A–H", "561", "29", "0", "10", "4"]
+}
+
+test "before any calibration, its table says so" {
+  tab = open_tab("/")
+  tab.click(role(:tab, "Calibrations"))
+  expect tab.is_visible("No calibration has been accepted yet.")
+}
