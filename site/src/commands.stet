@@ -28,8 +28,7 @@ pub const all: List<Command<Action>> = general
 
 pub fn run(action: Action) {
   match action {
-    // One press too many mustn't throw the night's results away.
-    :order => if not session.night.is_over() { session.give_order() }
+    :order => session.give_order()
     :take_advice => session.take_advice()
     :keep_going => session.wave_off()
     :pause => session.toggle_pause()

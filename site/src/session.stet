@@ -110,13 +110,10 @@ pub table Order | label: Str {
   calibrate     | "Calibrate now"
   accept        | "Accept the calibration"
   accept_bad    | "Accept it anyway"
-  repeat        | "Run this night again"
 }
 
 pub live order: Order? = if not @has_begun {
   :begin
-} else if @night.is_over() {
-  :repeat
 } else if @night.draft() is some(draft) {
   if draft.is_good_for_all() { :accept } else { :accept_bad }
 } else if @night.can_calibrate() {
@@ -130,7 +127,6 @@ pub fn give_order() {
     :begin => @has_begun = true
     :calibrate => @night.calibrate()
     :accept | :accept_bad => @night.accept()
-    :repeat => start_over(@program, @seed)
   }
 
   @is_paused = false

@@ -19,4 +19,4 @@ ul { margin: 0; padding: 0; list-style: none; }
 
 .orders { display: flex; gap: 8px; }
 .orders button { min-height: 2.6rem; }
-#order { flex: 1; font-size: 1rem; font-weight: 650; }
+.lead { flex: 1; font-size: 1rem; font-weight: 650; }

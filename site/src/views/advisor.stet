@@ -24,7 +24,7 @@ pub view Advisor() {
         </div>
       }
     </div>
-    <Orders/>
+    if @is_over { <Encore/> } else { <Orders/> }
   </section>
 }
 
@@ -55,6 +55,7 @@ view Orders() {
   <div class="orders">
     <button
       id="order"
+      class="lead"
       class.primary={session.order != :accept_bad}
       disabled={session.order is none}
       on.click={session.give_order()}
@@ -65,8 +66,16 @@ view Orders() {
     if session.is_held {
       <button on.click={session.wave_off()}>"Keep going"</button>
     }
-    if session.night.is_over() {
-      <button on.click={session.show(:night_picker)}>"Another night"</button>
-    }
+  </div>
+}
+
+// The first button takes the place of the one that ended the night, so it's the one that can be
+// pressed by accident without throwing the results away.
+view Encore() {
+  <div class="orders">
+    <button class="lead primary" on.click={session.show(:night_picker)}>"Another night"</button>
+    <button on.click={session.start_over(session.program, session.seed)}>
+      "Run this night again"
+    </button>
   </div>
 }

@@ -41,3 +41,14 @@ test "running the night again starts from a clean slate" {
     == "22:00 | 28 of 28 pairs in use | No scan yet"
   expect tab.texts(css(".sidebar dd")).all(figure => figure == "0.0")
 }
+
+test "a double click on the last calibration doesn't throw the results away" {
+  set_time_limit(120s)
+  tab = ignoring_alarms()
+  pass(350)
+  scan(tab)
+  tab.click("Accept the calibration")
+  tab.click(css(".orders .lead"))
+  tab.click("Cancel")
+  expect text(tab, "#activity") == "Dawn"
+}
