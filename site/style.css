@@ -32,8 +32,8 @@ h1, h2, h3, p { margin: 0; }
 
 .page { display: grid; gap: 12px; max-width: 1560px; margin: 0 auto; padding: 12px 16px 16px; background: none; }
 
-main { display: grid; grid-template-columns: minmax(0, 1fr) 350px; gap: 12px; align-items: start; }
-.workspace, .sidebar { display: grid; grid-template-columns: minmax(0, 1fr); gap: 12px; }
+main { display: grid; grid-template-columns: minmax(0, 1fr) 350px; gap: 12px; }
+.workspace, .sidebar { display: flex; flex-direction: column; gap: 12px; min-width: 0; }
 .instruments { display: grid; grid-template-columns: repeat(3, minmax(0, 1fr)); gap: 12px; }
 
 .panel {
@@ -46,7 +46,7 @@ main { display: grid; grid-template-columns: minmax(0, 1fr) 350px; gap: 12px; al
   border-radius: 12px;
   background: var(--panel);
 }
-.panel > header { display: flex; flex-wrap: wrap; justify-content: space-between; align-items: baseline; gap: 0 12px; }
+.panel > header { display: flex; flex-wrap: wrap; justify-content: space-between; align-items: center; gap: 0 12px; min-height: 1.3rem; }
 .panel header h2 { font-size: 0.8rem; letter-spacing: 0.08em; text-transform: uppercase; }
 .note { font-size: 0.85rem; color: var(--quiet); }
 
@@ -59,3 +59,15 @@ main { display: grid; grid-template-columns: minmax(0, 1fr) 350px; gap: 12px; al
 [data-fate="swamped"] { --fate: var(--swamped); }
 [data-fate="uncalibrated"] { --fate: var(--uncalibrated); }
 [data-fate="drifted"] { --fate: var(--drifted); }
+
+/* On a smaller screen the panels share one grid, and the console's advice stays in view. */
+@media (max-width: 1150px) {
+  main { grid-template-columns: repeat(auto-fit, minmax(min(300px, 100%), 1fr)); }
+  .workspace, .sidebar, .instruments { display: contents; }
+  .scene { order: -2; }
+  .console { order: -1; }
+  .logbook { order: 1; }
+  .scene, .console, .logbook { grid-column: 1 / -1; }
+}
+@media (max-width: 1150px) and (min-height: 600px) { .console { position: sticky; top: 6px; z-index: 1; } }
+@media (max-width: 500px) { .page { padding: 10px; } }

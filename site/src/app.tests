@@ -1,4 +1,4 @@
-import test_tabs { open_tab, wait }
+import test_tabs { css, open_tab, wait }
 import ./driving { at_bad_review, at_first_review, ignoring_alarms, on_target, pass, scan, text }
 
 with test_tabs
@@ -85,4 +85,13 @@ test "the last call stops the clock even for someone who has waved the rest off"
   pass(1)
   expect text(tab, "#headline") == "No time for another calibration"
   expect tab.is_disabled("Calibrate now")
+}
+
+test "the page fits a phone, a tablet and a small laptop" {
+  set_time_limit(120s)
+  tab = at_bad_review()
+  for width in [360, 800, 1200] {
+    tab.resize(width, 800)
+    expect not tab.overflows_horizontally(css("html"))
+  }
 }

@@ -15,8 +15,15 @@ p { color: var(--quiet); }
 strong { color: var(--foreground); }
 
 .suggestions { display: grid; justify-items: start; gap: 8px; }
+.console[data-tone="urgent"] .suggestions button { background: var(--tone); color: var(--night); font-weight: 650; }
 ul { margin: 0; padding: 0; list-style: none; }
 
 .orders { display: flex; gap: 8px; }
 .orders button { min-height: 2.6rem; }
 .lead { flex: 1; font-size: 1rem; font-weight: 650; }
+
+@media (min-width: 640px) and (max-width: 1150px) {
+  .console { flex-direction: row; align-items: start; gap: 20px; }
+  .message { flex: 1; min-height: 5.5rem; }
+  .orders { flex: 0 0 21rem; }
+}

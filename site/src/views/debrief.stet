@@ -10,7 +10,7 @@ import ./picture { Picture }
 
 pub view Results() {
   <Print title="Your picture" night={session.night} note="It's {session.program.target}."/>
-  <Print title="The console's picture" night={session.console_night} note="From the same night."/>
+  <Print title="The console's picture" night={session.console_night}/>
   <section class="panel" aria-label="Usable minutes">
     <header>
       <h2>"Usable minutes"</h2>
@@ -29,7 +29,7 @@ pub view Results() {
   </section>
 }
 
-view Print(title: Str, night: Night, note: Str) {
+view Print(title: Str, night: Night, note: Str = "") {
   <section class="panel" aria-label={title}>
     <header><h2>{title}</h2><p class="note">{note}</p></header>
     <Picture night={night} label={title}/>

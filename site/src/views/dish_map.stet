@@ -38,7 +38,7 @@ pub view DishMap() {
         <DishSwitch dish={dish} is_accused={@accused.has(dish)}/>
       }
     </div>
-    <p class="note">"Press a dish to exclude it, or to bring it back."</p>
+    <p class="note">"Press a dish to exclude or restore it."</p>
   </section>
 }
 

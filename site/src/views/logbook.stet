@@ -19,7 +19,7 @@ table Sheet    | title: Str {
 pub view Logbook() {
   var sheet = Sheet.timeline
 
-  <section class="panel" aria-label="The night so far">
+  <section class="panel logbook" aria-label="The night so far">
     <tabs.Tabs
       id="logbook"
       aria-label="Logbook"
@@ -69,8 +69,10 @@ fn left_out(made: Calibration) -> Text {
 
 view CalibrationTable() {
   live columns = [
-    column("end", "Time"), column("good_dishes", "Good dishes"),
-    column("banked", "Minutes banked"), column("left_out", "Left out"),
+    column("end", "Time"),
+    column("good_dishes", "Good dishes"),
+    column("banked", "Minutes banked"),
+    column("left_out", "Left out", cell_class: "wrap"),
   ]
   live lines = calibration_lines(session.night.calibrations)
   live table =
@@ -106,7 +108,7 @@ data PairLine {
 PairLine is fields.Fields
 
 fn minutes_of(pair: Pair, fate: Fate) -> F64 {
-  (F64(ledger.samples_of_pair(session.rows, pair, fate)) / F64(channel_count)).round_to(1)
+  F64(ledger.samples_of_pair(session.rows, pair, fate)) / F64(channel_count)
 }
 
 view PairTable() {
@@ -127,5 +129,15 @@ view PairTable() {
   live table =
     data_table.table(@lines, line => line.name, @columns, default_sort: "name", is_paged: false)
 
-  <data_table.Table table={@table} label="By pair" cards={false} class="sheet"/>
+  <data_table.Table table={@table} label="By pair" cards={false} class="sheet">
+    view cell(line, field) {
+      match field {
+        "usable" => "{line.usable.to_fixed(1)}"
+        "drifted" => "{line.drifted.to_fixed(1)}"
+        "uncalibrated" => "{line.uncalibrated.to_fixed(1)}"
+        "excluded" => "{line.excluded.to_fixed(1)}"
+        else => "{@table.cell_text(line, field)}"
+      }
+    }
+  </data_table.Table>
 }

@@ -28,8 +28,8 @@ test "each pair is listed with its own minutes" {
   tab.click("Accept the calibration")
   pass(6)
   tab.click(role(:tab, "By pair"))
-  expect line_of(tab, "A–B") == ["A–B", "199", "39", "0", "0", "0"]
-  expect line_of(tab, "A–H") == ["A–H", "561", "29", "0", "10", "4"]
+  expect line_of(tab, "A–B") == ["A–B", "199", "39.0", "0.0", "0.0", "0.0"]
+  expect line_of(tab, "A–H") == ["A–H", "561", "29.0", "0.0", "10.0", "4.0"]
 }
 
 test "before any calibration, its table says so" {

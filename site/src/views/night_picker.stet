@@ -31,7 +31,9 @@ pub view NightPicker(on.close) {
         <button type="button" on.click={@seed = Seed.of(1 + Random.below(last_seed))}>
           <Icon name={icons.dices}/>"Roll"
         </button>
-        <p class="note">"A number always brings the same weather, so a friend can try yours."</p>
+        <p class="note">
+          "From 1 to {last_seed}. A number always brings the same weather, so a friend can try yours."
+        </p>
       </div>
       if session.has_begun and not session.night.is_over() {
         <p class="alert warning">"This will end the night that you're running."</p>

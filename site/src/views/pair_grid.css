@@ -2,7 +2,7 @@
 .grid > * { display: grid; place-items: center; border-radius: 4px; }
 
 .cell {
-  background: color-mix(in oklab, var(--ink) calc(8% + var(--fill) * 0.42), var(--well));
+  background: color-mix(in oklab, var(--ink) calc(15% + var(--fill) * 0.35), var(--well));
   font: 0.8rem var(--figures);
   transition: background-color 0.25s;
 }

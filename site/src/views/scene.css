@@ -26,7 +26,7 @@ text { font-size: 12px; font-weight: 600; }
 .feed { fill: currentColor; }
 .antenna text { fill: var(--quiet); }
 .excluded { opacity: 0.28; }
-.excluded .beam { display: none; }
+.excluded .beam, .parked .beam { display: none; }
 
 @media (max-width: 700px) { text { font-size: 24px; } }
 @media (prefers-reduced-motion: reduce) {

@@ -48,12 +48,14 @@ fn tilt(stage: Stage) -> Int {
 
 pub view Scene() {
   live stage = session.night.stage
+  live is_parked = session.night.is_over()
   live is_scanning = @stage is :scanning(_) | :reviewing(_)
 
   <svg
     class="scene"
     class.observing={@stage == :observing}
     class.scanning={@is_scanning}
+    class.parked={@is_parked}
     class.stopped={not session.is_running}
     style.transition-duration="{session.speed.minute.ms()}ms"
     viewBox="0 0 {width} {height}"
@@ -68,7 +70,11 @@ pub view Scene() {
     />
     <path class="plain" d="M0 182Q250 170 500 176T1000 178V210H0Z"/>
     for index, dish in Dish.all key dish {
-      <Antenna dish={dish} x={95.0 + 116.0 * F64(index)} degrees={tilt(@stage)}/>
+      <Antenna
+        dish={dish}
+        x={95.0 + 116.0 * F64(index)}
+        degrees={if @is_parked { 0 } else { tilt(@stage) }}
+      />
     }
     <Sources/>
   </svg>

@@ -3,7 +3,7 @@
 strong { font-family: var(--figures); color: var(--foreground); }
 .over strong { color: var(--drifted); }
 
-svg { display: block; width: 100%; height: 50px; border-radius: 6px; background: var(--well); }
+svg { display: block; flex: 1 0 50px; width: 100%; min-height: 0; border-radius: 6px; background: var(--well); }
 path { fill: none; stroke-width: 1.3; vector-effect: non-scaling-stroke; transition: transform 0.5s; }
 
 .meter { position: relative; height: 6px; margin: 2px 0 12px; border-radius: 3px; background: var(--well); }

@@ -17,3 +17,5 @@ svg { display: block; width: 100%; background: var(--well); shape-rendering: cri
 .cursors span { position: absolute; inset-block: 0; }
 .now { border-left: 1px solid white; }
 .due { border-left: 2px dashed var(--calibrating); }
+
+@media (max-width: 500px) { .hours span:nth-child(even) { display: none; } }

@@ -1,4 +1,4 @@
-header { display: flex; flex-wrap: wrap; align-items: center; gap: 8px 24px; }
+header { display: flex; flex-wrap: wrap; align-items: center; gap: 8px 16px; }
 h1 { display: flex; align-items: center; gap: 10px; font-size: 1.1rem; }
 h1 :global(svg) { color: var(--usable); font-size: 1.3rem; }
 
@@ -6,3 +6,12 @@ h1 :global(svg) { color: var(--usable); font-size: 1.3rem; }
 time { font: 600 1.5rem var(--figures); color: var(--foreground); }
 
 .controls { display: flex; flex-wrap: wrap; align-items: center; gap: 8px 14px; }
+
+@media (max-width: 700px) {
+  header { gap: 6px; }
+  h1 { flex: 1; font-size: 1rem; }
+  .clock, .controls { flex-basis: 100%; order: 1; min-width: 0; }
+  .controls { justify-content: space-between; gap: 4px; }
+  .controls label { gap: 5px; font-size: 12px; }
+  #night-name { display: none; }
+}

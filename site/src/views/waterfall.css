@@ -1,5 +1,7 @@
-.waterfall { position: relative; flex: 1; min-height: 150px; overflow: hidden; border-radius: 6px; background: var(--well); }
+.waterfall { position: relative; display: grid; place-items: center; flex: 1; min-height: 150px; overflow: hidden; border-radius: 6px; background: var(--well); }
 svg { position: absolute; width: 100%; height: 100%; shape-rendering: crispEdges; }
+
+.waterfall .note { padding: 0 2rem; text-align: center; }
 
 rect { fill: var(--waiting); }
 rect.noisy { fill: var(--swamped); }

@@ -13,7 +13,7 @@ pub view Waterfall() {
 
   <section class="panel" aria-label="Channels">
     <header>
-      <h2>"Channels, last {minutes_shown} min"</h2>
+      <h2>"Channels"</h2>
       <p class="note" id="channels-in-use">
         "{session.night.selection.channels().size} of {channel_count} in use"
       </p>
@@ -29,13 +29,16 @@ pub view Waterfall() {
           if session.night.minutes.get(at) is some(minute) { <Sweep minute={minute} at={at}/> }
         }
       </svg>
+      if @now == 0 {
+        <p class="note">"The last {minutes_shown} minutes of each channel will show here."</p>
+      }
     </div>
     <div class="switches">
       for channel in channels {
         <ChannelSwitch channel={channel} is_accused={@accused.has(channel)}/>
       }
     </div>
-    <p class="note">"Violet is interference. Press a channel to drop it."</p>
+    <p class="note">"Violet is noise. Press a channel to drop it."</p>
   </section>
 }
 
