@@ -31,7 +31,8 @@ pub type Sky {
 }
 
 pub fn Sky.new(program: Program, seed: Int) -> Sky {
-  var rng = random.new(seed)
+  // Otherwise, someone who had seen a seed in one program would know its faults in the next.
+  var rng = random.new(seed + 1_000_000 * Int(program))
   faults = draw_faults(edit rng, program.faults)
   bursts = draw_bursts(edit rng, program.bursts)
   Sky.scripted(draw_turbulence(edit rng, program), faults, bursts, seed)

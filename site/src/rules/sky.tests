@@ -3,6 +3,10 @@ test "a seed gives the same night every time, and another seed doesn't" (program
   expect Sky(program, 7).scan(30, 33) != Sky(program, 8).scan(30, 33)
 }
 
+test "one seed brings different faults in different programs" {
+  expect Sky(:first_light, 25).faults != Sky(:cold_front, 25).faults
+}
+
 test "a channel is noisy only while a transmitter is on it" {
   sky = Sky(each(Program.all), each(1..6))
   for minute in 0..night_minutes {
