@@ -93,6 +93,18 @@ pub proof fn a_good_calibration_is_clean(calibration: Calibration, pair: Pair, c
   prove channels.has(channel)
 }
 
+// A calibration in which nothing is wrong isn't refused.
+pub proof fn a_steady_calibration_is_good(calibration: Calibration, pair: Pair, kept: Channel) {
+  require calibration.selection.has_pair(pair) and calibration.selection.has_channel(kept)
+  require pairs.all(
+    other => not calibration.selection.has_pair(other) or calibration.is_steady(other)
+  )
+  claim calibration.is_good_for(pair.first) and calibration.is_good_for(pair.second)
+
+  array.every_pair_is_listed_once(pair)
+  prove channels.has(kept)
+}
+
 // Excluding a dish never costs a pair that doesn't contain it its good calibration.
 pub proof fn excluding_spares_other_pairs(
   with_dish: Calibration,

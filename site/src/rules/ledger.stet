@@ -59,6 +59,17 @@ pub fn rows_of(night: Night) -> List<Row> {
     }
   }
 
+  // On the target, a pair is written off as excluded just when one of its own dishes was out.
+  claim every at in 0..result.size {
+    minute = night.minutes[at]
+    every pair: Pair {
+      (result[at].fate(pair) == :excluded)
+        == (minute.activity == :on_target
+          and not (minute.selection.has_dish(pair.first)
+            and minute.selection.has_dish(pair.second)))
+    }
+  }
+
   // Judging a calibration is the slow part, so each is judged once and not once for every minute.
   judged = night.calibrations.map(made => Judged { made, good: made.good_dishes() })
   List.filled_by(night.minutes.size, at => row_at(night, at, judged))

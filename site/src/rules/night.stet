@@ -100,7 +100,9 @@ pub fn Night.can_calibrate(self) -> Bool { @stage == :observing and @now() <= la
 pub fn Night.advance(edit self, sky: Sky) {
   claim if not (old self).can_advance() { identical(self, old self) }
   claim if (old self).can_advance() {
-    @minutes.size == old @minutes.size + 1 and @minutes[..old @minutes.size] == old @minutes
+    @minutes.size == old @minutes.size + 1
+      and @minutes[..old @minutes.size] == old @minutes
+      and @minutes[old @minutes.size].selection == old @selection
   }
 
   // A minute is on the target just when the dishes point there at both its start and its end.
@@ -148,6 +150,13 @@ pub fn Night.draft(self) -> Calibration? {
 
 // Ends the review, if there is one, and turns back to the target.
 pub fn Night.accept(edit self) {
+  claim @calibrations
+    == if (old self).draft() is some(draft) {
+      old @calibrations + [draft]
+    } else {
+      old @calibrations
+    }
+
   made = @draft() else return
   @calibrations.push(made)
   @stage = :returning(0)
