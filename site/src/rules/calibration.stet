@@ -100,9 +100,6 @@ pub proof fn a_steady_calibration_is_good(calibration: Calibration, pair: Pair, 
     other => not calibration.selection.has_pair(other) or calibration.is_steady(other)
   )
   claim calibration.is_good_for(pair.first) and calibration.is_good_for(pair.second)
-
-  array.every_pair_is_listed_once(pair)
-  prove channels.has(kept)
 }
 
 // Excluding a dish never costs a pair that doesn't contain it its good calibration.
