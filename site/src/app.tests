@@ -95,3 +95,15 @@ test "the page fits a phone, a tablet and a small laptop" {
     expect not tab.overflows_horizontally(css("html"))
   }
 }
+
+test "an alarm that was waved off stops the clock again the next time" {
+  tab = on_target()
+  wait(1m)
+  tab.click("Keep going")
+  wait(1m)
+  tab.click("Take the advice")
+  scan(tab)
+  tab.click("Accept the calibration")
+  wait(5m)
+  expect text(tab, "#headline") == "Time to calibrate" and tab.is_visible("Keep going")
+}

@@ -1,4 +1,4 @@
-import test_tabs { css, open_tab }
+import test_tabs { css, open_tab, role }
 import ../driving { follow_advice_until_dawn, ignoring_alarms, pass, scan, text }
 
 with test_tabs
@@ -51,4 +51,27 @@ test "a double click on the last calibration doesn't throw the results away" {
   tab.click(css(".orders .lead"))
   tab.click("Cancel")
   expect text(tab, "#activity") == "Dawn"
+}
+
+test "a trainee who calibrates only at dusk and dawn ties with that habit" {
+  set_time_limit(120s)
+  tab = ignoring_alarms()
+  pass(350)
+  scan(tab)
+  tab.click("Accept the calibration")
+  [own, _, clockwork, dusk_and_dawn] = tab.texts(css(".ranking dd")) else panic("no ranking")
+  expect own == dusk_and_dawn
+
+  // The clockwork makes sixteen visits of 15 minutes. The satellite spoils the scan at 22:44, and
+  // dish H those at 23:28, 23:50 and 00:12. Each spoils the visits on both sides, which leaves ten.
+  expect clockwork == "150.0"
+}
+
+test "with nothing banked, the trainee's picture is blank and the console's isn't" {
+  set_time_limit(120s)
+  tab = ignoring_alarms()
+  pass(355)
+  (own, console) = (role(:img, "Your picture"), role(:img, "The console's picture"))
+  middle = tab.bounding_box(own).width / 2.0
+  expect tab.color_at(own, middle, middle).r < 10 and tab.color_at(console, middle, middle).r > 200
 }

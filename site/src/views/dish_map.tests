@@ -31,3 +31,16 @@ test "the unstable dish stands out, and excluding another one doesn't help" {
   expect text(tab, "#headline") == "Good calibration for 6 dishes"
   expect text(tab, ".suggestions li") == "Bring back dish A: it's steady enough."
 }
+
+fn end_of(tab: BrowserTab, pair: Str, name: Str) -> F64 {
+  (tab.attribute(css("line[data-pair='{pair}']"), name) else "").to_float() else panic("no line")
+}
+
+test "each line is as long as its pair, to the map's scale" {
+  tab = on_target()
+  for pair in array.pairs {
+    across = end_of(tab, pair.name(), "x2") - end_of(tab, pair.name(), "x1")
+    down = end_of(tab, pair.name(), "y2") - end_of(tab, pair.name(), "y1")
+    expect (9.3 * across.hypot(down) - pair.meters()).abs() < 0.1
+  }
+}

@@ -1,5 +1,5 @@
 import test_tabs { css }
-import ../driving { at_bad_review, at_first_review, text }
+import ../driving { at_bad_review, at_first_review, ignoring_alarms, pass, scan, text }
 import ../rules/array { pairs }
 import ../rules/sky { Sky }
 
@@ -29,4 +29,13 @@ test "an excluded dish's pairs are struck out in both halves" {
   tab = at_bad_review()
   tab.click("Dish H")
   expect tab.count(css(".removed")) == 14 and tab.count(css(".removed[data-pair$=H]")) == 14
+}
+
+test "just the pairs that drifted past 60° are marked" {
+  tab = ignoring_alarms()
+  pass(90)
+  scan(tab)
+  drifts = tab.texts(css(".drift")).filter_map(cell => cell.to_int())
+  expect drifts.any(drift => 25 < drift <= 60) and drifts.any(drift => drift > 60)
+  expect tab.texts(css(".drift.over")) == drifts.filter(drift => drift > 60).map(drift => "{drift}")
 }

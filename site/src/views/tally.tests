@@ -53,3 +53,13 @@ test "a review says what accepting would bank, as the selection changes" {
   tab.click("Accept the calibration")
   expect text(tab, "[data-fate=uncalibrated] dd") == "2.5"
 }
+
+test "the bar gives each fate its share of the whole night" {
+  tab = on_target()
+  pass(9)
+  width = tab.bounding_box(css(".bar")).width
+  for (fate, minutes) in [("waiting", 9.0), ("turning", 2.0), ("calibrating", 3.0)] {
+    expect tab.bounding_box(css(".bar [data-fate={fate}]")).width
+      .is_near(width * minutes / 360.0, 0.05)
+  }
+}
