@@ -12,10 +12,10 @@ import ./views/night_picker { NightPicker }
 import ./views/pair_grid { PairGrid }
 import ./views/picture { TargetPanel }
 import ./views/scene { Scene }
-import ./views/waterfall { Waterfall }
 import ./views/scope { Scope }
 import ./views/tally { Tally }
 import ./views/top_bar { TopBar }
+import ./views/waterfall { Waterfall }
 
 view Page() {
   var listener = shortcuts.Listener()

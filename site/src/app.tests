@@ -49,6 +49,7 @@ test "the clock stops when a calibration is due, and again for interference" {
   wait(1m)
   expect text(tab, "#clock") == due
   tab.click("Keep going")
+  expect tab.is_disabled("Keep going")
   wait(1m)
   expect text(tab, "#clock, .suggestions li") == "22:34 | Drop channel 3: it's noisy."
   tab.click("Take the advice")
@@ -105,5 +106,5 @@ test "an alarm that was waved off stops the clock again the next time" {
   scan(tab)
   tab.click("Accept the calibration")
   wait(5m)
-  expect text(tab, "#headline") == "Time to calibrate" and tab.is_visible("Keep going")
+  expect text(tab, "#headline") == "Time to calibrate" and tab.is_enabled("Keep going")
 }

@@ -62,9 +62,11 @@ view Orders() {
     >
       {(session.order else session.Order.calibrate).label}
     </button>
-    if not session.has_begun { <button on.click={session.show(:help)}>"Explain"</button> }
-    if session.is_held {
-      <button on.click={session.wave_off()}>"Keep going"</button>
+    if session.has_begun {
+      // It stays when there's no alarm, or its neighbor would slide under a double click.
+      <button disabled={not session.is_held} on.click={session.wave_off()}>"Keep going"</button>
+    } else {
+      <button on.click={session.show(:help)}>"Explain"</button>
     }
   </div>
 }
