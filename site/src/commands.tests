@@ -19,6 +19,16 @@ test "a night can be run from the keyboard" {
   expect text(tab, "#clock") == "22:34"
 }
 
+test "every dish and channel has a button and a key, which switch it alone" {
+  tab = on_target()
+  for name in "A B C D E F G H 1 2 3 4 5 6 7 8".words() {
+    tab.click(if name[0].is_digit() { "Channel {name}" } else { "Dish {name}" })
+    expect text(tab, "main [aria-pressed=false]") == name
+    tab.press(name.lower_ascii())
+    expect text(tab, "main [aria-pressed=false]") == ""
+  }
+}
+
 test "holding a key down doesn't accept a scan unseen" {
   tab = on_target()
   tab.key_down("n")

@@ -134,16 +134,17 @@ pub fn give_order() {
 
 pub fn take_advice() { @night.select(diagnosis.recommended(@night)) }
 
+// The page's switches go through the night's own, which claim exactly what they change.
 pub fn toggle_dish(dish: Dish) {
-  var selection = copy @night.selection
-  if selection.has_dish(dish) { selection.exclude(dish) } else { selection.include(dish) }
-  @night.select(selection)
+  claim Night.toggle_dish(dish: dish) called and Night.toggle_dish.calls.size == 1
+
+  @night.toggle_dish(dish)
 }
 
 pub fn toggle_channel(channel: Channel) {
-  var selection = copy @night.selection
-  selection.set_channel(channel, not selection.has_channel(channel))
-  @night.select(selection)
+  claim Night.toggle_channel(channel: channel) called and Night.toggle_channel.calls.size == 1
+
+  @night.toggle_channel(channel)
 }
 
 pub fn wave_off() { @waved_off = @alarms }

@@ -72,11 +72,24 @@ pub fn Selection.has_pair(self, pair: Pair) -> Bool {
   @has_dish(pair.first) and @has_dish(pair.second)
 }
 
-pub fn Selection.dishes(self) -> List<Dish> { Dish.all.filter(dish => @has_dish(dish)) }
+pub fn Selection.dishes(self) -> List<Dish> {
+  claim every dish: Dish { result.has(dish) == @has_dish(dish) }
 
-pub fn Selection.pairs(self) -> List<Pair> { pairs.filter(pair => @has_pair(pair)) }
+  Dish.all.filter(dish => @has_dish(dish))
+}
+
+// A pair is in use just when both of its dishes are.
+pub fn Selection.pairs(self) -> List<Pair> {
+  claim every pair: Pair {
+    result.has(pair) == (@has_dish(pair.first) and @has_dish(pair.second))
+  }
+
+  pairs.filter(pair => @has_pair(pair))
+}
 
 pub fn Selection.channels(self) -> List<Channel> {
+  claim every channel: Channel { result.has(channel) == @has_channel(channel) }
+
   channels.filter(channel => @has_channel(channel))
 }
 

@@ -1,5 +1,5 @@
 // One night at the telescope: where the dishes point, and the log of what they did.
-import ./array { Selection }
+import ./array { Channel, Dish, Pair, Selection }
 import ./calibration { Calibration }
 import ./instruments { Reading, Scan }
 import ./programs { night_minutes }
@@ -92,7 +92,11 @@ pub fn Night.now(self) -> Int { @minutes.size }
 pub fn Night.can_advance(self) -> Bool { @now() < night_minutes and @stage is not :reviewing(_) }
 
 // A scan that ends just at dawn still gets its review.
-pub fn Night.is_over(self) -> Bool { @now() == night_minutes and @stage is not :reviewing(_) }
+pub fn Night.is_over(self) -> Bool {
+  claim result == (@minutes.size == 360 and @stage is not :reviewing(_))
+
+  @now() == night_minutes and @stage is not :reviewing(_)
+}
 
 pub fn Night.can_calibrate(self) -> Bool { @stage == :observing and @now() <= last_call }
 
@@ -164,8 +168,48 @@ pub fn Night.accept(edit self) {
 
 // A selection holds from now on, and for the scan under review. It never rewrites the log.
 pub fn Night.select(edit self, selection: Selection) {
-  claim @minutes == old @minutes and @calibrations == old @calibrations
+  claim @minutes == old @minutes and @calibrations == old @calibrations and @stage == old @stage
   claim @selection == if @is_over() { old @selection } else { selection }
 
   if not @is_over() { @selection = selection }
+}
+
+// Switches the one dish, and nothing else. At dawn the switches are dead.
+pub fn Night.toggle_dish(edit self, dish: Dish) {
+  spec was = old @selection
+  spec is_live = not (old self).is_over()
+  claim every other: Dish {
+    (@selection.has_dish(other) != was.has_dish(other)) == (is_live and other == dish)
+  }
+
+  claim every channel: Channel { @selection.has_channel(channel) == was.has_channel(channel) }
+  claim @minutes == old @minutes and @calibrations == old @calibrations and @stage == old @stage
+
+  // Switching a dish off removes exactly the pairs that contain it.
+  claim if is_live and was.has_dish(dish) {
+    every pair: Pair {
+      @selection.has_pair(pair)
+        == (was.has_pair(pair) and pair.first != dish and pair.second != dish)
+    }
+  }
+
+  var selection = copy @selection
+  if selection.has_dish(dish) { selection.exclude(dish) } else { selection.include(dish) }
+  @select(selection)
+}
+
+// Switches the one channel, and nothing else.
+pub fn Night.toggle_channel(edit self, channel: Channel) {
+  spec was = old @selection
+  spec is_live = not (old self).is_over()
+  claim every other: Channel {
+    (@selection.has_channel(other) != was.has_channel(other)) == (is_live and other == channel)
+  }
+
+  claim every dish: Dish { @selection.has_dish(dish) == was.has_dish(dish) }
+  claim @minutes == old @minutes and @calibrations == old @calibrations and @stage == old @stage
+
+  var selection = copy @selection
+  selection.set_channel(channel, not selection.has_channel(channel))
+  @select(selection)
 }

@@ -75,3 +75,18 @@ test "the last call leaves just time for a scan and its review" {
   expect night.is_over() and night.calibrations.size == 2
   expect not observing_at(356).can_calibrate()
 }
+
+test "a switch turns one thing off and on again, until dawn" {
+  var night = observing_at(359)
+  night.toggle_dish(:c)
+  night.toggle_channel(7)
+  expect night.selection.dishes() == [:a, :b, :d, :e, :f, :g, :h]
+  expect night.selection.channels() == [0, 1, 2, 3, 4, 5, 6]
+  night.toggle_dish(:c)
+  night.toggle_channel(7)
+  expect night.selection == Selection()
+  pass(edit night, 1)
+  night.toggle_dish(:c)
+  night.toggle_channel(7)
+  expect night.selection == Selection()
+}
