@@ -24,22 +24,57 @@ pub fn Calibration.wobble(self, pair: Pair) -> Int {
   Int(@scan.wobbles[pair.index()]) + wobble_from_interference * @noisy_channels().size
 }
 
-pub fn Calibration.is_steady(self, pair: Pair) -> Bool { @wobble(pair) <= wobble_limit }
+pub fn Calibration.is_steady(self, pair: Pair) -> Bool {
+  claim result == (@scan.wobbles[pair.index()] <= 25 and was_quiet(self))
+
+  @wobble(pair) <= wobble_limit
+}
 
 // A dish's error is solved from all the pairs that it's in, so each of them has to be steady. That
 // is how one unstable dish, if it's left in, spoils the calibration of the rest.
 pub fn Calibration.is_good_for(self, dish: Dish) -> Bool {
+  claim result == is_good(self, dish)
+
   pairs.any(pair => @solves(dish, pair))
     and pairs.all(pair => not @solves(dish, pair) or @is_steady(pair))
     and channels.any(channel => @selection.has_channel(channel))
 }
 
+// The rule for a good calibration, as the README gives it. It shares neither a limit nor a helper
+// with the code above, so a slip there can't change it too.
+pub spec fn is_good(made: Calibration, dish: Dish) -> Bool {
+  in_use = made.selection
+  in_use.has_dish(dish)
+    and (any partner: Dish { partner != dish and in_use.has_dish(partner) })
+    and (any channel: Channel { in_use.has_channel(channel) })
+    and was_quiet(made)
+    and every pair: Pair {
+      is_own = pair.first == dish or pair.second == dish
+      if is_own and in_use.has_dish(pair.first) and in_use.has_dish(pair.second) {
+        made.scan.wobbles[pair.index()] <= 25
+      }
+    }
+}
+
+spec fn was_quiet(made: Calibration) -> Bool {
+  every channel: Channel {
+    not (made.selection.has_channel(channel) and made.scan.had_interference[channel])
+  }
+}
+
 pub fn Calibration.is_good_for_both(self, pair: Pair) -> Bool {
+  claim result == (is_good(self, pair.first) and is_good(self, pair.second))
+
   @is_good_for(pair.first) and @is_good_for(pair.second)
 }
 
 // Whether there are dishes in use, and it's good for each of them.
 pub fn Calibration.is_good_for_all(self) -> Bool {
+  claim result
+    == ((any dish: Dish { @selection.has_dish(dish) }) and every dish: Dish {
+      if @selection.has_dish(dish) { is_good(self, dish) }
+    })
+
   in_use = @selection.dishes()
   not in_use.is_empty() and in_use.all(dish => @is_good_for(dish))
 }
@@ -100,6 +135,19 @@ pub proof fn a_steady_calibration_is_good(calibration: Calibration, pair: Pair, 
     other => not calibration.selection.has_pair(other) or calibration.is_steady(other)
   )
   claim calibration.is_good_for(pair.first) and calibration.is_good_for(pair.second)
+}
+
+// A dish answers only for its own pairs, however much two other dishes shake against each other.
+pub proof fn a_dish_is_judged_by_its_own_pairs(one: Calibration, other: Calibration, dish: Dish) {
+  require one.selection == other.selection
+  require one.scan.had_interference == other.scan.had_interference
+  require every pair: Pair {
+    if pair.first == dish or pair.second == dish {
+      one.scan.wobbles[pair.index()] == other.scan.wobbles[pair.index()]
+    }
+  }
+
+  claim one.is_good_for(dish) == other.is_good_for(dish)
 }
 
 // Excluding a dish never costs a pair that doesn't contain it its good calibration.

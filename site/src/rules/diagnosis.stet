@@ -7,7 +7,11 @@ import ./night { Night }
 // Some transmitters come and go, so a channel has to be quiet this long before it's trusted again.
 pub const quiet_minutes = 5
 
-fn is_shaky(scan: Scan, pair: Pair) -> Bool { scan.wobbles[pair.index()] > wobble_limit }
+fn is_shaky(scan: Scan, pair: Pair) -> Bool {
+  claim result == (scan.wobbles[pair.index()] > 25)
+
+  scan.wobbles[pair.index()] > wobble_limit
+}
 
 pub fn shaky_pair_count(scan: Scan, dish: Dish) -> Int {
   pairs.count(pair => pair.contains(dish) and is_shaky(scan, pair))
@@ -46,6 +50,12 @@ pub fn unstable_dishes(scan: Scan) -> List<Dish> {
 
 // Whether the channel has had interference lately, or in the scan that's under review.
 pub fn is_suspect(night: Night, channel: Channel) -> Bool {
+  spec now = night.minutes.size
+  spec is_in_scan = night.stage is :reviewing(scan) and scan.had_interference[channel]
+  claim result
+    == (is_in_scan
+      or any at in max(now - 5, 0)..now { night.minutes[at].reading.noise[channel] >= 30 })
+
   if night.stage is :reviewing(scan) and scan.had_interference[channel] { return true }
   night.minutes.last_items(quiet_minutes).any(minute => minute.reading.is_noisy(channel))
 }
