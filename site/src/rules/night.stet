@@ -65,7 +65,16 @@ pub type Night {
       and made.end <= @minutes.size
       and every i in made.start..made.end { @minutes[i].activity == :on_calibrator }
   }
+  // The calibrations are in order of time, and never overlap.
+  claim every later in 0..@calibrations.size {
+    every earlier in 0..later { @calibrations[earlier].end <= @calibrations[later].start }
+  }
+  // No scan is thrown away, however bad it was.
+  claim @minutes.count(minute => minute.activity == :on_calibrator)
+    == scan_minutes * @calibrations.size + @stage.minutes_scanned()
   claim @minutes.size <= night_minutes
+  // Nothing that's done to a night changes its past.
+  claim every method { @follows(old self) }
   // The rest say that the stage agrees with the log, which is what keeps those true.
   claim match @stage {
     :scanning(done) => 0 <= done < scan_minutes
@@ -73,6 +82,7 @@ pub type Night {
     :reviewing(_) | :observing => true
   }
   claim @stage.minutes_scanned() <= @minutes.size
+  claim every made in @calibrations { made.end <= @minutes.size - @stage.minutes_scanned() }
   claim every i in 0..@minutes.size {
     minutes_ago = @minutes.size - 1 - i
     match @minutes[i].activity {
@@ -82,14 +92,34 @@ pub type Night {
     }
   }
 
+// Whether this night's log is the earlier one's, with nothing but more at its end.
+pub spec fn Night.follows(self, earlier: Night) -> Bool {
+  earlier.minutes.size <= @minutes.size
+    and earlier.calibrations.size <= @calibrations.size
+    and (every at, minute in earlier.minutes { @minutes[at] == minute })
+    and every at, made in earlier.calibrations { @calibrations[at] == made }
+}
+
+// So what holds for one step holds for any number of them.
+pub proof fn following_carries_on(first: Night, second: Night, third: Night) {
+  require second.follows(first) and third.follows(second)
+  claim third.follows(first)
+}
+
 // The night opens with the dishes on the calibrator.
 pub fn Night.new() -> Night {
+  claim result.minutes.is_empty() and result.calibrations.is_empty()
+
   Night { minutes: [], calibrations: [], selection: Selection(), stage: :scanning(0) }
 }
 
 pub fn Night.now(self) -> Int { @minutes.size }
 
-pub fn Night.can_advance(self) -> Bool { @now() < night_minutes and @stage is not :reviewing(_) }
+pub fn Night.can_advance(self) -> Bool {
+  claim result == (@minutes.size < 360 and @stage is not :reviewing(_))
+
+  @now() < night_minutes and @stage is not :reviewing(_)
+}
 
 // A scan that ends just at dawn still gets its review.
 pub fn Night.is_over(self) -> Bool {
@@ -98,7 +128,12 @@ pub fn Night.is_over(self) -> Bool {
   @now() == night_minutes and @stage is not :reviewing(_)
 }
 
-pub fn Night.can_calibrate(self) -> Bool { @stage == :observing and @now() <= last_call }
+// Only from the target, and only while a turn and a scan still fit before dawn.
+pub fn Night.can_calibrate(self) -> Bool {
+  claim result == (@stage == :observing and @minutes.size + 2 + 3 <= 360)
+
+  @stage == :observing and @now() <= last_call
+}
 
 // Lets one minute pass, unless the night is over or a scan awaits its review.
 pub fn Night.advance(edit self, sky: Sky) {
@@ -116,6 +151,17 @@ pub fn Night.advance(edit self, sky: Sky) {
   }
 
   claim -1 <= @stage.distance() - (old @stage).distance() <= 1
+
+  // A turn never stalls, and the dishes don't leave the target without an order.
+  claim if (old self).can_advance() {
+    @stage.distance() - (old @stage).distance() == match old @stage {
+      :leaving(_) => 1
+      :returning(_) => -1
+      else => 0
+    }
+  }
+
+  claim @calibrations == old @calibrations and @selection == old @selection
 
   if not @can_advance() { return }
   now = @now()
@@ -143,11 +189,22 @@ fn next_stage(stage: Stage, sky: Sky, then: Int) -> Stage {
 
 // Leaves the target for the calibrator, if that can be done now.
 pub fn Night.calibrate(edit self) {
+  claim @stage == if (old self).can_calibrate() { :leaving(0) } else { old @stage }
+  claim @minutes == old @minutes and @calibrations == old @calibrations
+  claim @selection == old @selection
+
   if @can_calibrate() { @stage = :leaving(0) }
 }
 
 // The calibration that the scan under review would make, with what's selected now.
 pub fn Night.draft(self) -> Calibration? {
+  claim (result is none) == (@stage is not :reviewing(_))
+  claim if result is some(made) {
+    @stage == :reviewing(made.scan)
+      and (made.start, made.end) == (@minutes.size - 3, @minutes.size)
+      and made.selection == @selection
+  }
+
   :reviewing(scan) = @stage else return none
   Calibration { start: @now() - scan_minutes, end: @now(), scan, selection: @selection }
 }
@@ -160,6 +217,9 @@ pub fn Night.accept(edit self) {
     } else {
       old @calibrations
     }
+
+  claim @stage == if old @stage is :reviewing(_) { :returning(0) } else { old @stage }
+  claim @minutes == old @minutes and @selection == old @selection
 
   made = @draft() else return
   @calibrations.push(made)
