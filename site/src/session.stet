@@ -24,6 +24,9 @@ pub live sky = Sky(@program, @seed)
 pub var night = Night()
 pub live rows = ledger.rows_of(@night)
 
+// The sky never changes under a night that has begun.
+tested claim every at, minute in @night.minutes { minute.reading == @sky.reading(at) }
+
 // The night as it would stand if the scan under review, if there is one, were accepted.
 pub live outlook = accepted(@night)
 pub live latest_calibration = @outlook.calibrations.last()

@@ -75,6 +75,12 @@ pub type Night {
   claim @minutes.size <= night_minutes
   // Nothing that's done to a night changes its past.
   claim every method { @follows(old self) }
+  // Only the passing of time brings in a measurement.
+  claim every method except [advance] {
+    every sky: Sky {
+      if (old self).is_under(sky) { @is_under(sky) }
+    }
+  }
   // The rest say that the stage agrees with the log, which is what keeps those true.
   claim match @stage {
     :scanning(done) => 0 <= done < scan_minutes
@@ -106,9 +112,17 @@ pub proof fn following_carries_on(first: Night, second: Night, third: Night) {
   claim third.follows(first)
 }
 
+// Whether each reading and each scan in the log is this sky's, for those very minutes.
+pub spec fn Night.is_under(self, sky: Sky) -> Bool {
+  (every at, minute in @minutes { minute.reading == sky.reading(at) })
+    and (every made in @calibrations { made.scan == sky.scan(made.start, made.end) })
+    and if @stage is :reviewing(scan) { scan == sky.scan(@minutes.size - 3, @minutes.size) }
+}
+
 // The night opens with the dishes on the calibrator.
 pub fn Night.new() -> Night {
   claim result.minutes.is_empty() and result.calibrations.is_empty()
+  claim every sky: Sky { result.is_under(sky) }
 
   Night { minutes: [], calibrations: [], selection: Selection(), stage: :scanning(0) }
 }
@@ -162,6 +176,7 @@ pub fn Night.advance(edit self, sky: Sky) {
   }
 
   claim @calibrations == old @calibrations and @selection == old @selection
+  claim if (old self).is_under(sky) { @is_under(sky) }
 
   if not @can_advance() { return }
   now = @now()
@@ -272,4 +287,18 @@ pub fn Night.toggle_channel(edit self, channel: Channel) {
   var selection = copy @selection
   selection.set_channel(channel, not selection.has_channel(channel))
   @select(selection)
+}
+
+// No calibration is trusted if the log shows interference, in a channel that it was solved with, in
+// any minute of its scan.
+pub proof fn a_good_calibration_had_quiet_minutes(
+  night: Night,
+  sky: Sky,
+  made: Calibration,
+  dish: Dish,
+  channel: Channel,
+) {
+  require night.is_under(sky) and night.calibrations.has(made)
+  require calibration.is_good(made, dish) and made.selection.has_channel(channel)
+  claim every at in made.start..made.end { night.minutes[at].reading.noise[channel] < 30 }
 }

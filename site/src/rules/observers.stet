@@ -12,6 +12,11 @@ pub table Observer | title: Str {
 
 // Makes whatever decisions the observer would make at this moment.
 pub fn Observer.act(self, edit night: Night) {
+  claim night.follows(old night) and night.minutes == old night.minutes
+  claim every sky: Sky {
+    if (old night).is_under(sky) { night.is_under(sky) }
+  }
+
   if self == :console { night.select(diagnosis.recommended(night)) }
   night.accept()
   if @is_due(night) { night.calibrate() }
@@ -26,7 +31,10 @@ fn Observer.is_due(self, night: Night) -> Bool {
   }
 }
 
+// The trainee is compared with a whole night under the same sky.
 pub fn Observer.run(self, sky: Sky) -> Night {
+  claim result.is_over() and result.is_under(sky)
+
   var night = Night()
   while not night.is_over() {
     night.advance(sky)

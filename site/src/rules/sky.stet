@@ -29,6 +29,7 @@ pub type Sky {
   // Each dish's phase error at the end of each minute, in degrees.
   phases: List<[F64; dish_count]>,
 }
+  claim @readings.size == night_minutes and @phases.size >= night_minutes
 
 pub fn Sky.new(program: Program, seed: Int) -> Sky {
   // Otherwise, someone who had seen a seed in one program would know its faults in the next.
@@ -54,6 +55,14 @@ pub fn Sky.reading(self, minute: Int) -> Reading { @readings[minute] }
 
 // What the dishes measure if they spend the minutes start..end on the calibrator.
 pub fn Sky.scan(self, start: Int, end: Int) -> Scan {
+  require 0 <= start < end <= night_minutes
+  claim never panics
+
+  // A scan hears the interference of its own minutes, and of no others.
+  claim every channel: Channel {
+    result.had_interference[channel] == any at in start..end { @reading(at).noise[channel] >= 30 }
+  }
+
   var rng = random.stream(@seed, end), scan = Scan {}
   phases = @phases[end - 1]
   for index, pair in pairs {

@@ -25,6 +25,20 @@ test "each cell shows what the sky did to its pair" {
   }
 }
 
+test "after another night is chosen, the scans are of its sky" {
+  tab = at_bad_review()
+  tab.click("Choose a night")
+  tab.click(css("[data-program=cold_front]"))
+  tab.type("Sky number", "412")
+  tab.click("Go to this night")
+  tab.click("Begin the night")
+  pass(3)
+  measured = Sky(:cold_front, 412).scan(0, 3)
+  for index, pair in pairs {
+    expect text(tab, ".wobble[data-pair='{pair.name()}']") == "{measured.wobbles[index]}"
+  }
+}
+
 test "an excluded dish's pairs are struck out in both halves" {
   tab = at_bad_review()
   tab.click("Dish H")
