@@ -1,8 +1,10 @@
 // What became of the night's data. It's counted in samples, and a sample is one pair's signal in
 // one channel for one minute.
-import ./array { Dish, Pair, channel_count, channels, pair_count, pairs }
-import ./calibration { Calibration, drift_limit }
+import ./array { Channel, Dish, Pair, channel_count, channels, pair_count, pairs }
+import ./calibration { Calibration, drift_limit, is_good }
 import ./night { Minute, Night }
+
+part proofs/ledger
 
 // What the whole array collects in one minute.
 pub const samples_a_minute = pair_count * channel_count
@@ -43,11 +45,25 @@ pub fn Row.samples(self, pair: Pair, fate: Fate) -> Int {
 }
 
 pub fn samples_of_pair(rows: [Row], pair: Pair, fate: Fate) -> Int {
+  claim result == pair_total(rows, pair, fate)
+
   rows.sum(row => row.samples(pair, fate))
 }
 
 pub fn samples(rows: [Row], fate: Fate) -> Int {
+  claim result == total(rows, fate)
+
   pairs.sum(pair => samples_of_pair(rows, pair, fate))
+}
+
+// The lines of the tally. Together they account for every minute in the ledger.
+pub fn tally(rows: [Row]) -> List<(Fate, Int)> {
+  claim result.size == 9
+  claim every at, fate in Fate.all { result[at] == (fate, samples(rows, fate)) }
+  claim result.sum(line => line.1) == rows.size * 28 * 8
+
+  proof totals_add_up(rows)
+  Fate.all.map(fate => (fate, samples(rows, fate)))
 }
 
 // A row for each minute so far.
@@ -70,6 +86,9 @@ pub fn rows_of(night: Night) -> List<Row> {
     }
   }
 
+  // Each sample is counted under its own fate, and under no other.
+  claim every at in 0..result.size { is_row_of(result[at], night, at) }
+
   // Judging a calibration is the slow part, so each is judged once and not once for every minute.
   judged = night.calibrations.map(made => Judged { made, good: made.good_dishes() })
   List.filled_by(night.minutes.size, at => row_at(night, at, judged))
@@ -84,6 +103,7 @@ fn row_at(night: Night, at: Int, judged: [Judged]) -> Row {
   proved require judged.size == night.calibrations.size
   proved require every i in 0..judged.size { judged[i].made == night.calibrations[i] }
   claim every pair: Pair { (result.fate(pair) == :usable) == is_usable(night, at, pair) }
+  claim is_row_of(result, night, at)
 
   minute = night.minutes[at]
   before: read Judged? = judged.last_where(it => it.made.end <= at)
@@ -111,7 +131,9 @@ fn row_at(night: Night, at: Int, judged: [Judged]) -> Row {
   prove is_swamped == channels.any(
     channel => minute.selection.has_channel(channel) and minute.reading.noise[channel] >= 30
   )
-  Row { fates, kept_channels: kept.size }
+  row = Row { fates, kept_channels: kept.size }
+  proof row_counts_each_sample(row, night, at)
+  row
 }
 
 fn fate_between(before: read Judged?, after: read Judged?, pair: Pair) -> Fate {
@@ -141,6 +163,35 @@ spec fn is_usable(night: Night, at: Int, pair: Pair) -> Bool {
     )
 }
 
+// What became of one sample. The first reason that applies is the one that counts.
+spec fn fate_of(night: Night, at: Int, pair: Pair, channel: Channel) -> Fate {
+  minute = night.minutes[at]
+  in_use = minute.selection
+  if minute.activity == :turning { return :turning }
+  if minute.activity == :on_calibrator { return :calibrating }
+  if not (in_use.has_dish(pair.first) and in_use.has_dish(pair.second)) { return :excluded }
+  if not in_use.has_channel(channel) { return :dropped }
+  if channels.any(other => in_use.has_channel(other) and minute.reading.noise[other] >= 30) {
+    return :swamped
+  }
+
+  before = night.calibrations.last_where(made => made.end <= at) else return :uncalibrated
+  if not (is_good(before, pair.first) and is_good(before, pair.second)) { return :uncalibrated }
+  after = night.calibrations.first_where(made => made.start > at) else return :waiting
+  if not (is_good(after, pair.first) and is_good(after, pair.second)) { return :uncalibrated }
+  shift = Int(after.scan.phases[pair.index()]) - Int(before.scan.phases[pair.index()])
+  if -60 <= shift <= 60 { :usable } else { :drifted }
+}
+
+spec fn is_row_of(row: Row, night: Night, at: Int) -> Bool {
+  every pair: Pair {
+    every fate: Fate {
+      row.samples(pair, fate)
+        == channels.count(channel => fate_of(night, at, pair, channel) == fate)
+    }
+  }
+}
+
 // No sample is lost from the tally, and none is counted twice.
 pub proof fn each_sample_has_one_fate(row: Row, pair: Pair) {
   claim Fate.all.sum(fate => row.samples(pair, fate)) == channel_count
@@ -165,4 +216,55 @@ pub proof fn usable_data_can_be_trusted(night: Night, at: Int, pair: Pair) {
       at < made.start and made.is_good_for(pair.first) and made.is_good_for(pair.second)
     }
   }
+}
+
+// The tally's sums, in a proof's numbers, which can't overflow.
+spec fn pair_total(rows: [Row], pair: Pair, fate: Fate) -> Int {
+  rows.sum(row => row.samples(pair, fate))
+}
+
+spec fn total(rows: [Row], fate: Fate) -> Int { pairs.sum(pair => pair_total(rows, pair, fate)) }
+
+// Goes through the pair's samples one at a time, and counts those that met the fate.
+spec fn count_of(night: Night, pair: Pair, fate: Fate) -> Int {
+  range_list(0, night.minutes.size)
+    .sum(at => channels.count(channel => fate_of(night, at, pair, channel) == fate))
+}
+
+spec fn usable_count_of(night: Night, pair: Pair) -> Int {
+  range_list(0, night.minutes.size).sum(
+    at => channels.count(
+      channel => is_usable(night, at, pair) and night.minutes[at].selection.has_channel(channel)
+    )
+  )
+}
+
+// Each line of the tally is the number of samples that met its fate, for one pair and for them all.
+pub proof fn each_line_counts_its_samples(night: Night, fate: Fate) {
+  spec rows = rows_of(night)
+  claim every pair: Pair {
+    samples_of_pair(rows, pair, fate) == count_of(night, pair, fate)
+  }
+
+  claim samples(rows, fate) == pairs.sum(pair => count_of(night, pair, fate))
+
+  prove every pair: Pair { pair_total(rows, pair, fate) == count_of(night, pair, fate) } by {
+    pair_total_counts_samples(rows, night, pair, fate)
+  }
+
+  sum_same(pairs, pair => pair_total(rows, pair, fate), pair => count_of(night, pair, fate))
+}
+
+// "Usable" is the samples in kept channels that meet the rule for usable data, and no others.
+pub proof fn the_usable_line_is_the_usable_samples(night: Night) {
+  claim samples(rows_of(night), :usable) == pairs.sum(pair => usable_count_of(night, pair))
+
+  each_line_counts_its_samples(night, :usable)
+  prove every pair: Pair {
+    count_of(night, pair, :usable) == usable_count_of(night, pair)
+  } by {
+    usable_fate_is_the_rule(night, pair)
+  }
+
+  sum_same(pairs, pair => count_of(night, pair, :usable), pair => usable_count_of(night, pair))
 }

@@ -1,5 +1,5 @@
 // Where the night's minutes have gone. It's the key to the timeline's colors too.
-import ../rules/ledger { Fate, samples_a_minute }
+import ../rules/ledger { samples_a_minute }
 import ../rules/programs { night_minutes }
 import ../session
 import ../wording
@@ -7,7 +7,7 @@ import ../wording
 const night_samples = night_minutes * samples_a_minute
 
 pub view Tally() {
-  live totals = Fate.all.map(fate => (fate, ledger.samples(session.rows, fate)))
+  live totals = ledger.tally(session.rows)
   live usable = ledger.samples(session.rows, :usable)
 
   <section class="panel" aria-label="Tally">

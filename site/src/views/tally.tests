@@ -1,3 +1,4 @@
+import math
 import test_tabs { BrowserTab, css }
 import ../driving { at_bad_review, ignoring_alarms, on_target, pass, scan, text }
 
@@ -62,4 +63,28 @@ test "the bar gives each fate its share of the whole night" {
     expect tab.bounding_box(css(".bar [data-fate={fate}]")).width
       .is_near(width * minutes / 360.0, 0.05)
   }
+}
+
+test "with something in all nine lines, they add up to the time on the clock" {
+  tab = at_bad_review()
+  tab.click("Dish H")
+  tab.click("Channel 1")
+  tab.click("Accept the calibration")
+  pass(162)
+  scan(tab)
+  tab.click("Accept the calibration")
+  pass(18)
+
+  // The four visits took 48, 10, 160 and 16 minutes. The satellite swamped 19 of the first, and
+  // dish H spoiled a quarter of the second. Of the 21 pairs that were left for the third, 9
+  // drifted.
+  expect tally(tab) == [
+    "Usable 96.5", "Unconfirmed 10.5", "Turning 14.0", "Calibrating 12.0", "Dishes out 44.0",
+    "Channels out 16.5", "Interference 19.0", "Uncalibrated 2.5", "Drifted 45.0",
+  ]
+  total = math.sum_of(
+    tab.texts(css(".sidebar dd")),
+    figure => figure.to_float() else panic("not a number"),
+  )
+  expect total == 260.0 and text(tab, "#clock, #usable") == "02:20 | 96.5"
 }

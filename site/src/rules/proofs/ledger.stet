@@ -1,0 +1,72 @@
+// The steps by which the ledger's claims are proved.
+part of ledger
+
+// A row keeps one fate for a pair, and that's enough to count the samples in all of its channels.
+proof fn row_counts_each_sample(row: Row, night: Night, at: Int) {
+  require 0 <= at < night.minutes.size
+
+  spec in_use = night.minutes[at].selection
+
+  require row.kept_channels == channels.count(channel => in_use.has_channel(channel))
+  require every pair: Pair {
+    every channel: Channel {
+      own = row.fate(pair)
+      is_dropped =
+        not in_use.has_channel(channel) and own is not :turning | :calibrating | :excluded
+      fate_of(night, at, pair, channel) == if is_dropped { :dropped } else { own }
+    }
+  }
+
+  claim is_row_of(row, night, at)
+}
+
+proof fn totals_add_up(rows: [Row]) {
+  claim Fate.all.sum(fate => total(rows, fate)) == rows.size * 224
+
+  prove every pair in pairs {
+    Fate.all.sum(fate => pair_total(rows, pair, fate)) == rows.size * 8
+  } by {
+    pair_totals_add_up(rows, pair)
+  }
+
+  sum_by_rows_or_columns(
+    Fate.all,
+    pairs,
+    (fate, pair) => pair_total(rows, pair, fate),
+    fate => total(rows, fate),
+    _ => rows.size * 8,
+  )
+}
+
+proof fn pair_totals_add_up(rows: [Row], pair: Pair) {
+  claim Fate.all.sum(fate => pair_total(rows, pair, fate)) == rows.size * 8
+
+  prove every row in rows { Fate.all.sum(fate => row.samples(pair, fate)) == 8 } by {
+    each_sample_has_one_fate(row, pair)
+  }
+
+  sum_by_rows_or_columns(
+    Fate.all,
+    rows,
+    (fate, row) => row.samples(pair, fate),
+    fate => pair_total(rows, pair, fate),
+    _ => 8,
+  )
+}
+
+proof fn pair_total_counts_samples(rows: [Row], night: Night, pair: Pair, fate: Fate) {
+  require rows.size == night.minutes.size
+  require every at in 0..rows.size { is_row_of(rows[at], night, at) }
+  claim pair_total(rows, pair, fate) == count_of(night, pair, fate)
+}
+
+proof fn usable_fate_is_the_rule(night: Night, pair: Pair) {
+  claim count_of(night, pair, :usable) == usable_count_of(night, pair)
+
+  prove every at in 0..night.minutes.size {
+    every channel: Channel {
+      (fate_of(night, at, pair, channel) == :usable)
+        == (is_usable(night, at, pair) and night.minutes[at].selection.has_channel(channel))
+    }
+  }
+}
