@@ -131,6 +131,12 @@ fn row_at(night: Night, at: Int, judged: [Judged]) -> Row {
   prove is_swamped == channels.any(
     channel => minute.selection.has_channel(channel) and minute.reading.noise[channel] >= 30
   )
+
+  // This step makes the proof quick and steady.
+  prove every pair: Pair {
+    fate_between(before, after, pair) == fate_by_calibrations(night, at, pair)
+  }
+
   row = Row { fates, kept_channels: kept.size }
   proof row_counts_each_sample(row, night, at)
   row
@@ -165,6 +171,8 @@ spec fn is_usable(night: Night, at: Int, pair: Pair) -> Bool {
 
 // What became of one sample. The first reason that applies is the one that counts.
 spec fn fate_of(night: Night, at: Int, pair: Pair, channel: Channel) -> Fate {
+  require 0 <= at < night.minutes.size
+
   minute = night.minutes[at]
   in_use = minute.selection
   if minute.activity == :turning { return :turning }
@@ -175,6 +183,10 @@ spec fn fate_of(night: Night, at: Int, pair: Pair, channel: Channel) -> Fate {
     return :swamped
   }
 
+  fate_by_calibrations(night, at, pair)
+}
+
+spec fn fate_by_calibrations(night: Night, at: Int, pair: Pair) -> Fate {
   before = night.calibrations.last_where(made => made.end <= at) else return :uncalibrated
   if not (is_good(before, pair.first) and is_good(before, pair.second)) { return :uncalibrated }
   after = night.calibrations.first_where(made => made.start > at) else return :waiting
@@ -183,11 +195,16 @@ spec fn fate_of(night: Night, at: Int, pair: Pair, channel: Channel) -> Fate {
   if -60 <= shift <= 60 { :usable } else { :drifted }
 }
 
+spec fn count_in_minute(night: Night, at: Int, pair: Pair, fate: Fate) -> Int {
+  require 0 <= at < night.minutes.size
+
+  channels.count(channel => fate_of(night, at, pair, channel) == fate)
+}
+
 spec fn is_row_of(row: Row, night: Night, at: Int) -> Bool {
   every pair: Pair {
     every fate: Fate {
-      row.samples(pair, fate)
-        == channels.count(channel => fate_of(night, at, pair, channel) == fate)
+      row.samples(pair, fate) == count_in_minute(night, at, pair, fate)
     }
   }
 }
@@ -227,8 +244,7 @@ spec fn total(rows: [Row], fate: Fate) -> Int { pairs.sum(pair => pair_total(row
 
 // Goes through the pair's samples one at a time, and counts those that met the fate.
 spec fn count_of(night: Night, pair: Pair, fate: Fate) -> Int {
-  range_list(0, night.minutes.size)
-    .sum(at => channels.count(channel => fate_of(night, at, pair, channel) == fate))
+  range_list(0, night.minutes.size).sum(at => count_in_minute(night, at, pair, fate))
 }
 
 spec fn usable_count_of(night: Night, pair: Pair) -> Int {
@@ -267,4 +283,56 @@ pub proof fn the_usable_line_is_the_usable_samples(night: Night) {
   }
 
   sum_same(pairs, pair => count_of(night, pair, :usable), pair => usable_count_of(night, pair))
+}
+
+// The two calibrations that decide a minute are the ones next to each other in time on either side
+// of it. Good ones that lie beyond a bad one don't help.
+pub proof fn only_the_neighbors_count(night: Night, next: Int, at: Int, pair: Pair) {
+  require 1 <= next < night.calibrations.size
+
+  spec before = night.calibrations[next - 1]
+  spec after = night.calibrations[next]
+
+  require before.end <= at < after.start
+
+  claim night.calibrations.last_where(made => made.end <= at) == before
+  claim night.calibrations.first_where(made => made.start > at) == after
+  claim if rows_of(night)[at].samples(pair, :usable) > 0 {
+    is_good(before, pair.first)
+      and is_good(before, pair.second)
+      and is_good(after, pair.first)
+      and is_good(after, pair.second)
+  }
+}
+
+// Banked data stays banked, and lost data stays lost. Only what's unconfirmed has a fate to come.
+pub proof fn a_settled_fate_is_final(
+  earlier: Night,
+  later: Night,
+  at: Int,
+  pair: Pair,
+  channel: Channel,
+) {
+  require later.follows(earlier) and 0 <= at < earlier.minutes.size
+
+  spec was = fate_of(earlier, at, pair, channel)
+  claim was == :waiting or fate_of(later, at, pair, channel) == was
+
+  neighbors_stay(earlier, later, at)
+}
+
+// Whatever the trainee does next, the "Usable" figure never goes down.
+pub proof fn the_usable_line_never_falls(earlier: Night, later: Night) {
+  require later.follows(earlier)
+  claim samples(rows_of(earlier), :usable) <= samples(rows_of(later), :usable)
+
+  each_line_counts_its_samples(earlier, :usable)
+  each_line_counts_its_samples(later, :usable)
+  prove every pair: Pair {
+    count_of(earlier, pair, :usable) <= count_of(later, pair, :usable)
+  } by {
+    usable_count_never_falls(earlier, later, pair)
+  }
+
+  sum_le(pairs, pair => count_of(earlier, pair, :usable), pair => count_of(later, pair, :usable))
 }

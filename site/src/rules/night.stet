@@ -98,12 +98,15 @@ pub type Night {
     }
   }
 
-// Whether this night's log is the earlier one's, with nothing but more at its end.
+// Whether this night's log is the earlier one's, with more at its end and no calibration backdated.
 pub spec fn Night.follows(self, earlier: Night) -> Bool {
   earlier.minutes.size <= @minutes.size
     and earlier.calibrations.size <= @calibrations.size
     and (every at, minute in earlier.minutes { @minutes[at] == minute })
-    and every at, made in earlier.calibrations { @calibrations[at] == made }
+    and (every at, made in earlier.calibrations { @calibrations[at] == made })
+    and every at in earlier.calibrations.size..@calibrations.size {
+      @calibrations[at].end >= earlier.minutes.size
+    }
 }
 
 // So what holds for one step holds for any number of them.

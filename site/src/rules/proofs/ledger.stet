@@ -70,3 +70,43 @@ proof fn usable_fate_is_the_rule(night: Night, pair: Pair) {
     }
   }
 }
+
+proof fn neighbors_stay(earlier: Night, later: Night, at: Int) {
+  require later.follows(earlier) and 0 <= at < earlier.minutes.size
+  claim later.calibrations.last_where(made => made.end <= at)
+    == earlier.calibrations.last_where(made => made.end <= at)
+  claim if earlier.calibrations.first_where(made => made.start > at) is some(after) {
+    later.calibrations.first_where(made => made.start > at) == after
+  }
+}
+
+proof fn usable_count_never_falls(earlier: Night, later: Night, pair: Pair) {
+  require later.follows(earlier)
+  claim count_of(earlier, pair, :usable) <= count_of(later, pair, :usable)
+
+  spec then = earlier.minutes.size
+  spec now = later.minutes.size
+  prove every at in 0..then {
+    count_in_minute(earlier, at, pair, :usable) <= count_in_minute(later, at, pair, :usable)
+  } by {
+    prove every channel: Channel {
+      if fate_of(earlier, at, pair, channel) == :usable {
+        fate_of(later, at, pair, channel) == :usable
+      }
+    } by {
+      a_settled_fate_is_final(earlier, later, at, pair, channel)
+    }
+  }
+
+  sum_le(
+    range_list(0, then),
+    at => count_in_minute(earlier, at, pair, :usable),
+    at => count_in_minute(later, at, pair, :usable),
+  )
+  range_list_join(0, then, now)
+  sum_join(
+    range_list(0, then),
+    range_list(then, now),
+    at => count_in_minute(later, at, pair, :usable),
+  )
+}
