@@ -1,5 +1,7 @@
-import test_tabs { css, open_tab, wait }
-import ./driving { at_bad_review, on_target, pass, text }
+import test_tabs { BrowserTab, css, open_tab, wait }
+import ./driving { at_bad_review, ignoring_alarms, on_target, pass, text }
+import ./rules/fixtures
+import ./wording
 
 with test_tabs
 
@@ -36,4 +38,50 @@ test "nothing that's pressed at random breaks the page" {
   set_time_limit(120s)
   tab = at_bad_review()
   tab.run_random_steps(150)
+}
+
+type Minutes = Int where 1 <= it <= 40
+type Move = wait(Minutes) | order | visit(Minutes) | advice | dish(Dish) | channel(Channel)
+type Moves = List<Move> where it.size <= 10
+
+// Makes the move on the page, and on a night of our own by the proved rules alone.
+fn make(move: Move, tab: BrowserTab, edit own: Night, own_sky: Sky) {
+  match move {
+    :wait(minutes) => {
+      pass(minutes)
+      fixtures.pass(edit own, own_sky, minutes)
+    }
+    :order => {
+      tab.press("n")
+      if own.stage is :reviewing(_) { own.accept() } else { own.calibrate() }
+    }
+    :visit(minutes) => for part in [Move.wait(minutes), :order, :wait(5), :order] {
+      make(part, tab, edit own, own_sky)
+    }
+    :advice => {
+      tab.press("t")
+      own.select(diagnosis.recommended(own))
+    }
+    :dish(dish) => {
+      tab.click("Dish {dish.letter}")
+      own.toggle_dish(dish)
+    }
+    :channel(channel) => {
+      tab.click("Channel {channel + 1}")
+      own.toggle_channel(channel)
+    }
+  }
+}
+
+test "after any moves, the page shows the clock and the tally that the rules give" (moves: Moves) {
+  set_time_limit(120s)
+  tab = ignoring_alarms()
+  own_sky = Sky(:first_light, 25)
+  var own = fixtures.opened(own_sky)
+  for move in moves {
+    make(move, tab, edit own, own_sky)
+    expect text(tab, "#clock") == programs.clock_time(own.now())
+    expect tab.texts(css(".sidebar dd"))
+      == ledger.tally(ledger.rows_of(own)).map(line => wording.minutes(line.1))
+  }
 }
