@@ -85,6 +85,7 @@ task review_automatically {
   run while @is_automatic and @is_attended and @night.stage is :reviewing(_)
 
   await sleep(@speed.minute * 2)
+  @was_flown = true
   take_advice()
   await sleep(@speed.minute)
   fly()

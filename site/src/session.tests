@@ -34,6 +34,19 @@ test "an autopilot that's switched off or paused in a review leaves it open" {
   expect text(tab, "#clock, #headline") == "23:15 | Good calibration for 7 dishes"
 }
 
+test "a night in which the autopilot only mended a calibration sets no record" {
+  set_time_limit(120s)
+  tab = at_bad_review()
+  tab.click("Autopilot")
+  pass(2)
+  tab.click("Autopilot")
+  expect text(tab, "#headline") == "Good calibration for 7 dishes"
+  tab.click("Accept the calibration")
+  pass(285)
+  tab.click("Another night")
+  expect tab.count(css(".program")) == 4 and tab.count(css(".best")) == 0
+}
+
 test "nothing that's pressed at random breaks the page" {
   set_time_limit(120s)
   tab = at_bad_review()
