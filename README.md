@@ -60,7 +60,12 @@ of the phase error that's left after calibrating.
 - Taking the console's advice in a review leaves no unsteady pair, and it never accuses a dish whose
   pairs were all steady. That it picks the dish that's really at fault is only tested.
 - The time that it recommends for a calibration is never in the past, or too late to finish by dawn.
-  That it's a good time is only tested, by running whole nights against two fixed habits.
+
+That time isn't the best one. Tests compare it, on skies 1 to 50 of each night, with observers who
+discard just as the console does but stay a fixed time on the target. The console beats visits of
+5 minutes and of 2 hours on all 200 skies. Visits of 25 minutes beat the console on 28 (First light),
+50 (Cold front), 49 (Crowded sky) and 46 (The long night), though it always banks at least 84% as
+much. The debrief's two habits discard nothing, so beating them says nothing about timing alone.
 
 The simulated sky, the picture, and all that the page draws and does are only tested. The page tests
 play nights by pointer and by keyboard, and read back the tally, the grid, the map, the waterfall,

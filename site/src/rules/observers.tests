@@ -5,6 +5,7 @@ fn usable(observer: Observer, sky: Sky) -> Int {
   ledger.samples(ledger.rows_of(observer.run(sky)), :usable)
 }
 
+// Neither habit discards anything, so this says nothing about the console's timing by itself.
 test "the console's advice beats both habits, and keeps over a third of the night" {
   set_time_limit(120s)
   sky = Sky(each(Program.all), each(1..9))
@@ -26,4 +27,48 @@ test "the habits calibrate when they say" {
   sky = Sky(:first_light, 1)
   expect Observer.dusk_and_dawn.run(sky).calibrations.map(made => made.start) == [0, 357]
   expect Observer.clockwork.run(sky).calibrations[..3].map(made => made.start) == [0, 22, 44]
+}
+
+// Discards just as the console does, but stays on the target for the same time at every visit.
+fn usable_with_fixed_visits(minutes: Int, sky: Sky) -> Int {
+  var night = Night()
+  while not night.is_over() {
+    night.advance(sky)
+    night.select(diagnosis.recommended(night))
+    night.accept()
+    last = night.calibrations.last() else continue
+    due = last.end + turn_minutes + minutes
+
+    // If there'd be no time for another visit, this one runs on to the last call.
+    if night.now() == (if due + 7 >= last_call { last_call } else { due }) { night.calibrate() }
+  }
+
+  ledger.samples(ledger.rows_of(night), :usable)
+}
+
+test "with the same discarding, the console's timing beats visits of 5 minutes or of 2 hours" {
+  set_time_limit(120s)
+  program = each(Program.all)
+  for seed in 1..=50 {
+    sky = Sky(program, seed)
+    advised = usable(:console, sky)
+    expect advised > usable_with_fixed_visits(5, sky)
+    expect advised > usable_with_fixed_visits(120, sky)
+  }
+}
+
+// This records a weakness, and README.md gives these figures. Better advice should change both.
+test "visits of 25 minutes mostly beat the console's timing, which banks at least 84% as much" {
+  set_time_limit(120s)
+  (program, skies_lost) =
+    each((Program.first_light, 28), (:cold_front, 50), (:crowded_sky, 49), (:long_night, 46))
+  var lost = 0
+  for seed in 1..=50 {
+    sky = Sky(program, seed)
+    (advised, fixed) = (usable(:console, sky), usable_with_fixed_visits(25, sky))
+    expect 100 * advised >= 84 * fixed
+    if fixed > advised { lost += 1 }
+  }
+
+  expect lost == skies_lost
 }
