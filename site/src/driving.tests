@@ -54,3 +54,11 @@ pub fn follow_advice_until_dawn(tab: BrowserTab) {
     wait(500ms)
   }
 }
+
+// Goes to a night other than the one that the page opens on.
+pub fn choose_cold_front_412(tab: BrowserTab) {
+  tab.click("Choose a night")
+  tab.click(css("[data-program=cold_front]"))
+  tab.type("Sky number", "412")
+  tab.click("Go to this night")
+}

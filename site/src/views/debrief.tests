@@ -1,5 +1,8 @@
-import test_tabs { css, open_tab, role }
-import ../driving { follow_advice_until_dawn, ignoring_alarms, pass, scan, text }
+import test_tabs { css, open_tab, role, wait }
+import ../driving {
+  choose_cold_front_412, follow_advice_until_dawn, ignoring_alarms, pass, scan, text,
+}
+import ../rules/sky { Sky }
 
 with test_tabs
 
@@ -74,4 +77,18 @@ test "with nothing banked, the trainee's picture is blank and the console's isn'
   (own, console) = (role(:img, "Your picture"), role(:img, "The console's picture"))
   middle = tab.bounding_box(own).width / 2.0
   expect tab.color_at(own, middle, middle).r < 10 and tab.color_at(console, middle, middle).r > 200
+}
+
+test "on another night, everyone is ranked under that night's sky" {
+  set_time_limit(120s)
+  tab = open_tab("/")
+  choose_cold_front_412(tab)
+  tab.click("Autopilot")
+  wait(5m)
+  sky = Sky(:cold_front, 412)
+  banked = Observer.all.map(
+    observer => wording.minutes(ledger.samples(ledger.rows_of(observer.run(sky)), :usable))
+  )
+  expect tab.texts(css(".ranking dd")) == [banked[0]] + banked
+  expect text(tab, "#detail").starts_with("You matched the console's advice.")
 }

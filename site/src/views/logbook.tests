@@ -1,5 +1,5 @@
 import test_tabs { BrowserTab, css, open_tab, role }
-import ../driving { at_bad_review, pass, text }
+import ../driving { at_bad_review, pass, scan, text }
 
 with test_tabs
 
@@ -30,6 +30,20 @@ test "each pair is listed with its own minutes" {
   tab.click(role(:tab, "By pair"))
   expect line_of(tab, "A–B") == ["A–B", "199", "39.0", "0.0", "0.0", "0.0"]
   expect line_of(tab, "A–H") == ["A–H", "561", "29.0", "0.0", "10.0", "4.0"]
+}
+
+test "a pair that drifted has those minutes listed, and a pair that didn't has none" {
+  tab = at_bad_review()
+  tab.click("Dish H")
+  tab.click("Accept the calibration")
+  pass(82)
+  scan(tab)
+  tab.click("Accept the calibration")
+  tab.click(role(:tab, "By pair"))
+
+  // F–G is the one pair in use that moves more than 60° over this visit of 80 minutes.
+  expect line_of(tab, "F–G") == ["F–G", "918", "39.0", "80.0", "0.0", "0.0"]
+  expect line_of(tab, "A–B") == ["A–B", "199", "119.0", "0.0", "0.0", "0.0"]
 }
 
 test "before any calibration, its table says so" {

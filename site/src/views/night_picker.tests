@@ -1,5 +1,5 @@
 import test_tabs { BrowserTab, css, open_tab, wait }
-import ../driving { ignoring_alarms, on_target, pass, scan, text }
+import ../driving { choose_cold_front_412, ignoring_alarms, on_target, pass, scan, text }
 
 with test_tabs
 
@@ -66,4 +66,19 @@ test "the best result outlasts a worse night and a reload" {
   expect text(tab, "#activity") == "Dawn" and tab.is_visible("Another night")
   tab.reload()
   expect best(tab) == record
+}
+
+test "a record goes to its own program, even if the autopilot flew the night before" {
+  set_time_limit(120s)
+  tab = ignoring_alarms()
+  tab.click("Autopilot")
+  pass(3)
+  choose_cold_front_412(tab)
+  tab.click("Begin the night")
+  pass(3)
+  tab.click("Accept the calibration")
+  pass(357)
+  tab.click("Another night")
+  expect tab.count(css(".best")) == 1
+  expect text(tab, "[data-program=cold_front] .best") == "Best: 0% of the console"
 }

@@ -1,5 +1,7 @@
 import test_tabs { css }
-import ../driving { at_bad_review, at_first_review, ignoring_alarms, pass, scan, text }
+import ../driving {
+  at_bad_review, at_first_review, choose_cold_front_412, ignoring_alarms, pass, scan, text,
+}
 import ../rules/array { pairs }
 import ../rules/sky { Sky }
 
@@ -27,10 +29,7 @@ test "each cell shows what the sky did to its pair" {
 
 test "after another night is chosen, the scans are of its sky" {
   tab = at_bad_review()
-  tab.click("Choose a night")
-  tab.click(css("[data-program=cold_front]"))
-  tab.type("Sky number", "412")
-  tab.click("Go to this night")
+  choose_cold_front_412(tab)
   tab.click("Begin the night")
   pass(3)
   measured = Sky(:cold_front, 412).scan(0, 3)
@@ -52,4 +51,11 @@ test "just the pairs that drifted past 60° are marked" {
   drifts = tab.texts(css(".drift")).filter_map(cell => cell.to_int())
   expect drifts.any(drift => 25 < drift <= 60) and drifts.any(drift => drift > 60)
   expect tab.texts(css(".drift.over")) == drifts.filter(drift => drift > 60).map(drift => "{drift}")
+}
+
+test "a drift of exactly 60° isn't marked, and one of 61° is" {
+  tab = ignoring_alarms()
+  pass(119)
+  scan(tab)
+  expect tab.texts(css(".drift:not(.over)")).has("60") and tab.texts(css(".drift.over")).has("61")
 }

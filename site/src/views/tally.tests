@@ -33,6 +33,7 @@ test "a dish is a quarter of the pairs, and a channel an eighth of what's left" 
   pass(8)
   tab.click("Dish B")
   scan(tab)
+  expect text(tab, "#stakes") == "Accepting it banks 5.3 of 5.3 min."
   tab.click("Accept the calibration")
 
   // Of 8 minutes, 2 go with the dish, and 0.75 of the other 6 with the channel.

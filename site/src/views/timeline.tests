@@ -1,5 +1,5 @@
 import test_tabs { BrowserTab, css }
-import ../driving { at_bad_review, on_target, pass, scan, text }
+import ../driving { at_bad_review, at_first_review, on_target, pass, scan, text }
 import ../rules/instruments
 
 with test_tabs
@@ -32,6 +32,12 @@ test "a calibration is marked in the lanes that it wasn't good for" {
   tab.click("Dish H")
   expect tab.count(css(".lane rect[x='72']")) == 1
   expect tab.count(css(".lane[data-dish=H] rect[x='72'][data-fate=excluded]")) == 1
+}
+
+test "the night's first calibration is marked too" {
+  tab = at_first_review()
+  tab.click("Dish E")
+  expect tab.count(css(".lane rect")) == 1 and tab.count(css(".lane[data-dish=E] rect[x='0']")) == 1
 }
 
 test "the dashed line is at the time that the console names" {
