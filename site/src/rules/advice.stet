@@ -8,6 +8,26 @@ import ./schedule
 pub type Alarm = interference(Channel) | due | last_call
 
 pub fn alarms(night: Night) -> List<Alarm> {
+  // No alarm is raised unless the trainee could still order a calibration.
+  claim night.can_calibrate() or result.is_empty()
+
+  // The last chance to bank what's unconfirmed never passes in silence.
+  claim if night.can_calibrate()
+      and night.minutes.size == 355
+      and schedule.has_data_at_stake(night) {
+    result.has(:last_call)
+  }
+
+  // Nor does a minute that's lost to interference, while there's data to save.
+  claim every channel: Channel {
+    if night.can_calibrate()
+        and schedule.has_data_at_stake(night)
+        and night.selection.has_channel(channel) {
+      night.minutes.last() is some(minute)
+        and (minute.reading.noise[channel] < 30 or result.has(:interference(channel)))
+    }
+  }
+
   if night.stage != :observing { return [] }
   due = schedule.next_calibration(night) else return []
   var raised = changes(night).drop.map(channel => Alarm.interference(channel))

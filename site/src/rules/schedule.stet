@@ -70,7 +70,7 @@ pub fn next_calibration(night: Night) -> Int? {
   if due + shortest_visit >= last_call { last_call } else { due }
 }
 
-spec fn has_data_at_stake(night: Night) -> Bool {
+pub spec fn has_data_at_stake(night: Night) -> Bool {
   night.calibrations.last() is some(last) and last.end + turn_minutes < night.now()
 }
 

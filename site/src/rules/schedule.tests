@@ -47,6 +47,16 @@ test "more drift than the monitor predicted brings the next calibration forward"
   expect correction(night) == 1.5 and next_calibration(night) == 31
 }
 
+test "less drift than the monitor predicted is believed only so far" {
+  // The scans are taken under a still sky, and the minutes between them under a rough one.
+  (still, rough) = (still_sky(), steady_wind(5.0))
+  var night = opened(still)
+  pass(edit night, rough, 20)
+  observe_then_scan(edit night, still, 0)
+  night.accept()
+  expect correction(night) == 0.7
+}
+
 test "after a calibration that was good for nobody, the next is due on arrival" {
   expect next_calibration(opened(still_sky(faults: [shaking(:b, 0, 9)]))) == 5
 }

@@ -37,6 +37,24 @@ test "a scan hears interference in any one of its minutes" {
   expect sky.scan(burst.end - 1, burst.end + 2).had_interference[burst.channel]
 }
 
+test "a reading is of its own minute" {
+  var turbulence = List.filled(360, 0.0)
+  turbulence[100] = 4.2
+  sky = Sky.scripted(turbulence, [], [], 1)
+  expect [99, 100, 101].map(minute => sky.reading(minute).turbulence) == [0, 42, 0]
+}
+
+test "a scan shakes if a fault touches any of its minutes, and has the phase of its last" {
+  fault = Fault { dish: :b, start: 10, end: 20, jitter: 40.0, slip: 100.0 }
+  sky = Sky.scripted(List.filled(360, 0.0), [fault], [], 1)
+  scans = [7, 8, 19, 20].map(start => sky.scan(start, start + 3))
+  a_to_b = Pair { first: :a, second: :b }.index()
+  expect scans.map(scan => scan.wobbles[a_to_b] > 25) == [false, true, true, false]
+
+  // The measurement is good to a degree or two, so this is the number of minutes of slip.
+  expect scans.map(scan => (scan.phases[a_to_b] + 50) / 100) == [0, 1, 10, 10]
+}
+
 test "long pairs drift further than short ones" {
   sky = Sky(:cold_front, each(1..6))
   by_length = pairs
