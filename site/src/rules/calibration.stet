@@ -123,9 +123,6 @@ pub proof fn a_good_calibration_is_clean(calibration: Calibration, pair: Pair, c
   claim if is_trusted and calibration.selection.has_channel(channel) {
     not calibration.scan.had_interference[channel]
   }
-
-  array.every_pair_is_listed_once(pair)
-  prove channels.has(channel)
 }
 
 // A calibration in which nothing is wrong isn't refused.
@@ -169,7 +166,4 @@ pub proof fn excluding_spares_other_pairs(
   claim if with_dish.is_good_for(pair.first) and with_dish.is_good_for(pair.second) {
     without.is_good_for(pair.first) and without.is_good_for(pair.second)
   }
-
-  array.every_pair_is_listed_once(pair)
-  prove without.noisy_channels() == with_dish.noisy_channels()
 }

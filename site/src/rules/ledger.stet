@@ -264,9 +264,7 @@ pub proof fn each_line_counts_its_samples(night: Night, fate: Fate) {
 
   claim samples(rows, fate) == pairs.sum(pair => count_of(night, pair, fate))
 
-  prove every pair: Pair { pair_total(rows, pair, fate) == count_of(night, pair, fate) } by {
-    pair_total_counts_samples(rows, night, pair, fate)
-  }
+  prove every pair: Pair { pair_total(rows, pair, fate) == count_of(night, pair, fate) }
 
   sum_same(pairs, pair => pair_total(rows, pair, fate), pair => count_of(night, pair, fate))
 }
@@ -318,7 +316,12 @@ pub proof fn a_settled_fate_is_final(
   spec was = fate_of(earlier, at, pair, channel)
   claim was == :waiting or fate_of(later, at, pair, channel) == was
 
-  neighbors_stay(earlier, later, at)
+  // A later calibration never comes between a minute and the neighbors that it already has.
+  prove later.calibrations.last_where(made => made.end <= at)
+    == earlier.calibrations.last_where(made => made.end <= at)
+  prove if earlier.calibrations.first_where(made => made.start > at) is some(after) {
+    later.calibrations.first_where(made => made.start > at) == after
+  }
 }
 
 // Whatever the trainee does next, the "Usable" figure never goes down.

@@ -41,10 +41,6 @@ proof fn totals_add_up(rows: [Row]) {
 proof fn pair_totals_add_up(rows: [Row], pair: Pair) {
   claim Fate.all.sum(fate => pair_total(rows, pair, fate)) == rows.size * 8
 
-  prove every row in rows { Fate.all.sum(fate => row.samples(pair, fate)) == 8 } by {
-    each_sample_has_one_fate(row, pair)
-  }
-
   sum_by_rows_or_columns(
     Fate.all,
     rows,
@@ -52,12 +48,6 @@ proof fn pair_totals_add_up(rows: [Row], pair: Pair) {
     fate => pair_total(rows, pair, fate),
     _ => 8,
   )
-}
-
-proof fn pair_total_counts_samples(rows: [Row], night: Night, pair: Pair, fate: Fate) {
-  require rows.size == night.minutes.size
-  require every at in 0..rows.size { is_row_of(rows[at], night, at) }
-  claim pair_total(rows, pair, fate) == count_of(night, pair, fate)
 }
 
 proof fn usable_fate_is_the_rule(night: Night, pair: Pair) {
@@ -68,15 +58,6 @@ proof fn usable_fate_is_the_rule(night: Night, pair: Pair) {
       (fate_of(night, at, pair, channel) == :usable)
         == (is_usable(night, at, pair) and night.minutes[at].selection.has_channel(channel))
     }
-  }
-}
-
-proof fn neighbors_stay(earlier: Night, later: Night, at: Int) {
-  require later.follows(earlier) and 0 <= at < earlier.minutes.size
-  claim later.calibrations.last_where(made => made.end <= at)
-    == earlier.calibrations.last_where(made => made.end <= at)
-  claim if earlier.calibrations.first_where(made => made.start > at) is some(after) {
-    later.calibrations.first_where(made => made.start > at) == after
   }
 }
 
@@ -94,6 +75,7 @@ proof fn usable_count_never_falls(earlier: Night, later: Night, pair: Pair) {
         fate_of(later, at, pair, channel) == :usable
       }
     } by {
+      // This is why no sample leaves the count.
       a_settled_fate_is_final(earlier, later, at, pair, channel)
     }
   }
@@ -104,9 +86,4 @@ proof fn usable_count_never_falls(earlier: Night, later: Night, pair: Pair) {
     at => count_in_minute(later, at, pair, :usable),
   )
   range_list_join(0, then, now)
-  sum_join(
-    range_list(0, then),
-    range_list(then, now),
-    at => count_in_minute(later, at, pair, :usable),
-  )
 }
