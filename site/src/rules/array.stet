@@ -51,6 +51,11 @@ pub proof fn every_pair_is_listed_once(pair: Pair) {
   claim every at in 0..pair_count { pairs[at].index() == at }
 }
 
+// The tally's claims count over `channels`, so that has to have each of the eight just once.
+pub proof fn every_channel_is_listed_once(channel: Channel) {
+  claim channels.size == 8 and channels[channel] == channel
+}
+
 // The dishes and channels that are in use. At first, all of them are.
 pub type Selection {
   is_dish_in: [Bool; dish_count] = [true; dish_count],

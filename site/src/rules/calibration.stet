@@ -40,8 +40,8 @@ pub fn Calibration.is_good_for(self, dish: Dish) -> Bool {
     and channels.any(channel => @selection.has_channel(channel))
 }
 
-// The rule for a good calibration, as the README gives it. It shares neither a limit nor a helper
-// with the code above, so a slip there can't change it too.
+// The rule for a good calibration, as the README gives it. It takes no limit and no judgment from
+// the code above, so a slip there can't change it too.
 pub spec fn is_good(made: Calibration, dish: Dish) -> Bool {
   in_use = made.selection
   in_use.has_dish(dish)
