@@ -38,6 +38,7 @@ The brief leaves the rest open, and this page decides it so:
 - A minute on the target is lost if any channel in use has interference in it.
 - Switching a dish or a channel applies from then on, and to the scan under review. It never changes
   the past. What's left out is still monitored, so the console can say when it has recovered.
+- A night in which the autopilot decided anything sets no record.
 - The tally is in minutes of the whole array: one minute is all 28 pairs in all 8 channels.
 
 The physics is a sketch. Phases don't wrap round at 360°, and the picture has noise and gaps but none
@@ -45,20 +46,48 @@ of the phase error that's left after calibrating.
 
 ## What's proved, and what's tested
 
-`stet prove` proves these for every night and every order of actions:
+`stet prove` proves these for every night and every order of actions.
+
+**Usable data**
 
 - A pair's minute is marked usable exactly when it was on the target, both dishes were in use, the
   calibrations on each side were good for both, the drift was within 60°, and there were channels in
-  use and all were quiet. Each sample is given exactly one fate. Adding them up is only tested.
-- A calibration is never good for a dish that was excluded, that wobbled against a dish in use, or
-  that was measured through interference. If every pair in use is steady and a channel is in use, it
-  is good for all their dishes.
-- Excluding a dish takes away its own pairs and no others, and never spoils another pair's
+  use and all were quiet. Calibrations are in order of time, so those two are its neighbors.
+- A calibration is good for a dish exactly when the dish and some other are in use, a channel is in
+  use, no channel in use had interference, and none of the dish's pairs in use wobbled by more than
+  25°. So exactly 25° is good, and a shaky pair of two other dishes doesn't count against it.
+- Every calibration is a whole scan, and no scan is thrown away. In a night that's run under one sky,
+  each reading and each scan is that sky's for those very minutes, and a scan hears interference just
+  when one of its minutes had some. That the page keeps to one sky is only tested.
+
+**The tally**
+
+- Each of the nine lines is exactly the number of samples that met its fate, where a sample is one
+  pair in one channel for one minute. The lines add up to the minutes that have passed, and "Usable"
+  is exactly the samples, in channels that were in use, that meet the rule above. Showing them in
+  minutes is only tested. Each is rounded to a tenth, so the figures on screen may not quite add up.
+- No minute, order, acceptance or switch changes what has been logged. Banked data stays banked, lost
+  data stays lost, and "Usable" never falls. This covers every method of a night, even one that's
+  added later. It doesn't cover replacing the whole night, which the page does to start over.
+
+**Switches and turns**
+
+- Until dawn, the switch of a dish or a channel changes that one alone, and at dawn it changes
+  nothing. Excluding a dish takes away its own pairs and no others, and never spoils another pair's
   calibration. The ledger writes a pair off as excluded only when one of its own dishes was out.
-- A minute is logged on the target only if the dishes point there at its start and at its end, and a
-  whole turn separates it from every minute on the calibrator. Every calibration is a whole scan.
+  That each button and key works the right switch is only tested.
+- A minute is logged on the target exactly when the dishes point there at its start and at its end,
+  and a whole turn separates it from every minute on the calibrator.
+
+**The advice**
+
 - Taking the console's advice in a review leaves no unsteady pair, and it never accuses a dish whose
   pairs were all steady. That it picks the dish that's really at fault is only tested.
+- It would drop a channel exactly when that had interference in the last five minutes, or in the scan
+  under review.
+- On the target, more than two minutes after a calibration and until the last call, interference in a
+  channel in use raises an alarm. So does the last call itself. That an alarm stops the clock, and
+  how the advice is worded, are only tested.
 - The time that it recommends for a calibration is never in the past, or too late to finish by dawn.
 
 That time isn't the best one. Tests compare it, on skies 1 to 50 of each night, with observers who
@@ -67,16 +96,21 @@ discard just as the console does but stay a fixed time on the target. The consol
 50 (Cold front), 49 (Crowded sky) and 46 (The long night), though it always banks at least 84% as
 much. The debrief's two habits discard nothing, so beating them says nothing about timing alone.
 
-The simulated sky, the picture, and all that the page draws and does are only tested. The page tests
-play nights by pointer and by keyboard, and read back the tally, the grid, the map, the waterfall,
-the timeline, the tables and the debrief.
+The proofs are about calls that return, so they don't rule out a panic. Indexes and sums that the
+compiler can't prove safe are checked at run time.
+
+The simulated air, faults and transmitters, the picture, the clock, the records, and all that the page
+draws are only tested. The page tests play nights by pointer and by keyboard, and read back the tally,
+the grid, the map, the waterfall, the timeline, the tables and the debrief. One makes generated moves,
+and compares the clock and the tally after each with what the proved rules give.
 
     stet prove --thorough && stet test --thorough --scripts
 
 ## The code
 
 In site/src, rules/ has the telescope and the console, with no vars or views. imaging/ makes the
-picture, session.stet holds the night and its clock, and views/ draws it.
+picture, session.stet holds the night and its clock, and views/ draws it. Claims stand beside the
+code that they're about, and the tally's rules are in rules/ledger_claims.stet.
 
 The page uses Stet's look, icons, dialogs, tabs, tooltips, shortcuts and data table. It leaves out:
 
