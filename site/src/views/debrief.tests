@@ -1,6 +1,6 @@
 import test_tabs { css, open_tab, role, wait }
 import ../driving {
-  choose_cold_front_412, follow_advice_until_dawn, ignoring_alarms, pass, scan, text,
+  choose_cold_front_412, follow_advice_until_dawn, ignoring_alarms, on_target, pass, scan, text,
 }
 import ../rules/sky { Sky }
 
@@ -31,6 +31,20 @@ test "a trainee who calibrates once more and then sleeps is told what that cost"
       + " End the night with a calibration."
   expect tab.texts(css(".troubles li"))
     == ["22:33–22:52 A satellite on channel 3", "23:09–00:17 Dish H lost its lock"]
+}
+
+test "a trainee who's late for one calibration isn't told to bring dishes back sooner" {
+  set_time_limit(120s)
+  tab = on_target()
+  wait(1m)
+  tab.click("Keep going")
+  wait(1m)
+  follow_advice_until_dawn(tab)
+
+  // The scans fall at other times than the console's, so dish H is out for longer.
+  expect text(tab, "#detail")
+    == "The console's advice would have banked 1.4 min more."
+      + " The console is cautious. Can you stay longer on the target and get away with it?"
 }
 
 test "running the night again starts from a clean slate" {
