@@ -1,5 +1,8 @@
-// What the trainee is told at dawn, from their ledger and that of the console on the same night.
+// What the trainee is told at dawn, from their night and the console's under the same sky.
+import ./rules/array { Dish, channels }
+import ./rules/diagnosis
 import ./rules/ledger { Fate, Row, samples_a_minute }
+import ./rules/night { Night }
 import ./wording
 
 // The trainee's usable data as a percentage of the console's, rounded down.
@@ -29,12 +32,47 @@ table Habit   | fates: [Fate]            | remedy: Str {
 }
 
 // The remedy for whatever cost the trainee most, beyond what it cost the console.
-pub fn lesson(own: [Row], console: [Row]) -> Str {
-  worst = Habit.all.max_by(habit => excess(habit, own, console)) else panic("there are habits")
-  if excess(worst, own, console) >= 2 * samples_a_minute { return worst.remedy }
+pub fn lesson(own: Night, console: Night) -> Str {
+  (own_losses, console_losses) = (avoidable_losses(own), avoidable_losses(console))
+  costs = Habit.all.map(
+    habit => (habit, habit.fates.sum(fate => own_losses[fate] - console_losses[fate]))
+  )
+  (worst, excess) = costs.max_by(cost => cost.1) else panic("there are habits")
+  if excess >= 2 * samples_a_minute { return worst.remedy }
   "The console is cautious. Can you stay longer on the target and get away with it?"
 }
 
-fn excess(habit: Habit, own: [Row], console: [Row]) -> Int {
-  habit.fates.sum(fate => ledger.samples(own, fate) - ledger.samples(console, fate))
+// The samples that met each fate, leaving out those that no remedy would have saved.
+fn avoidable_losses(night: Night) -> Map<Fate, Int> {
+  var losses = Map.of(Fate.all, fate => (fate, 0))
+  for at, row in ledger.rows_of(night) {
+    for fate in Fate.all {
+      if was_avoidable(night, at, fate) { losses[fate] += ledger.samples([row], fate) }
+    }
+  }
+
+  losses
+}
+
+// Someone who takes all the advice on discards still loses data to faults and transmitters, and how
+// much depends on when their scans happen to fall. So that part is no sign of a habit.
+fn was_avoidable(night: Night, at: Int, fate: Fate) -> Bool {
+  in_use = night.minutes[at].selection
+  before = night.calibrations.last_where(made => made.end <= at) else return true
+  match fate {
+    :uncalibrated => {
+      after = night.calibrations.first_where(made => made.start > at)
+      not before.is_good_for_all() or (after is some(made) and not made.is_good_for_all())
+    }
+    :swamped => in_use.channels().any(channel => diagnosis.was_noisy_before(night, at, channel))
+    :dropped => channels.any(
+      channel => not in_use.has_channel(channel)
+        and not diagnosis.was_noisy_before(night, at, channel)
+    )
+    :excluded => {
+      unstable = diagnosis.unstable_dishes(before.scan)
+      Dish.all.any(dish => not in_use.has_dish(dish) and not unstable.has(dish))
+    }
+    else => true
+  }
 }

@@ -1,5 +1,5 @@
 import ./rules/fixtures {
-  accept_and_return, observe_then_scan, opened, pass, satellite, shaking, still_sky,
+  accept_and_return, drop, exclude, observe_then_scan, opened, pass, satellite, shaking, still_sky,
 }
 import ./rules/advice
 import ./rules/night { Night, last_call }
@@ -7,19 +7,20 @@ import ./rules/observers { Observer }
 import ./rules/programs { Program }
 import ./rules/sky { Sky }
 
-// The ledger of a night with visits of these lengths to the target, and nothing discarded.
-fn night_of(sky: Sky, visits: [Int]) -> List<Row> {
+// A night with visits of these lengths to the target, and nothing discarded.
+fn night_of(sky: Sky, visits: [Int]) -> Night {
   var night = opened(sky)
   for minutes in visits {
     observe_then_scan(edit night, sky, minutes)
     accept_and_return(edit night, sky)
   }
 
-  ledger.rows_of(night)
+  night
 }
 
 test "the standing says who is ahead, and by how much" {
-  (bold, fussy) = (night_of(still_sky(), [27]), night_of(still_sky(), [10, 10]))
+  bold = ledger.rows_of(night_of(still_sky(), [27]))
+  fussy = ledger.rows_of(night_of(still_sky(), [10, 10]))
   expect standing(bold, fussy) == "You beat the console's advice by 7.0 min."
   expect standing(fussy, bold) == "The console's advice would have banked 7.0 min more."
   expect percent_of_console(bold, fussy) == 135 and percent_of_console(fussy, bold) == 74
@@ -27,12 +28,44 @@ test "the standing says who is ahead, and by how much" {
 
 test "the lesson is about the largest loss that the console avoided" {
   clean = night_of(still_sky(), [27])
-  jammed = night_of(still_sky(bursts: [satellite(0, 6, 14)]), [10, 10])
+  jammed = night_of(still_sky(bursts: [satellite(0, 6, 15)]), [10, 10])
   spoiled = night_of(still_sky(faults: [shaking(:a, 0, 99)]), [27])
   expect lesson(night_of(still_sky(), [10, 10]), clean) == Habit.fussing.remedy
   expect lesson(jammed, clean) == Habit.dozing.remedy
   expect lesson(spoiled, clean) == Habit.trusting.remedy
   expect lesson(clean, clean).starts_with("The console is cautious.")
+}
+
+test "a burst's first minute is nobody's fault, and nor are the five quiet ones after it" {
+  sky = still_sky(bursts: [satellite(4, 10, 20)])
+  var night = opened(sky)
+  pass(edit night, sky, 8)
+  drop(edit night, 4)
+  pass(edit night, sky, 32)
+
+  // The channel was left in for minutes 11 and 12, and left out for 25..45.
+  expect avoidable_losses(night)[:swamped] == 2 * 28 * 8
+  expect avoidable_losses(night)[:dropped] == 20 * 28
+}
+
+test "a dish is forgotten only once a scan has shown it steady" {
+  sky = still_sky(faults: [shaking(:c, 10, 30)])
+  var night = opened(sky)
+  for _ in 0..3 {
+    observe_then_scan(edit night, sky, 10)
+    exclude(edit night, :c)
+    accept_and_return(edit night, sky)
+  }
+
+  // The dish spoiled the first visit, was rightly out for the second, and was missed in the third.
+  expect avoidable_losses(night)[:uncalibrated] == 0
+  expect avoidable_losses(night)[:excluded] == 10 * 7 * 8
+  expect lesson(night, night_of(still_sky(), [10, 10, 10])) == Habit.forgetting.remedy
+}
+
+test "a bad calibration is blamed for the visits on both sides of it" {
+  night = night_of(still_sky(faults: [shaking(:c, 17, 20)]), [10, 6, 9])
+  expect avoidable_losses(night)[:uncalibrated] == 16 * 28 * 8
 }
 
 type Seed = Int where 1 <= it <= 9999
@@ -85,7 +118,7 @@ test "a lesson on discards is never about advice that the trainee always took" (
   set_time_limit(120s)
   sky = Sky(program, seed)
   (own, unheeded) = play(style, sky)
-  taught = lesson(ledger.rows_of(own), ledger.rows_of(Observer.console.run(sky)))
+  taught = lesson(own, Observer.console.run(sky))
   for habit in [Habit.trusting, :dozing, :forgetting] {
     if taught == habit.remedy { expect unheeded.has(habit) }
   }

@@ -57,7 +57,12 @@ pub fn is_suspect(night: Night, channel: Channel) -> Bool {
       or any at in max(now - 5, 0)..now { night.minutes[at].reading.noise[channel] >= 30 })
 
   if night.stage is :reviewing(scan) and scan.had_interference[channel] { return true }
-  night.minutes.last_items(quiet_minutes).any(minute => minute.reading.is_noisy(channel))
+  was_noisy_before(night, night.now(), channel)
+}
+
+// Whether the channel hadn't yet been quiet for long enough when the given minute began.
+pub fn was_noisy_before(night: Night, at: Int, channel: Channel) -> Bool {
+  night.minutes[..at].last_items(quiet_minutes).any(minute => minute.reading.is_noisy(channel))
 }
 
 // What the console would have in use now. Only a scan says anything about the dishes, so outside a

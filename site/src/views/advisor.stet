@@ -30,10 +30,11 @@ pub view Advisor() {
 
 fn farewell() -> Message {
   (own, console) = (session.rows, session.console_rows)
+  lesson = verdict.lesson(session.night, session.console_night)
   Message {
     tone: :good,
     headline: "Dawn, with {wording.minutes(ledger.samples(own, :usable))} min usable",
-    detail: "{verdict.standing(own, console)} {verdict.lesson(own, console)}",
+    detail: "{verdict.standing(own, console)} {lesson}",
   }
 }
 
