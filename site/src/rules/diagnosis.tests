@@ -31,6 +31,13 @@ test "of a single shaky pair, the dish that wobbles more against the others is b
   expect unstable_dishes(scan) == [worse]
 }
 
+test "a dish that's unsteady only against dishes that are going anyway is kept" {
+  // G has lost its lock, and the rough air shakes D–E, D–F, B–H and E–H. Without D and H, E is
+  // fine.
+  found = unstable_dishes(Sky(:cold_front, 548).scan(195, 198))
+  expect found.size == 3 and [Dish.d, :g, :h].all(dish => found.has(dish))
+}
+
 test "every simulated fault is found, whatever the weather" {
   sky = Sky(each(Program.all), each(1..11))
   for fault in sky.faults {
