@@ -30,9 +30,13 @@ pub fn unstable_dishes(scan: Scan) -> List<Dish> {
     if is_shaky(scan, pair) { result.has(pair.first) or result.has(pair.second) }
   }
 
-  // A dish whose pairs are all steady is never accused.
+  // No dish is given up for nothing: each is unsteady against one that's kept.
   claim every dish in result {
-    pairs.any(pair => pair.contains(dish) and is_shaky(scan, pair))
+    any pair: Pair {
+      is_shaky(scan, pair)
+        and ((pair.first == dish and not result.has(pair.second))
+          or (pair.second == dish and not result.has(pair.first)))
+    }
   }
 
   var unstable = List<Dish>()
