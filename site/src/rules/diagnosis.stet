@@ -32,24 +32,42 @@ pub fn unstable_dishes(scan: Scan) -> List<Dish> {
 
   // No dish is given up for nothing: each is unsteady against one that's kept.
   claim every dish in result {
-    any pair: Pair {
-      is_shaky(scan, pair)
-        and ((pair.first == dish and not result.has(pair.second))
-          or (pair.second == dish and not result.has(pair.first)))
-    }
+    any other: Dish { not result.has(other) and shake_together(scan, dish, other) }
   }
 
-  var unstable = List<Dish>()
-  for pair in pairs {
-    if not is_shaky(scan, pair) or unstable.has(pair.first) or unstable.has(pair.second) {
-      continue
+  // The steadiest dishes get the first places, so of two that shake together the worse one goes.
+  ranked = Dish.all.sorted_by(dish => blame(scan, dish))
+  var kept = List<Dish>()
+  for at, dish in ranked {
+    invariant every one in kept {
+      every other in kept { not shake_together(scan, one, other) }
     }
 
-    is_first_worse = blame(scan, pair.first) > blame(scan, pair.second)
-    unstable.push(if is_first_worse { pair.first } else { pair.second })
+    invariant every seen in ranked[..at] {
+      kept.has(seen) or kept.any(other => shake_together(scan, seen, other))
+    }
+
+    if not kept.any(other => shake_together(scan, dish, other)) { kept.push(dish) }
+  }
+
+  unstable = Dish.all.filter(dish => not kept.has(dish))
+
+  // This step names the partner, which makes the proof quick.
+  prove every dish in unstable {
+    kept.first_where(other => shake_together(scan, dish, other)) is some(other)
+      and not unstable.has(other)
   }
 
   unstable
+}
+
+fn shake_together(scan: Scan, one: Dish, other: Dish) -> Bool {
+  claim result == any pair: Pair {
+    is_shaky(scan, pair)
+      and ((pair.first, pair.second) == (one, other) or (pair.first, pair.second) == (other, one))
+  }
+
+  Pair.between(one, other) is some(pair) and is_shaky(scan, pair)
 }
 
 // Whether the channel has had interference lately, or in the scan that's under review.
