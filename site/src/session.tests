@@ -47,6 +47,12 @@ test "a night in which the autopilot only mended a calibration sets no record" {
   expect tab.count(css(".program")) == 4 and tab.count(css(".best")) == 0
 }
 
+test "the browser asks before a reload ends the night" {
+  tab = at_bad_review()
+  tab.reload()
+  expect tab.browser_messages() == ["Leave site?"]
+}
+
 test "nothing that's pressed at random breaks the page" {
   set_time_limit(120s)
   tab = at_bad_review()
