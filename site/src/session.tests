@@ -53,6 +53,33 @@ test "the browser asks before a reload ends the night" {
   expect tab.browser_messages() == ["Leave site?"]
 }
 
+test "the browser asks before the page is left at any stage of a night, but not before it begins" {
+  set_time_limit(120s)
+  tab = open_tab("/")
+  tab.click("Stop for alarms")
+
+  // In turn: scanning, reviewing, returning, observing, leaving, paused and behind the help.
+  steps = [("n", 1), ("", 2), ("n", 1), ("", 9), ("n", 1), ("p", 1), ("?", 1)]
+  taken = each(0..=steps.size)
+  for (key, minutes) in steps[..taken] {
+    if key != "" { tab.press(key) }
+    pass(minutes)
+  }
+
+  each(tab.reload(), tab.visit("/?again"))
+  expect tab.browser_messages().size == (if taken == 0 { 0 } else { 1 })
+}
+
+test "at dawn, and after starting over, nothing is asked before leaving" {
+  set_time_limit(120s)
+  tab = ignoring_alarms()
+  pass(355)
+  expect text(tab, "#activity") == "Dawn"
+  if each(false, true) { tab.click("Run this night again") }
+  tab.reload()
+  expect tab.browser_messages().is_empty()
+}
+
 test "nothing that's pressed at random breaks the page" {
   set_time_limit(120s)
   tab = at_bad_review()
