@@ -20,7 +20,7 @@ it. The clock stops after each scan, so that you can mend the calibration before
 **Autopilot** shows how it's done, and `?` lists the keys.
 
 There are four nights, each with 9,999 numbered skies. The browser keeps your best result for each
-night, but a reload ends the one that you're running.
+night. A reload ends the one that you're running, so the browser asks first.
 
 ## The rules
 

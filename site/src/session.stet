@@ -1,4 +1,5 @@
 // The night that's being run, its clock, and the orders that the trainee can give.
+import router
 import ./records
 import ./rules/advice { Alarm }
 import ./rules/array { Channel, Dish }
@@ -63,6 +64,7 @@ pub live alarms = advice.alarms(@night)
 pub live is_held =
   @waits_for_alarms and not @is_automatic and @alarms.any(alarm => not @waved_off.has(alarm))
 
+pub live is_under_way = @has_begun and not @night.is_over()
 live is_attended = @has_begun and not @is_paused and @dialog is none
 pub live is_running = @is_attended and not @is_held and @night.can_advance()
 
@@ -100,6 +102,13 @@ task keep_records {
   run while @night.is_over() and not @was_flown
 
   records.enter(@program, verdict.percent_of_console(@rows, @console_rows))
+}
+
+// A night isn't saved, so leaving the page would end it.
+task guard_the_night {
+  run while @is_under_way
+
+  await router.ask_before_leaving("This will end the night that you're running.")
 }
 
 pub fn start_over(program: Program, seed: Int) {
@@ -153,10 +162,8 @@ pub fn toggle_channel(channel: Channel) {
 
 pub fn wave_off() { @waved_off = @alarms }
 
-pub live can_pause = @has_begun and not @night.is_over()
-
 pub fn toggle_pause() {
-  if @can_pause { @is_paused = not @is_paused }
+  if @is_under_way { @is_paused = not @is_paused }
 }
 
 pub fn toggle_autopilot() {

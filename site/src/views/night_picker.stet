@@ -35,7 +35,7 @@ pub view NightPicker(on.close) {
           "From 1 to {last_seed}. A number always brings the same weather, so a friend can try yours."
         </p>
       </div>
-      if session.has_begun and not session.night.is_over() {
+      if session.is_under_way {
         <p class="alert warning">"This will end the night that you're running."</p>
       }
       <footer>

@@ -11,7 +11,7 @@ pub view TopBar() {
       <time id="clock">{clock_time(session.night.now())}</time>
       <span id="activity" role="status">
         {wording.activity(session.night)}
-        if session.has_begun and not session.is_running and not session.night.is_over() {
+        if session.is_under_way and not session.is_running {
           " · clock stopped"
         }
       </span>
@@ -41,7 +41,7 @@ view Pace() {
     <button
       class="icon ghost"
       aria-label={if session.is_paused { "Resume" } else { "Pause" }}
-      disabled={not session.can_pause}
+      disabled={not session.is_under_way}
       on.click={session.toggle_pause()}
     >
       <Icon name={if session.is_paused { icons.play } else { icons.pause }}/>
