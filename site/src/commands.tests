@@ -1,4 +1,4 @@
-import test_tabs { open_tab, wait }
+import test_tabs { BrowserTab, css, open_tab, wait }
 import ./driving { ignoring_alarms, on_target, pass, text }
 
 with test_tabs
@@ -56,4 +56,24 @@ test "at dawn the keys leave the results alone" {
   for key in ["n", "a", "t"] { tab.press(key) }
 
   expect text(tab, "#activity") == "Dawn" and text(tab, ".antenna.excluded") == ""
+}
+
+// Presses Tab until it has been all round the page, and gives each tooltip that appeared.
+fn tips_by_keyboard(tab: BrowserTab) -> Set<Text> {
+  var tips = Set<Text>()
+  for _ in 0..50 {
+    tab.press("tab")
+    wait(400ms)
+    for tip in tab.texts(css("[role=tooltip]")) { tips.add(tip) }
+  }
+
+  tips
+}
+
+test "the keyboard finds the autopilot's warning, and what a line of the tally means" {
+  set_time_limit(120s)
+  tips = tips_by_keyboard(open_tab("/"))
+  expect tips.has("How it works")
+  expect tips.has("Watch the console take its own advice. The night won't set a record.")
+  expect tips.has("The calibration before or after wasn't good for both dishes")
 }
