@@ -1,5 +1,5 @@
 import test_tabs { BrowserTab, css, open_tab, wait }
-import ./driving { ignoring_alarms, on_target, pass, text }
+import ./driving { at_bad_review, ignoring_alarms, on_target, pass, text }
 
 with test_tabs
 
@@ -76,4 +76,18 @@ test "the keyboard finds the autopilot's warning, and what a line of the tally m
   expect tips.has("How it works")
   expect tips.has("Watch the console take its own advice. The night won't set a record.")
   expect tips.has("The calibration before or after wasn't good for both dishes")
+}
+
+test "on each screen, the keyboard finds every tooltip that the pointer does" {
+  set_time_limit(120s)
+  tab = at_bad_review()
+  if each(false, true) {
+    tab.press("n")
+    pass(285)
+    expect text(tab, "#activity") == "Dawn"
+  }
+
+  // A cell's tip repeats what the grid and the table of pairs show. A label may repeat its field's.
+  offered = tab.count(css("[data-tip]:not(.cell, :disabled, :has([data-tip]))"))
+  expect tips_by_keyboard(tab).size == offered
 }
