@@ -42,10 +42,10 @@ pub view PairGrid() {
       }
     </div>
     <p class="note legend">
-      <span data-tip="How much the pair shook during the scan">
+      <span tabindex="0" data-tip="How much the pair shook during the scan">
         "◣ Wobble, up to {wobble_limit}°"
       </span>
-      <span data-tip="How far the pair moved since the scan before">
+      <span tabindex="0" data-tip="How far the pair moved since the scan before">
         "Drift, up to {drift_limit}° ◥"
       </span>
     </p>

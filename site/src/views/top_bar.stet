@@ -4,6 +4,9 @@ import ../rules/programs { clock_time }
 import ../session { Speed }
 import ../wording
 
+// The pointer rests on the switch's label, and the keyboard on the switch itself.
+const autopilot_tip = "Watch the console take its own advice. The night won't set a record."
+
 pub view TopBar() {
   <header>
     <h1><Icon name={icons.satellite_dish}/>"Keeping the Dishes in Step"</h1>
@@ -62,10 +65,11 @@ view Pace() {
       />
       "Stop for alarms"
     </label>
-    <label data-tip="Watch the console take its own advice. The night won't set a record.">
+    <label data-tip={autopilot_tip}>
       <input
         type="checkbox"
         role="switch"
+        data-tip={autopilot_tip}
         checked={session.is_automatic}
         disabled={session.night.is_over()}
         on.change={session.toggle_autopilot()}
