@@ -13,7 +13,7 @@ pub fn minutes(samples: Int) -> Text { (F64(samples) / F64(samples_a_minute)).to
 
 pub table reason(fate: Fate) -> Str {
   :usable       => "On the target, between two good calibrations of both dishes"
-  :waiting      => "It will count if a good calibration follows it"
+  :waiting      => "It will count if a good calibration follows in time"
   :turning      => "Between the target and the calibrator"
   :calibrating  => "Measuring the dishes' errors"
   :excluded     => "Pairs that contained an excluded dish"
