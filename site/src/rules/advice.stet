@@ -46,10 +46,6 @@ pub data Changes {
   restore: List<Channel>,
 }
 
-pub fn Changes.is_empty(self) -> Bool {
-  @exclude.is_empty() and @include.is_empty() and @drop.is_empty() and @restore.is_empty()
-}
-
 pub fn changes(night: Night) -> Changes {
   (now, advised) = (night.selection, diagnosis.recommended(night))
   Changes {
