@@ -12,6 +12,30 @@ tried only in Chromium.
     stet run --watch    # serves it at http://127.0.0.1:8080
     stet release        # writes the site to site/dist
 
+## Open questions for the owner
+
+The brief doesn't settle these. Each says what the page does now, and what it could do.
+
+1. **Should the console aim for the most data?** It aims to lose no pair to drift, so a fixed visit of
+   25 minutes usually beats it (see "The advice"). With `margin` in rules/schedule.stet at 0 and not
+   12, it banks 7 to 14 minutes more a night on skies 1 to 200, though about 4 more drift away. That
+   would change what the saved records are percentages of. Until then, dawn may tell someone who
+   beat the console by staying longer to calibrate sooner.
+2. **Must a channel be calibrated too?** Only dishes must be. Two calibrations with one channel in use
+   make the data between them usable in all eight. The alternative is to count a channel only if both
+   calibrations used it, so that restoring one would do nothing until the next scan.
+3. **Should a fault that no scan saw spoil the data?** It doesn't, if the pair ends up within 60° of
+   where it began. With visits of 2 hours, 41 of the first 200 skies of The long night bank data from
+   a dish that had lost its lock, up to 8 minutes of it. The console's own visits banked none on 200
+   skies of each night. The alternative is a limit on the time between two calibrations.
+4. **Should a night outlast a reload?** The browser asks first, but the night isn't saved.
+5. **Should the card give its reason beside a suggestion?** It shows one or the other, so that its
+   buttons stay put. So nobody sees its sentences that a bad calibration loses the data on both sides,
+   and that one noisy channel drowns the rest. Showing both needs a taller card.
+6. **Should the tally's figures add up on screen?** Each is rounded by itself, and about half of the
+   console's nights total 0.1 or 0.2 more or less than 360. To hide that, a line would have to be
+   rounded the wrong way.
+
 ## Using it
 
 Press **Begin the night**, and read the console's card. It says when to calibrate and what to
@@ -39,6 +63,8 @@ The brief leaves the rest open, and this page decides it so:
 - Switching a dish or a channel applies from then on, and to the scan under review. It never changes
   the past. What's left out is still monitored, so the console can say when it has recovered.
 - A night in which the autopilot decided anything sets no record.
+- Dawn's lesson is about mending, dropping or restoring only if the trainee lost data by not doing so.
+  What a fault or a transmitter would have cost anyone isn't held against them.
 - The tally is in minutes of the whole array: one minute is all 28 pairs in all 8 channels.
 
 The physics is a sketch. Phases don't wrap round at 360°, and the picture has noise and gaps but none
@@ -81,28 +107,29 @@ of the phase error that's left after calibrating.
 
 **The advice**
 
-- Taking the console's advice in a review leaves no unsteady pair, and it never accuses a dish whose
-  pairs were all steady. That it picks the dish that's really at fault is only tested.
+- Taking the console's advice in a review leaves no unsteady pair, and each dish that it excludes is
+  unsteady against one that it keeps. That it picks the dish that's really at fault is only tested.
+  In the roughest air, another choice can sometimes keep more dishes.
 - It would drop a channel exactly when that had interference in the last five minutes, or in the scan
   under review.
 - On the target, more than two minutes after a calibration and until the last call, interference in a
-  channel in use raises an alarm. So does the last call itself. That an alarm stops the clock, and
-  how the advice is worded, are only tested.
+  channel in use raises an alarm. So does the last call itself. That any other calibration raises
+  one when it's due, that an alarm stops the clock, and what the card lists and says, are only tested.
 - The time that it recommends for a calibration is never in the past, or too late to finish by dawn.
 
 That time isn't the best one. Tests compare it, on skies 1 to 50 of each night, with observers who
 discard just as the console does but stay a fixed time on the target. The console beats visits of
 5 minutes and of 2 hours on all 200 skies. Visits of 25 minutes beat the console on 28 (First light),
-50 (Cold front), 49 (Crowded sky) and 46 (The long night), though it always banks at least 84% as
-much. The debrief's two habits discard nothing, so beating them says nothing about timing alone.
+50 (Cold front), 49 (Crowded sky) and 46 (The long night), though on those skies it banks at least
+84% as much. The debrief's two habits discard nothing, so beating them says nothing about timing alone.
 
 The proofs are about calls that return, so they don't rule out a panic. Indexes and sums that the
 compiler can't prove safe are checked at run time.
 
-The simulated air, faults and transmitters, the picture, the clock, the records, and all that the page
-draws are only tested. The page tests play nights by pointer and by keyboard, and read back the tally,
-the grid, the map, the waterfall, the timeline, the tables and the debrief. One makes generated moves,
-and compares the clock and the tally after each with what the proved rules give.
+The simulated air, faults and transmitters, the picture, the clock, the records, dawn's lesson, and all
+that the page draws are only tested. The page tests play nights by pointer and by keyboard, and read
+back the tally, the grid, the map, the waterfall, the timeline, the tables and the debrief. One makes
+generated moves, and compares the clock and the tally after each with what the proved rules give.
 
     stet prove --thorough && stet test --thorough --scripts
 
