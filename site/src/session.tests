@@ -80,6 +80,16 @@ test "at dawn, and after starting over, nothing is asked before leaving" {
   expect tab.browser_messages().is_empty()
 }
 
+test "a page that's reloaded while scrolled down doesn't jump under the next click" {
+  tab = open_tab("/")
+  tab.click("Calibrations")
+  tab.click(css("#logbook-panel"))
+  expect tab.bounding_box("How it works").y < 0.0
+  tab.reload()
+  tab.click("How it works")
+  expect tab.is_visible("Got it")
+}
+
 test "nothing that's pressed at random breaks the page" {
   set_time_limit(120s)
   tab = at_bad_review()
