@@ -1,5 +1,5 @@
 // The night that's being run, its clock, and the orders that the trainee can give.
-import router
+import browser
 import ./records
 import ./rules/advice { Alarm }
 import ./rules/array { Channel, Dish }
@@ -104,11 +104,12 @@ task keep_records {
   records.enter(@program, verdict.percent_of_console(@rows, @console_rows))
 }
 
-// A night isn't saved, so leaving the page would end it.
+// A night isn't saved, so leaving the page would end it. The router could ask too, but with it the
+// page jumps after a reload.
 task guard_the_night {
   run while @is_under_way
 
-  await router.ask_before_leaving("This will end the night that you're running.")
+  window.on_beforeunload(event => event.prevent_default())
 }
 
 pub fn start_over(program: Program, seed: Int) {
