@@ -28,7 +28,12 @@ pub view Tally() {
     </div>
     <dl>
       for (fate, samples) in @totals key fate {
-        <div data-fate={fate.name} tabindex="0" data-tip={wording.reason(fate)} class.nothing={samples == 0}>
+        <div
+          data-fate={fate.name}
+          tabindex="0"
+          data-tip={wording.reason(fate)}
+          class.nothing={samples == 0}
+        >
           <dt>{fate.title}</dt>
           <dd>{wording.minutes(samples)}</dd>
         </div>

@@ -50,7 +50,11 @@ fn percent(minute: Int) -> F64 { 100.0 * F64(minute) / F64(night_minutes) }
 pub view Timeline() {
   <div class="timeline">
     <Hours/>
-    <span class="label" tabindex="0" data-tip="Turbulence: the rougher the air, the faster the dishes drift">
+    <span
+      class="label"
+      tabindex="0"
+      data-tip="Turbulence: the rougher the air, the faster the dishes drift"
+    >
       "Air"
     </span>
     <svg

@@ -14,9 +14,7 @@ pub view TopBar() {
       <time id="clock">{clock_time(session.night.now())}</time>
       <span id="activity" role="status">
         {wording.activity(session.night)}
-        if session.is_under_way and not session.is_running {
-          " · clock stopped"
-        }
+        if session.is_under_way and not session.is_running { " · clock stopped" }
       </span>
     </p>
     <Pace/>
