@@ -1,5 +1,6 @@
 import ./rules/fixtures {
   accept_and_return, drop, exclude, observe_then_scan, opened, pass, satellite, shaking, still_sky,
+  with_fixed_visits,
 }
 import ./rules/advice
 import ./rules/night { Night, last_call }
@@ -66,6 +67,32 @@ test "a dish is forgotten only once a scan has shown it steady" {
 test "a bad calibration is blamed for the visits on both sides of it" {
   night = night_of(still_sky(faults: [shaking(:c, 17, 20)]), [10, 6, 9])
   expect avoidable_losses(night)[:uncalibrated] == 16 * 28 * 8
+}
+
+fn figures(night: Night, fates: [Fate]) -> Text {
+  fates.map(fate => wording.minutes(ledger.samples(ledger.rows_of(night), fate))).join(" ")
+}
+
+test "a trainee who beats the console with 25-minute visits isn't told to change them" {
+  sky = Sky(:cold_front, 3)
+  (own, console) = (with_fixed_visits(25, sky), Observer.console.run(sky))
+  expect figures(own, [:usable, :turning, :calibrating, :drifted]) == "231.3 44.0 36.0 16.1"
+  expect standing(ledger.rows_of(own), ledger.rows_of(console)).starts_with("You beat")
+  expect not lesson(own, console).starts_with("Calibrate")
+}
+
+test "visits of 2 hours are told to calibrate sooner" {
+  sky = Sky(:cold_front, 3)
+  own = with_fixed_visits(120, sky)
+  expect figures(own, [:usable, :drifted]) == "106.1 160.4"
+  expect lesson(own, Observer.console.run(sky)).starts_with("Calibrate sooner")
+}
+
+test "visits of 5 minutes are told to calibrate less often" {
+  sky = Sky(:first_light, 25)
+  own = with_fixed_visits(5, sky)
+  expect figures(own, [:usable, :turning, :calibrating, :drifted]) == "136.1 120.0 93.0 0.0"
+  expect lesson(own, Observer.console.run(sky)).starts_with("Calibrate less often")
 }
 
 type Seed = Int where 1 <= it <= 9999

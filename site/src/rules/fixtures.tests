@@ -1,6 +1,7 @@
 // Nights for the tests, in which a fault happens just when a test says so.
 import ./array { Channel, Dish }
-import ./night { Night }
+import ./diagnosis
+import ./night { Night, last_call, turn_minutes }
 import ./sky { Burst, Fault, Sky }
 
 // The air is perfectly still, so whatever goes wrong is in these lists.
@@ -51,4 +52,21 @@ pub fn drop(edit night: Night, channel: Channel) {
   var selection = copy night.selection
   selection.set_channel(channel, false)
   night.select(selection)
+}
+
+// Discards just as the console does, but stays on the target for the same time at every visit.
+pub fn with_fixed_visits(minutes: Int, sky: Sky) -> Night {
+  var night = Night()
+  while not night.is_over() {
+    night.advance(sky)
+    night.select(diagnosis.recommended(night))
+    night.accept()
+    last = night.calibrations.last() else continue
+    due = last.end + turn_minutes + minutes
+
+    // If there'd be no time for another visit, this one runs on to the last call.
+    if night.now() == (if due + 7 >= last_call { last_call } else { due }) { night.calibrate() }
+  }
+
+  night
 }

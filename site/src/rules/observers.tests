@@ -1,3 +1,4 @@
+import ./fixtures { with_fixed_visits }
 import ./ledger
 import ./programs { Program }
 
@@ -29,21 +30,8 @@ test "the habits calibrate when they say" {
   expect Observer.clockwork.run(sky).calibrations[..3].map(made => made.start) == [0, 22, 44]
 }
 
-// Discards just as the console does, but stays on the target for the same time at every visit.
 fn usable_with_fixed_visits(minutes: Int, sky: Sky) -> Int {
-  var night = Night()
-  while not night.is_over() {
-    night.advance(sky)
-    night.select(diagnosis.recommended(night))
-    night.accept()
-    last = night.calibrations.last() else continue
-    due = last.end + turn_minutes + minutes
-
-    // If there'd be no time for another visit, this one runs on to the last call.
-    if night.now() == (if due + 7 >= last_call { last_call } else { due }) { night.calibrate() }
-  }
-
-  ledger.samples(ledger.rows_of(night), :usable)
+  ledger.samples(ledger.rows_of(with_fixed_visits(minutes, sky)), :usable)
 }
 
 test "with the same discarding, the console's timing beats visits of 5 minutes or of 2 hours" {
