@@ -33,6 +33,18 @@ table Habit   | fates: [Fate]            | remedy: Str {
 
 // The remedy for whatever cost the trainee most, beyond what it cost the console.
 pub fn lesson(own: Night, console: Night) -> Str {
+  spec is_sooner = result == Habit.lingering.remedy
+  spec is_on_timing = is_sooner or result == Habit.fussing.remedy
+
+  // Nobody who matched or beat the console is told to change their timing. A gap of up to 11
+  // samples shows as 0.0 minutes, which is a match.
+  claim if is_on_timing { surplus(own, console, :usable) < -11 }
+
+  // Timing is one trade, so neither side of it is blamed unless the whole cost 2 minutes more.
+  spec drifted = surplus(own, console, :drifted)
+  spec timing = surplus(own, console, :turning) + surplus(own, console, :calibrating) + drifted
+  claim if is_on_timing { timing >= 2 * 224 and is_sooner == (2 * drifted >= timing) }
+
   (own_losses, console_losses) = (avoidable_losses(own), avoidable_losses(console))
   costs = Habit.all.map(
     habit => (habit, habit.fates.sum(fate => own_losses[fate] - console_losses[fate]))
@@ -40,6 +52,11 @@ pub fn lesson(own: Night, console: Night) -> Str {
   (worst, excess) = costs.max_by(cost => cost.1) else panic("there are habits")
   if excess >= 2 * samples_a_minute { return worst.remedy }
   "The console is cautious. Can you stay longer on the target and get away with it?"
+}
+
+// How many more samples one line of the trainee's tally has than the console's.
+spec fn surplus(own: Night, console: Night, fate: Fate) -> Int {
+  ledger.samples(ledger.rows_of(own), fate) - ledger.samples(ledger.rows_of(console), fate)
 }
 
 // The samples that met each fate, leaving out those that no remedy would have saved.

@@ -150,3 +150,16 @@ test "a lesson on discards is never about advice that the trainee always took" (
     if taught == habit.remedy { expect unheeded.has(habit) }
   }
 }
+
+test "a lesson on timing goes only to someone who's told that they're behind" (
+  style: Style,
+  program: Program,
+  seed: Seed,
+) {
+  set_time_limit(120s)
+  sky = Sky(program, seed)
+  (own, console) = (play(style, sky).0, Observer.console.run(sky))
+  if lesson(own, console).starts_with("Calibrate") {
+    expect standing(ledger.rows_of(own), ledger.rows_of(console)).ends_with("min more.")
+  }
+}
