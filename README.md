@@ -19,8 +19,7 @@ The brief doesn't settle these. Each says what the page does now, and what it co
 1. **Should the console aim for the most data?** It aims to lose no pair to drift, so a fixed visit of
    25 minutes usually beats it (see "The advice"). With `margin` in rules/schedule.stet at 0 and not
    12, it banks 7 to 14 minutes more a night on skies 1 to 200, though about 4 more drift away. That
-   would change what the saved records are percentages of. Until then, dawn may tell someone who
-   beat the console by staying longer to calibrate sooner.
+   would change what the saved records are percentages of.
 2. **Must a channel be calibrated too?** Only dishes must be. Two calibrations with one channel in use
    make the data between them usable in all eight. The alternative is to count a channel only if both
    calibrations used it, so that restoring one would do nothing until the next scan.
@@ -63,6 +62,11 @@ The brief leaves the rest open, and this page decides it so:
 - Switching a dish or a channel applies from then on, and to the scan under review. It never changes
   the past. What's left out is still monitored, so the console can say when it has recovered.
 - A night in which the autopilot decided anything sets no record.
+- Dawn's lesson is about the habit that cost most beyond what it cost the console, if that's 2 minutes
+  or more. Otherwise it says that no one habit cost much.
+- Timing is one habit, and costs Turning, Calibrating and Drifted together. Only someone who's behind
+  the console gets a lesson on it, and a gap that shows as 0.0 is a match. The lesson is "sooner" if
+  extra drift is at least half of the extra cost, and otherwise "less often".
 - Dawn's lesson is about mending, dropping or restoring only if the trainee lost data by not doing so.
   What a fault or a transmitter would have cost anyone isn't held against them.
 - The tally is in minutes of the whole array: one minute is all 28 pairs in all 8 channels.

@@ -10,26 +10,37 @@ pub fn percent_of_console(own: [Row], console: [Row]) -> Int {
   100 * ledger.samples(own, :usable) / max(ledger.samples(console, :usable), 1)
 }
 
+fn excess_of(own: [Row], console: [Row], fate: Fate) -> Int {
+  ledger.samples(own, fate) - ledger.samples(console, fate)
+}
+
+// By how many samples the trainee is ahead. A gap that would show as 0.0 minutes is a match.
+fn lead(own: [Row], console: [Row]) -> Int {
+  gap = excess_of(own, console, :usable)
+  if 20 * gap.abs() < samples_a_minute { 0 } else { gap }
+}
+
 pub fn standing(own: [Row], console: [Row]) -> Text {
-  lead = ledger.samples(own, :usable) - ledger.samples(console, :usable)
-  gap = wording.minutes(lead.abs())
-  if gap == "0.0" { return "You matched the console's advice." }
-  if lead > 0 {
-    "You beat the console's advice by {gap} min."
+  ahead = lead(own, console)
+  if ahead == 0 { return "You matched the console's advice." }
+  if ahead > 0 {
+    "You beat the console's advice by {wording.minutes(ahead)} min."
   } else {
-    "The console's advice would have banked {gap} min more."
+    "The console's advice would have banked {wording.minutes(-ahead)} min more."
   }
 }
 
-// A way to lose data, which may show in more than one line of the tally.
-table Habit   | fates: [Fate]            | remedy: Str {
-  fussing     | [:turning, :calibrating] | "Calibrate less often while the air is calm."
-  lingering   | [:drifted]               | "Calibrate sooner when the air is rough."
-  trusting    | [:uncalibrated]          | "Mend a bad calibration before you accept it."
-  dozing      | [:swamped]               | "Drop a noisy channel as soon as it shows."
-  forgetting  | [:excluded, :dropped]    | "Bring dishes and channels back once they recover."
-  overrunning | [:waiting]               | "End the night with a calibration."
+// A way to lose data.
+table Habit   | remedy: Str {
+  fussing     | "Calibrate less often while the air is calm."
+  lingering   | "Calibrate sooner when the air is rough."
+  trusting    | "Mend a bad calibration before you accept it."
+  dozing      | "Drop a noisy channel as soon as it shows."
+  forgetting  | "Bring dishes and channels back once they recover."
+  overrunning | "End the night with a calibration."
 }
+
+const no_lesson = "No one habit cost much."
 
 // The remedy for whatever cost the trainee most, beyond what it cost the console.
 pub fn lesson(own: Night, console: Night) -> Str {
@@ -45,13 +56,34 @@ pub fn lesson(own: Night, console: Night) -> Str {
   spec timing = surplus(own, console, :turning) + surplus(own, console, :calibrating) + drifted
   claim if is_on_timing { timing >= 2 * 224 and is_sooner == (2 * drifted >= timing) }
 
-  (own_losses, console_losses) = (avoidable_losses(own), avoidable_losses(console))
-  costs = Habit.all.map(
-    habit => (habit, habit.fates.sum(fate => own_losses[fate] - console_losses[fate]))
-  )
+  // Someone who's behind, and whose timing did cost that much, isn't left without a lesson.
+  claim if surplus(own, console, :usable) < -11 and timing >= 2 * 224 {
+    any habit: Habit { result == habit.remedy }
+  }
+
+  costs = [timing_cost(ledger.rows_of(own), ledger.rows_of(console))] + other_costs(own, console)
   (worst, excess) = costs.max_by(cost => cost.1) else panic("there are habits")
-  if excess >= 2 * samples_a_minute { return worst.remedy }
-  "The console is cautious. Can you stay longer on the target and get away with it?"
+  if excess >= 2 * samples_a_minute { worst.remedy } else { no_lesson }
+}
+
+// Drift is the price of fewer turns and scans, so the three are judged together. Someone who kept
+// up with the console paid a fair price.
+fn timing_cost(own: [Row], console: [Row]) -> (Habit, Int) {
+  drifted = excess_of(own, console, :drifted)
+  total = excess_of(own, console, :turning) + excess_of(own, console, :calibrating) + drifted
+  habit: Habit = if 2 * drifted >= total { :lingering } else { :fussing }
+  (habit, if lead(own, console) < 0 { total } else { 0 })
+}
+
+fn other_costs(own: Night, console: Night) -> List<(Habit, Int)> {
+  (own_losses, console_losses) = (avoidable_losses(own), avoidable_losses(console))
+  excess = Map.of(Fate.all, fate => (fate, own_losses[fate] - console_losses[fate]))
+  [
+    (:trusting, excess[:uncalibrated]),
+    (:dozing, excess[:swamped]),
+    (:forgetting, excess[:excluded] + excess[:dropped]),
+    (:overrunning, excess[:waiting]),
+  ]
 }
 
 // How many more samples one line of the trainee's tally has than the console's.

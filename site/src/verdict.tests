@@ -6,7 +6,7 @@ import ./rules/advice
 import ./rules/night { Night, last_call }
 import ./rules/observers { Observer }
 import ./rules/programs { Program }
-import ./rules/sky { Sky }
+import ./rules/sky { Fault, Sky }
 
 // A night with visits of these lengths to the target, and nothing discarded.
 fn night_of(sky: Sky, visits: [Int]) -> Night {
@@ -34,7 +34,60 @@ test "the lesson is about the largest loss that the console avoided" {
   expect lesson(night_of(still_sky(), [10, 10]), clean) == Habit.fussing.remedy
   expect lesson(jammed, clean) == Habit.dozing.remedy
   expect lesson(spoiled, clean) == Habit.trusting.remedy
-  expect lesson(clean, clean).starts_with("The console is cautious.")
+  expect lesson(clean, clean) == "No one habit cost much."
+}
+
+// With one pair in one channel, each minute on the target is one sample.
+fn thin_night_of(visits: [Int]) -> Night {
+  var night = opened(still_sky())
+  for dish in Dish.all[2..] { exclude(edit night, dish) }
+
+  for channel in channels[1..] { drop(edit night, channel) }
+
+  for minutes in visits {
+    observe_then_scan(edit night, still_sky(), minutes)
+    accept_and_return(edit night, still_sky())
+  }
+
+  night
+}
+
+fn told(own: Night, console: Night) -> Text {
+  "{standing(ledger.rows_of(own), ledger.rows_of(console))} {lesson(own, console)}"
+}
+
+test "someone who's behind by too little to show has matched, and gets no lesson on timing" {
+  fussy = thin_night_of([10, 10])
+  expect told(fussy, thin_night_of([31]))
+    == "You matched the console's advice. No one habit cost much."
+  expect told(fussy, thin_night_of([32]))
+    == "The console's advice would have banked 0.1 min more. {Habit.fussing.remedy}"
+}
+
+// Dish A's seven pairs drift too far in the visit that holds minute 6.
+fn slipping_sky() -> Sky {
+  still_sky(faults: [Fault { dish: :a, start: 6, end: 7, jitter: 0.0, slip: 99.0 }])
+}
+
+test "drift that bought as much time on the target is no reason to calibrate sooner" {
+  // One calibration fewer saves 7 minutes, and a quarter of the first visit drifts.
+  console = night_of(still_sky(), [20, 20])
+  expect lesson(night_of(slipping_sky(), [35]), console) == no_lesson
+  expect lesson(night_of(slipping_sky(), [36]), console) == Habit.lingering.remedy
+}
+
+test "the lesson is to calibrate sooner once drift is half of what the timing cost" {
+  // One calibration more costs 7 minutes, and so does a quarter of 28.
+  console = night_of(still_sky(), [45])
+  expect lesson(night_of(slipping_sky(), [28, 10]), console) == Habit.lingering.remedy
+  expect lesson(night_of(slipping_sky(), [27, 11]), console) == Habit.fussing.remedy
+}
+
+test "it's the whole cost of the timing that competes with another habit" {
+  // The timing costs 7 + 5 minutes, and a burst's first minute is nobody's fault.
+  (swamped, taught) = each((11, Habit.fussing), (13, :dozing))
+  sky = still_sky(slipping_sky().faults, [satellite(0, 33, 34 + swamped)])
+  expect lesson(night_of(sky, [20, 20]), night_of(still_sky(), [47])) == taught.remedy
 }
 
 test "a burst's first minute is nobody's fault, and nor are the five quiet ones after it" {

@@ -43,8 +43,7 @@ test "a trainee who's late for one calibration isn't told to bring dishes back s
 
   // The scans fall at other times than the console's, so dish H is out for longer.
   expect text(tab, "#detail")
-    == "The console's advice would have banked 1.4 min more."
-      + " The console is cautious. Can you stay longer on the target and get away with it?"
+    == "The console's advice would have banked 1.4 min more. No one habit cost much."
 }
 
 test "running the night again starts from a clean slate" {
