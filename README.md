@@ -12,29 +12,6 @@ tried only in Chromium.
     stet run --watch    # serves it at http://127.0.0.1:8080
     stet release        # writes the site to site/dist
 
-## Open questions for the owner
-
-The brief doesn't settle these. Each says what the page does now, and what it could do.
-
-1. **Should the console aim for the most data?** It aims to lose no pair to drift, so a fixed visit of
-   25 minutes usually beats it (see "The advice"). With `margin` in rules/schedule.stet at 0 and not
-   12, it banks 7 to 14 minutes more a night on skies 1 to 200, though about 4 more drift away. That
-   would change what the saved records are percentages of.
-2. **Must a channel be calibrated too?** Only dishes must be. Two calibrations with one channel in use
-   make the data between them usable in all eight. The alternative is to count a channel only if both
-   calibrations used it, so that restoring one would do nothing until the next scan.
-3. **Should a fault that no scan saw spoil the data?** It doesn't, if the pair ends up within 60° of
-   where it began. With visits of 2 hours, 41 of the first 200 skies of The long night bank data from
-   a dish that had lost its lock, up to 8 minutes of it. The console's own visits banked none on 200
-   skies of each night. The alternative is a limit on the time between two calibrations.
-4. **Should a night outlast a reload?** The browser asks first, but the night isn't saved.
-5. **Should the card give its reason beside a suggestion?** It shows one or the other, so that its
-   buttons stay put. So nobody sees its sentences that a bad calibration loses the data on both sides,
-   and that one noisy channel drowns the rest. Showing both needs a taller card.
-6. **Should the tally's figures add up on screen?** Each is rounded by itself, and about half of the
-   console's nights total 0.1 or 0.2 more or less than 360. To hide that, a line would have to be
-   rounded the wrong way.
-
 ## Using it
 
 Press **Begin the night**, and read the console's card. It says when to calibrate and what to
@@ -43,7 +20,7 @@ it. The clock stops after each scan, so that you can mend the calibration before
 **Autopilot** shows how it's done, and `?` lists the keys.
 
 There are four nights, each with 9,999 numbered skies. The browser keeps your best result for each
-night. A reload ends the one that you're running, so the browser asks first.
+night.
 
 ## The rules
 
@@ -61,7 +38,11 @@ The brief leaves the rest open, and this page decides it so:
 - A minute on the target is lost if any channel in use has interference in it.
 - Switching a dish or a channel applies from then on, and to the scan under review. It never changes
   the past. What's left out is still monitored, so the console can say when it has recovered.
-- A night in which the autopilot decided anything sets no record.
+- The console times its calibrations for the most usable data, going only by what has been measured
+  so far. It may give up the longest pairs when that banks more, and the card says when it expects to.
+- The card gives its reason beside its suggestions, and its main buttons stay put.
+- A night in which the autopilot decided anything sets no record. A record is a percentage of what the
+  console banked, so those that were set against its earlier timing are dropped.
 - Dawn's lesson is about the habit that cost most beyond what it cost the console, if that's 2 minutes
   or more. Otherwise it says that no one habit cost much.
 - Timing is one habit, and costs Turning, Calibrating and Drifted together. Only someone who's behind
@@ -71,8 +52,16 @@ The brief leaves the rest open, and this page decides it so:
   What a fault or a transmitter would have cost anyone isn't held against them.
 - The tally is in minutes of the whole array: one minute is all 28 pairs in all 8 channels.
 
-The physics is a sketch. Phases don't wrap round at 360°, and the picture has noise and gaps but none
-of the phase error that's left after calibrating.
+## Limits
+
+- Only dishes need calibrating, since the air's error is shared by the channels. Two calibrations with
+  one channel in use make the data between them usable in all eight.
+- An observer can't know of a fault that no scan saw, so it doesn't spoil the data if the pair ends up
+  within 60° of where it began.
+- A night isn't saved, so a reload ends it. The browser asks first.
+- Each of the tally's figures is rounded by itself, so on screen they may not quite add up.
+- The physics is a sketch. Phases don't wrap round at 360°, and the picture has noise and gaps but none
+  of the phase error that's left after calibrating.
 
 ## What's proved, and what's tested
 
