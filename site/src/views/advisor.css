@@ -7,8 +7,8 @@
 .console[data-tone="good"] { --tone: var(--usable); }
 .console[data-tone="urgent"] { --tone: var(--calibrating); }
 
-/* The message has room for its longest usual text, so that the buttons stay under the pointer. */
-.message { display: grid; align-content: start; gap: 6px; min-height: 7.4rem; }
+/* The message has room for a reason and a suggestion, so that the panels below it seldom move. */
+.message { display: grid; align-content: start; gap: 6px; min-height: 9.75rem; }
 h2 { font-size: 1.15rem; letter-spacing: -0.01em; text-transform: none; color: var(--foreground); }
 .console[data-tone="good"] h2, .console[data-tone="urgent"] h2 { color: var(--tone); }
 p { color: var(--quiet); }
@@ -18,12 +18,13 @@ strong { color: var(--foreground); }
 .console[data-tone="urgent"] .suggestions button { background: var(--tone); color: var(--night); font-weight: 650; }
 ul { margin: 0; padding: 0; list-style: none; }
 
-.orders { display: flex; gap: 8px; }
+/* The buttons are above the message, so they stay under the pointer however long it grows. */
+.orders { display: flex; order: -1; gap: 8px; }
 .orders button { min-height: 2.6rem; }
 .lead { flex: 1; font-size: 1rem; font-weight: 650; }
 
 @media (min-width: 640px) and (max-width: 1150px) {
   .console { flex-direction: row; align-items: start; gap: 20px; }
-  .message { flex: 1; min-height: 5.5rem; }
-  .orders { flex: 0 0 21rem; }
+  .message { flex: 1; min-height: 9rem; }
+  .orders { flex: 0 0 21rem; order: 0; }
 }

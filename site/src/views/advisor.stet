@@ -13,9 +13,8 @@ pub view Advisor() {
     <div class="message">
       <h2 id="headline">{@message.headline}</h2>
       if session.night.stage is :reviewing(_) { <Stakes/> }
-      if @suggestions.is_empty() {
-        <p id="detail">{@message.detail}</p>
-      } else {
+      <p id="detail">{@message.detail}</p>
+      if not @suggestions.is_empty() {
         <div class="suggestions">
           <ul>
             for line in @suggestions { <li>{line}</li> }

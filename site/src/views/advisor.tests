@@ -1,0 +1,59 @@
+import test_tabs { BrowserTab, css, open_tab }
+import ../driving { ignoring_alarms, pass, scan, text }
+
+with test_tabs
+
+test "a bad calibration shows its stakes, its reason and its remedy at once" {
+  tab = ignoring_alarms()
+  pass(30)
+  expect text(tab, "#clock") == "22:35"
+  place = tab.bounding_box("Calibrate now")
+  scan(tab)
+  expect text(tab, "#clock, #headline, #stakes")
+    == "22:40 | This calibration is bad | Accepting it banks 0.0 of 28.0 min."
+  expect text(tab, "#detail").starts_with("A bad calibration loses the data on both sides of it.")
+  expect text(tab, ".suggestions li") == "Drop channel 3: it's noisy."
+  expect tab.bounding_box("Accept it anyway") == place
+}
+
+test "interference on the target shows its reason beside its remedy" {
+  tab = ignoring_alarms()
+  pass(20)
+  scan(tab)
+  tab.click("Accept the calibration")
+  pass(4)
+  expect text(tab, "#headline, #detail, .suggestions li")
+    == "Interference in the band"
+      + " | One noisy channel drowns the other seven for as long as it's left in."
+      + " | Drop channel 3: it's noisy."
+}
+
+// Expects the buttons to be where they were, and all of the card to be on the screen.
+fn expect_whole_card(tab: BrowserTab, buttons: (F64, F64), height: Int) {
+  (orders, card) = (tab.bounding_box(css(".orders")), tab.bounding_box(css(".console")))
+  last = tab.bounding_box(css(".message > :last-child"))
+  expect (orders.x, orders.y) == buttons
+  expect last.y + last.height < card.y + card.height and card.height < F64(height)
+  expect not tab.overflows_horizontally(css("html"))
+  expect not tab.overflows_horizontally(css(".console"))
+}
+
+test "on any screen, the buttons stay put and nothing is cut off, however much the card says" {
+  set_time_limit(120s)
+  (width, height) = each((360, 640), (800, 1000), (1366, 768))
+  tab = open_tab("/")
+  tab.resize(width, height)
+  tab.click("Stop for alarms")
+  first = tab.bounding_box(css(".orders"))
+
+  // In turn: a good review, the target, interference, a bad review, and all sixteen switches off.
+  steps = [("n", 3), ("n", 9), ("", 23), ("n", 5), ("a b c d e f g h 1 2 3 4 5 6 7 8", 0)]
+  for (keys, minutes) in steps {
+    for key in keys.words() { tab.press(key) }
+
+    pass(minutes)
+    expect_whole_card(tab, (first.x, first.y), height)
+  }
+
+  expect tab.count(css(".suggestions li")) == 15
+}
