@@ -148,6 +148,24 @@ test "visits of 5 minutes are told to calibrate less often" {
   expect lesson(own, Observer.console.run(sky)).starts_with("Calibrate less often")
 }
 
+test "leaving a healthy dish out of every calibration gets its own lesson" {
+  sky = Sky(:first_light, 25)
+  var night = Night()
+  while not night.is_over() {
+    night.advance(sky)
+    if night.stage is :reviewing(_) {
+      night.select(diagnosis.recommended(night))
+      night.toggle_dish(:a)
+      night.accept()
+      night.toggle_dish(:a)
+    }
+
+    Observer.console.act(edit night)
+  }
+
+  expect lesson(night, Observer.console.run(sky)) == "Keep healthy dishes in their calibrations."
+}
+
 type Seed = Int where 1 <= it <= 9999
 type Visit = Int where 5 <= it <= 60
 

@@ -1,5 +1,5 @@
 import test_tabs { BrowserTab, css, open_tab }
-import ../driving { ignoring_alarms, pass, scan, text }
+import ../driving { at_first_review, ignoring_alarms, pass, scan, text }
 
 with test_tabs
 
@@ -26,6 +26,25 @@ test "interference on the target shows its reason beside its remedy" {
     == "Interference in the band"
       + " | One noisy channel drowns the other seven for as long as it's left in."
       + " | Drop channel 3: it's noisy."
+}
+
+test "the card names a dish that's brought back with no calibration behind it" {
+  tab = at_first_review()
+  tab.click("Dish A")
+  tab.click("Accept the calibration")
+  tab.click("Dish A")
+  warning = "The last calibration wasn't good for dish A, so its data can't count until one is."
+  expect tab.is_visible(warning)
+  pass(12)
+  expect text(tab, "#clock, #activity") == "22:15 | On the target"
+  expect text(tab, "[data-fate=waiting] dd, [data-fate=uncalibrated] dd") == "7.5 | 2.5"
+  expect tab.is_visible(warning) and not tab.is_visible("Take the advice")
+
+  // Taking the advice leaves the dish in.
+  tab.press("t")
+  expect text(tab, "#pairs-in-use") == "28 of 28 pairs in use"
+  tab.click("Dish A")
+  expect not tab.is_visible(warning)
 }
 
 // Expects the buttons to be where they were, and all of the card to be on the screen.
