@@ -234,3 +234,40 @@ test "a lesson on timing goes only to someone who's told that they're behind" (
     expect standing(ledger.rows_of(own), ledger.rows_of(console)).ends_with("min more.")
   }
 }
+
+// Scans when the other night did and discards as the console would, but also leaves each of these
+// dishes out of a review in turn, and brings it back just after.
+fn leaving_out(dishes: [Dish?], other: Night, sky: Sky) -> Night {
+  var night = Night()
+  while not night.is_over() {
+    night.advance(sky)
+    advised = diagnosis.recommended(night)
+    night.select(advised)
+    if night.stage is :reviewing(_) and dishes.get(night.calibrations.size) is some(some(dish)) {
+      exclude(edit night, dish)
+    }
+
+    night.accept()
+    night.select(advised)
+    if other.calibrations.any(made => made.start == night.now() + 2) { night.calibrate() }
+  }
+
+  night
+}
+
+test "whichever dishes were left out of whichever reviews, dawn explains the loss" (
+  dishes: List<Dish?>,
+  program: Program,
+  seed: Seed,
+) {
+  set_time_limit(120s)
+  sky = Sky(program, seed)
+  console = Observer.console.run(sky)
+  own = leaving_out(dishes, console, sky)
+  lost = excess_of(ledger.rows_of(own), ledger.rows_of(console), :uncalibrated)
+  if lost >= 2 * 224 {
+    expect lesson(own, console) == "Keep healthy dishes in their calibrations."
+  }
+
+  if own.calibrations == console.calibrations { expect lesson(own, console) == no_lesson }
+}

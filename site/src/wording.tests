@@ -1,4 +1,5 @@
-import ./rules/array { Pair, Selection }
+import ./rules/array { Dish, Pair, Selection, pairs }
+import ./rules/fixtures { pass, shaking, still_sky }
 import ./rules/instruments { Scan }
 
 fn headline_when_f_and_g_wobble_by(degrees: u8) -> Text {
@@ -16,5 +17,49 @@ test "any number of samples is shown to the nearest tenth of a minute" {
   for samples in 0..=360 * 224 {
     tenths = (10 * samples + 112) / 224
     expect minutes(samples) == "{tenths / 10}.{tenths % 10}"
+  }
+}
+
+fn card(night: Night) -> Text {
+  said = message(night)
+  ([said.headline, said.detail] + suggestions(night)).join(" ")
+}
+
+type Few = List<Dish> where it.size <= 8
+
+test "whenever the tally is losing a dish's data as Uncalibrated, the card says why" (
+  left_out: Few,
+  switched: Few,
+  faulty: Dish?,
+) {
+  sky = still_sky(faults: if faulty is some(dish) { [shaking(dish, 0, 3)] } else { [] })
+  var night = Night()
+  pass(edit night, sky, 3)
+  for dish in left_out { fixtures.exclude(edit night, dish) }
+
+  night.accept()
+  for dish in switched { night.toggle_dish(dish) }
+
+  // The ledger says what becomes of the first minute on the target.
+  var ahead = copy night
+  pass(edit ahead, sky, 3)
+  row = ledger.rows_of(ahead)[5]
+  lost = pairs.filter(pair => row.fate(pair) == :uncalibrated)
+  kept = pairs.filter(pair => row.fate(pair) == :waiting)
+  to_name = Dish.all.filter(
+    dish => lost.any(pair => pair.contains(dish)) and not kept.any(pair => pair.contains(dish))
+  )
+
+  // In turn: turning, arrived, observing, the last call and too late for another.
+  for minutes in [0, 2, 10, 340, 1] {
+    pass(edit night, sky, minutes)
+    said = card(night)
+    words = said.replace("A minute", "").replace(",", " ").words().list()
+    named = Dish.all.filter(dish => words.has(dish.letter))
+    if not kept.is_empty() {
+      expect named == to_name and not said.contains("No pair in use")
+    } else if not lost.is_empty() {
+      expect said.split_text("No pair in use has a good calibration").list().size == 2
+    }
   }
 }
