@@ -40,6 +40,8 @@ The brief leaves the rest open, and this page decides it so:
   the past. What's left out is still monitored, so the console can say when it has recovered.
 - The console times its calibrations for the most usable data, going only by what has been measured
   so far. It may give up the longest pairs when that banks more, and the card says when it expects to.
+- On the target and while turning to it, the card names each dish in use for which the last calibration
+  wasn't good, or says in one sentence that no pair has one. That raises no alarm, and suggests no switch.
 - The card gives its reason beside its suggestions, and its main buttons stay put.
 - A night in which the autopilot decided anything sets no record. A record is a percentage of what the
   console banked, so those that were set against its earlier timing are dropped.

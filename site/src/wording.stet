@@ -37,6 +37,9 @@ pub type Tone = calm | good | urgent
 
 pub data Message { tone: Tone = :calm, headline: Text, detail: Text }
 
+const nothing_counts =
+  "No pair in use has a good calibration behind it, so none of this data can count."
+
 pub fn message(night: Night) -> Message {
   if night.draft() is some(draft) { return review(draft) }
   match night.stage {
@@ -119,9 +122,27 @@ fn call_to_calibrate(night: Night) -> Message {
     detail: if schedule.is_anchored(night) {
       "The drift goes on during the turn and the scan, and the longest pairs go first."
     } else {
-      "No pair in use has a good calibration behind it, so none of this data can count."
+      nothing_counts
     },
   }
+}
+
+// Warns of data that can't count on this visit, unless the message already has.
+pub fn cautions(night: Night) -> List<Text> {
+  if night.stage is not :returning(_) | :observing { return [] }
+  letters = advice.uncalibrated_dishes(night).map(dish => dish.letter)
+  final = letters.last() else return []
+  if not schedule.is_anchored(night) {
+    return if message(night).detail == nothing_counts { [] } else { [nothing_counts] }
+  }
+
+  whose = if letters.size == 1 {
+    "dish {final}, so its"
+  } else {
+    "dishes {letters[..letters.size - 1].join(", ")} and {final}, so their"
+  }
+
+  ["The last calibration wasn't good for {whose} data can't count until one is."]
 }
 
 // A line for each change that the console recommends, with its evidence.

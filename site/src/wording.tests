@@ -22,7 +22,24 @@ test "any number of samples is shown to the nearest tenth of a minute" {
 
 fn card(night: Night) -> Text {
   said = message(night)
-  ([said.headline, said.detail] + suggestions(night)).join(" ")
+  ([said.headline, said.detail] + cautions(night) + suggestions(night)).join(" ")
+}
+
+test "several dishes with no calibration behind them share a sentence" {
+  var night = Night()
+  pass(edit night, still_sky(), 3)
+  for dish in [Dish.g, :b, :e] { night.toggle_dish(dish) }
+
+  night.accept()
+  night.select(Selection())
+  expect cautions(night) == [
+    "The last calibration wasn't good for dishes B, E and G, so their data can't count until one is.",
+  ]
+
+  // The next scan is their chance, so it isn't prejudged.
+  pass(edit night, still_sky(), 2)
+  night.calibrate()
+  expect cautions(night).is_empty()
 }
 
 type Few = List<Dish> where it.size <= 8

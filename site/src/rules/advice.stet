@@ -1,5 +1,6 @@
 // What the console has to say at any moment, and which of those things can't wait.
 import ./array { Channel, Dish, channels }
+import ./calibration
 import ./diagnosis
 import ./night { Night, last_call }
 import ./schedule
@@ -36,6 +37,19 @@ pub fn alarms(night: Night) -> List<Alarm> {
   }
 
   raised
+}
+
+// The dishes in use whose data can't count, because the last calibration wasn't good for them.
+pub fn uncalibrated_dishes(night: Night) -> List<Dish> {
+  claim every dish: Dish {
+    result.has(dish)
+      == (night.selection.has_dish(dish)
+        and night.calibrations.last() is some(last)
+        and not calibration.is_good(last, dish))
+  }
+
+  last = night.calibrations.last() else return []
+  night.selection.dishes().filter(dish => not last.is_good_for(dish))
 }
 
 // The difference between what's in use and what the console recommends.

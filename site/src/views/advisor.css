@@ -12,6 +12,7 @@
 h2 { font-size: 1.15rem; letter-spacing: -0.01em; text-transform: none; color: var(--foreground); }
 .console[data-tone="good"] h2, .console[data-tone="urgent"] h2 { color: var(--tone); }
 p { color: var(--quiet); }
+.caution { color: var(--drifted); }
 strong { color: var(--foreground); }
 
 .suggestions { display: grid; justify-items: start; gap: 8px; }

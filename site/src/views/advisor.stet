@@ -7,6 +7,7 @@ import ../wording { Message }
 pub view Advisor() {
   live is_over = session.night.is_over()
   live message = if @is_over { farewell() } else { wording.message(session.night) }
+  live cautions = if @is_over { [] } else { wording.cautions(session.night) }
   live suggestions = if @is_over { [] } else { wording.suggestions(session.night) }
 
   <section class="panel console" aria-label="The console's advice" data-tone={@message.tone.name}>
@@ -14,6 +15,7 @@ pub view Advisor() {
       <h2 id="headline">{@message.headline}</h2>
       if session.night.stage is :reviewing(_) { <Stakes/> }
       <p id="detail">{@message.detail}</p>
+      for line in @cautions { <p class="caution">{line}</p> }
       if not @suggestions.is_empty() {
         <div class="suggestions">
           <ul>
