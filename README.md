@@ -50,6 +50,8 @@ The brief leaves the rest open, and this page decides it so:
 - Timing is one habit, and costs Turning, Calibrating and Drifted together. Only someone who's behind
   the console gets a lesson on it, and a gap that shows as 0.0 is a match. The lesson is "sooner" if
   extra drift is at least half of the extra cost, and otherwise "less often".
+- Leaving a healthy dish out of a calibration is a habit too. It costs that dish's Uncalibrated data on
+  both sides, and a dish is healthy if the console would have kept it in.
 - Dawn's lesson is about mending, dropping or restoring only if the trainee lost data by not doing so.
   What a fault or a transmitter would have cost anyone isn't held against them.
 - The tally is in minutes of the whole array: one minute is all 28 pairs in all 8 channels.

@@ -1,5 +1,6 @@
 // What the trainee is told at dawn, from their night and the console's under the same sky.
-import ./rules/array { Dish, channels }
+import ./rules/array { Dish, channels, pairs }
+import ./rules/calibration { Calibration }
 import ./rules/diagnosis
 import ./rules/ledger { Fate, Row, samples_a_minute }
 import ./rules/night { Night }
@@ -35,6 +36,7 @@ table Habit   | remedy: Str {
   fussing     | "Calibrate less often while the air is calm."
   lingering   | "Calibrate sooner when the air is rough."
   trusting    | "Mend a bad calibration before you accept it."
+  sidelining  | "Keep healthy dishes in their calibrations."
   dozing      | "Drop a noisy channel as soon as it shows."
   forgetting  | "Bring dishes and channels back once they recover."
   overrunning | "End the night with a calibration."
@@ -80,6 +82,7 @@ fn other_costs(own: Night, console: Night) -> List<(Habit, Int)> {
   excess = Map.of(Fate.all, fate => (fate, own_losses[fate] - console_losses[fate]))
   [
     (:trusting, excess[:uncalibrated]),
+    (:sidelining, sidelined_losses(own) - sidelined_losses(console)),
     (:dozing, excess[:swamped]),
     (:forgetting, excess[:excluded] + excess[:dropped]),
     (:overrunning, excess[:waiting]),
@@ -124,4 +127,26 @@ fn was_avoidable(night: Night, at: Int, fate: Fate) -> Bool {
     }
     else => true
   }
+}
+
+// The Uncalibrated samples of the dishes that were sidelined on either side of each visit.
+fn sidelined_losses(night: Night) -> Int {
+  rows = ledger.rows_of(night)
+  var lost = 0
+  for index, before in night.calibrations {
+    after = night.calibrations.get(index + 1)
+    visit = rows[before.end..(after?.start else rows.size)]
+    dishes = sidelined(before) + (after.map(made => sidelined(made)) else [])
+    lost += pairs
+      .filter(pair => dishes.any(dish => pair.contains(dish)))
+      .sum(pair => ledger.samples_of_pair(visit, pair, :uncalibrated))
+  }
+
+  lost
+}
+
+// The dishes that the calibration left out, though the console would have kept them in.
+fn sidelined(made: Calibration) -> List<Dish> {
+  unstable = diagnosis.unstable_dishes(made.scan)
+  Dish.all.filter(dish => not made.selection.has_dish(dish) and not unstable.has(dish))
 }

@@ -122,6 +122,43 @@ test "a bad calibration is blamed for the visits on both sides of it" {
   expect avoidable_losses(night)[:uncalibrated] == 16 * 28 * 8
 }
 
+// Visits of 10, 6 and 9 minutes, with every dish in use but these left out of the second scan.
+fn night_without(dishes: [Dish], sky: Sky) -> Night {
+  var night = opened(sky)
+  observe_then_scan(edit night, sky, 10)
+  for dish in dishes { exclude(edit night, dish) }
+
+  night.accept()
+  night.select(array.Selection())
+  pass(edit night, sky, 2)
+  observe_then_scan(edit night, sky, 6)
+  accept_and_return(edit night, sky)
+  pass(edit night, sky, 9)
+  night
+}
+
+test "a dish that's left out of a calibration is blamed on both sides, unless it was unsteady" {
+  faulty = still_sky(faults: [shaking(:c, 17, 20)])
+  expect sidelined_losses(night_without([:c], still_sky())) == 16 * 7 * 8
+  expect sidelined_losses(night_without([:c, :f], still_sky())) == 16 * 13 * 8
+  expect sidelined_losses(night_without([:c], faulty)) == 0
+  expect sidelined_losses(night_without([:c, :f], faulty)) == 16 * 7 * 8
+}
+
+test "a sidelined dish competes with the other habits, and counts after the last scan too" {
+  (swamped, taught) = each((3, Habit.sidelining), (5, :dozing))
+  sky = still_sky(bursts: [satellite(0, 36, 37 + swamped)])
+  expect lesson(night_without([:c], sky), night_without([], still_sky())) == taught.remedy
+
+  var night = opened(sky)
+  observe_then_scan(edit night, sky, 0)
+  night.toggle_dish(:c)
+  accept_and_return(edit night, sky)
+  night.toggle_dish(:c)
+  pass(edit night, sky, 9)
+  expect sidelined_losses(night) == 9 * 7 * 8
+}
+
 fn figures(night: Night, fates: [Fate]) -> Text {
   fates.map(fate => wording.minutes(ledger.samples(ledger.rows_of(night), fate))).join(" ")
 }
@@ -217,7 +254,7 @@ test "a lesson on discards is never about advice that the trainee always took" (
   sky = Sky(program, seed)
   (own, unheeded) = play(style, sky)
   taught = lesson(own, Observer.console.run(sky))
-  for habit in [Habit.trusting, :dozing, :forgetting] {
+  for habit in [Habit.trusting, :sidelining, :dozing, :forgetting] {
     if taught == habit.remedy { expect unheeded.has(habit) }
   }
 }

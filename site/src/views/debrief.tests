@@ -12,7 +12,7 @@ test "a trainee who does all that the console says ends level with it" {
   follow_advice_until_dawn(tab)
   usable = text(tab, "#usable")
   expect text(tab, "#clock, #headline") == "04:00 | Dawn, with {usable} min usable"
-  expect text(tab, "#detail").starts_with("You matched the console's advice.")
+  expect text(tab, "#detail") == "You matched the console's advice. No one habit cost much."
   expect tab.texts(css(".ranking dd"))[..2] == [usable, usable]
 }
 
