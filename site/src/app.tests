@@ -1,5 +1,7 @@
 import test_tabs { css, open_tab, wait }
-import ./driving { at_bad_review, at_first_review, ignoring_alarms, on_target, pass, scan, text }
+import ./driving {
+  at_bad_review, at_due_alarm, at_first_review, ignoring_alarms, on_target, pass, scan, text,
+}
 
 with test_tabs
 
@@ -41,19 +43,18 @@ test "the clock can be paused and hurried, and an order starts it again" {
   expect text(tab, "#clock") == "22:18"
 }
 
-test "the clock stops when a calibration is due, and again for interference" {
+test "the clock stops for interference, and again when a calibration is due" {
   tab = on_target()
-  wait(1m)
-  due = text(tab, "#clock")
-  expect text(tab, "#headline") == "Time to calibrate"
-  wait(1m)
-  expect text(tab, "#clock") == due
-  tab.click("Keep going")
-  expect tab.is_disabled("Keep going")
   wait(1m)
   expect text(tab, "#clock, .suggestions li") == "22:34 | Drop channel 3: it's noisy."
   tab.click("Take the advice")
-  pass(22)
+  wait(1m)
+  expect text(tab, "#clock, #headline") == "22:35 | Time to calibrate"
+  wait(1m)
+  expect text(tab, "#clock") == "22:35"
+  tab.click("Keep going")
+  expect tab.is_disabled("Keep going")
+  pass(21)
   expect text(tab, ".suggestions li") == ""
   pass(1)
   expect text(tab, "#clock, .suggestions li") == "22:57 | Restore channel 3: it's quiet."
@@ -98,11 +99,9 @@ test "the page fits a phone, a tablet and a small laptop" {
 }
 
 test "an alarm that was waved off stops the clock again the next time" {
-  tab = on_target()
-  wait(1m)
+  tab = at_due_alarm()
   tab.click("Keep going")
-  wait(1m)
-  tab.click("Take the advice")
+  pass(2)
   scan(tab)
   tab.click("Accept the calibration")
   wait(5m)

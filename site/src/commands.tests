@@ -14,9 +14,10 @@ test "a night can be run from the keyboard" {
   expect text(tab, "main [aria-pressed=false]") == ""
   tab.press("n")
   wait(1m)
+  expect text(tab, "#clock") == "22:34"
   tab.press("k")
   wait(1m)
-  expect text(tab, "#clock") == "22:34"
+  expect text(tab, "#clock") == "22:35"
 }
 
 test "every dish and channel has a button and a key, which switch it alone" {

@@ -22,6 +22,15 @@ pub fn on_target() -> BrowserTab {
   tab
 }
 
+// The satellite's channel has been dropped, and the clock has stopped at 22:35 for a calibration.
+pub fn at_due_alarm() -> BrowserTab {
+  tab = on_target()
+  wait(1m)
+  tab.click("Take the advice")
+  wait(1m)
+  tab
+}
+
 pub fn scan(tab: BrowserTab) {
   tab.click("Calibrate now")
   pass(5)
@@ -46,8 +55,11 @@ pub fn at_bad_review() -> BrowserTab {
 }
 
 // Does just what the console says, from wherever the night has got to.
-pub fn follow_advice_until_dawn(tab: BrowserTab) {
-  while text(tab, "#activity") != "Dawn" {
+pub fn follow_advice_until_dawn(tab: BrowserTab) { follow_advice_until(tab, "Dawn") }
+
+// Stops at a time on the clock, or at "Dawn".
+pub fn follow_advice_until(tab: BrowserTab, moment: Str) {
+  while not tab.texts(css("#clock, #activity")).has(moment) {
     if tab.is_visible("Take the advice") { tab.click("Take the advice") }
     is_due = text(tab, "#headline") is "Time to calibrate" | "Last call: calibrate now"
     if is_due or not tab.is_visible("Calibrate now") { tab.click(css("#order")) }

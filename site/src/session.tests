@@ -1,5 +1,5 @@
 import test_tabs { BrowserTab, css, open_tab, wait }
-import ./driving { at_bad_review, ignoring_alarms, on_target, pass, text }
+import ./driving { at_bad_review, at_due_alarm, ignoring_alarms, pass, text }
 import ./rules/fixtures
 import ./wording
 
@@ -18,8 +18,7 @@ test "the autopilot runs a whole night as the console would, and sets no record"
 }
 
 test "the autopilot takes over from an alarm" {
-  tab = on_target()
-  wait(1m)
+  tab = at_due_alarm()
   tab.click("Autopilot")
   pass(1)
   expect text(tab, "#activity") == "Turning to the calibrator"

@@ -164,11 +164,18 @@ fn figures(night: Night, fates: [Fate]) -> Text {
 }
 
 test "a trainee who beats the console with 25-minute visits isn't told to change them" {
+  sky = Sky(:cold_front, 14)
+  (own, console) = (with_fixed_visits(25, sky), Observer.console.run(sky))
+  expect figures(own, [:drifted]) == "12.4" and figures(console, [:drifted]) == "4.8"
+  expect told(own, console) == "You beat the console's advice by 7.1 min. No one habit cost much."
+}
+
+test "25-minute visits that fall behind, and whose timing cost 2.8 minutes more, get a lesson" {
   sky = Sky(:cold_front, 3)
   (own, console) = (with_fixed_visits(25, sky), Observer.console.run(sky))
   expect figures(own, [:usable, :turning, :calibrating, :drifted]) == "231.3 44.0 36.0 16.1"
-  expect standing(ledger.rows_of(own), ledger.rows_of(console)).starts_with("You beat")
-  expect not lesson(own, console).starts_with("Calibrate")
+  expect figures(console, [:usable, :turning, :calibrating, :drifted]) == "233.0 48.0 39.0 6.3"
+  expect lesson(own, console).starts_with("Calibrate sooner")
 }
 
 test "visits of 2 hours are told to calibrate sooner" {

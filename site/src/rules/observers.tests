@@ -45,18 +45,22 @@ test "with the same discarding, the console's timing beats visits of 5 minutes o
   }
 }
 
-// This records a weakness, and README.md gives these figures. Better advice should change both.
-test "visits of 25 minutes mostly beat the console's timing, which banks at least 84% as much" {
+// README.md gives the figures for skies 1 to 50.
+test "the console banks at least 99% of what 25-minute visits do on each night, and more in all" {
   set_time_limit(120s)
-  (program, skies_lost) =
-    each((Program.first_light, 28), (:cold_front, 50), (:crowded_sky, 49), (:long_night, 46))
-  var lost = 0
-  for seed in 1..=50 {
-    sky = Sky(program, seed)
-    (advised, fixed) = (usable(:console, sky), usable_with_fixed_visits(25, sky))
-    expect 100 * advised >= 84 * fixed
-    if fixed > advised { lost += 1 }
-  }
+  first = each(1, 51)
+  skies = Program.all.map(program => List.filled_by(50, n => Sky(program, first + n)))
+  advised = skies.map(night => night.sum(sky => usable(:console, sky)))
+  fixed = skies.map(night => night.sum(sky => usable_with_fixed_visits(25, sky)))
+  for night in 0..4 { expect 100 * advised[night] >= 99 * fixed[night] }
 
-  expect lost == skies_lost
+  expect advised.sum() > fixed.sum()
+  if first == 1 {
+    expect means(fixed) == "253.5 223.6 209.2 157.3"
+    expect means(advised) == "260.6 229.0 209.2 161.6"
+  }
+}
+
+fn means(totals: [Int]) -> Text {
+  totals.map(total => (F64(total) / F64(50 * ledger.samples_a_minute)).to_fixed(1)).join(" ")
 }

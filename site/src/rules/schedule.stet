@@ -1,12 +1,17 @@
-// When the console would calibrate next. On the target the drift can't be measured, so it's
-// estimated from the turbulence monitor, and corrected by what the last two scans found.
+// When the console would calibrate next, to bank the most data. On the target the drift can't be
+// measured, so it's estimated from the turbulence monitor, and corrected by what the last two scans
+// found.
+import math
 import ./array { Pair, pairs }
-import ./calibration
+import ./calibration { drift_limit }
 import ./night { Night, last_call, scan_minutes, turn_minutes }
 import ./programs
 
-// The console aims this many degrees of drift short of the limit, since its estimate may be low.
-const margin = 12
+// A pair's estimated drift may be out by this many degrees, either way.
+const doubt = 15.0
+
+// The time that a calibration takes from the target.
+const round_trip = 2 * turn_minutes + scan_minutes
 
 // However rough the air is, a visit to the target that's shorter than this isn't worth the turns.
 const shortest_visit = 4
@@ -38,19 +43,20 @@ fn correction(night: Night) -> F64 {
   ((1.0 + F64(measured) / predicted) / 2.0).clamp(0.7, 1.5)
 }
 
-fn scale(night: Night) -> F64 { correction(night) * reach(night.selection.pairs()) }
-
 // How far the worst pair in use has probably drifted since the last calibration, in degrees.
 pub fn estimated_drift(night: Night) -> F64 {
   last = night.calibrations.last() else return 0.0
-  scale(night) * monitored_drift(night, last.end, night.now())
+  correction(night) * reach(night.selection.pairs()) * monitored_drift(night, last.end, night.now())
 }
 
-// Whether some pair in use has a good calibration behind it, so that its data may yet be usable.
-pub fn is_anchored(night: Night) -> Bool {
-  last = night.calibrations.last() else return false
-  night.selection.pairs().any(pair => last.is_good_for_both(pair))
+// The pairs in use that have a good calibration behind them, so that their data may yet be usable.
+fn anchored_pairs(night: Night) -> List<Pair> {
+  last = night.calibrations.last() else return []
+  good = last.good_dishes()
+  night.selection.pairs().filter(pair => good.has(pair.first) and good.has(pair.second))
 }
+
+pub fn is_anchored(night: Night) -> Bool { not anchored_pairs(night).is_empty() }
 
 // The minute at which to leave the target, if there's time for another calibration.
 pub fn next_calibration(night: Night) -> Int? {
@@ -60,25 +66,70 @@ pub fn next_calibration(night: Night) -> Int? {
   // Data on the target is never left without advice while a scan could still save it.
   claim if night.can_calibrate() and has_data_at_stake(night) { result is not none }
 
+  // Only the last call ends the night. Any earlier advice leaves time to come back for more data,
+  // unless there's none to lose.
+  claim if result is some(due) and is_anchored(night) { due == 355 or due + 7 < 355 }
+
   last = night.calibrations.last() else return none
   arrival = last.end + turn_minutes
   if night.now() > last_call or arrival >= last_call { return none }
   if not is_anchored(night) { return max(arrival, night.now()) }
-  due = max(night.now() + minutes_to_spare(night), arrival + shortest_visit)
+  visit = forecast(night, last.end)
 
-  // One last visit may run a little long, rather than leave the end of the night unused.
-  if due + shortest_visit >= last_call { last_call } else { due }
+  // Stay for as long as another minute raises what the visit banks for each minute that it takes.
+  var due = max(night.now(), arrival + shortest_visit)
+  while due < last_call and visit.pace(due + 1) > visit.pace(due) { due += 1 }
+
+  // Near dawn, running on to the last call may bank more than even a flawless extra visit would.
+  rest = last_call - due - round_trip
+  if rest <= 0 or visit.banks(last_call) >= visit.banks(due) + F64(rest) { last_call } else { due }
 }
 
 pub spec fn has_data_at_stake(night: Night) -> Bool {
   night.calibrations.last() is some(last) and last.end + turn_minutes < night.now()
 }
 
-// The drift goes on during the turn and the scan, so those come out of the time that's left.
-fn minutes_to_spare(night: Night) -> Int {
-  recent = min(night.now(), 3)
-  rate = scale(night) * monitored_drift(night, night.now() - recent, night.now()) / F64(recent)
-  allowance = F64(calibration.drift_limit - margin) - estimated_drift(night)
-  minutes = (allowance / max(rate, 0.01)).floor().to_int_clamped(0, programs.night_minutes)
-  max(minutes - turn_minutes - scan_minutes, 0)
+// What the console expects of this visit to the target, if the air stays as it is.
+type Forecast {
+  arrival: Int,
+  now: Int,
+  // The drift of the array's longest pair in degrees, so far and in each minute to come.
+  drift: F64,
+  rate: F64,
+  // The length of each pair that has data to lose, as a share of that one's.
+  reaches: List<F64>,
+}
+
+fn forecast(night: Night, calibrated: Int) -> Forecast {
+  (now, factor, full) = (night.now(), correction(night), longest(pairs))
+  recent = min(now, 3)
+  Forecast {
+    arrival: calibrated + turn_minutes,
+    now,
+    drift: factor * monitored_drift(night, calibrated, now),
+    rate: factor * monitored_drift(night, now - recent, now) / F64(recent),
+    reaches: anchored_pairs(night).map(pair => pair.meters() / full),
+  }
+}
+
+// The drift goes on during the turn and the scan.
+fn Forecast.final_drift(self, leaving: Int) -> F64 {
+  @drift + @rate * F64(leaving + turn_minutes + scan_minutes - @now)
+}
+
+// The minutes that the visit is likely to bank for the average pair, if it ends at this minute.
+fn Forecast.banks(self, leaving: Int) -> F64 {
+  drift = @final_drift(leaving)
+  kept = math.sum_of(@reaches, reach => chance_of_keeping(reach * drift))
+  F64(leaving - @arrival) * kept / F64(@reaches.size)
+}
+
+// What it banks for each minute of the night that it takes, counting its calibration.
+fn Forecast.pace(self, leaving: Int) -> F64 {
+  @banks(leaving) / F64(leaving - @arrival + round_trip)
+}
+
+// A pair that's expected to drift just to the limit has an even chance.
+fn chance_of_keeping(degrees: F64) -> F64 {
+  (0.5 + (F64(drift_limit) - degrees) / (2.0 * doubt)).clamp(0.0, 1.0)
 }

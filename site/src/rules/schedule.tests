@@ -1,25 +1,35 @@
+import ./advice
 import ./fixtures {
   accept_and_return, exclude, observe_then_scan, opened, pass, shaking, still_sky,
 }
+import ./observers { Observer }
 import ./sky { Fault, Sky }
 
 fn steady_wind(degrees_a_minute: F64) -> Sky {
   Sky.scripted(List.filled(360, degrees_a_minute), [], [], 1)
 }
 
-test "at 2° a minute, the next scan should end 24 minutes after the last" {
+// The times in these tests were found apart from the code, by trying every minute of the night.
+test "at 2° a minute, a visit of 26 minutes banks most" {
   sky = steady_wind(2.0)
   var night = opened(sky)
-  expect estimated_drift(night) == 4.0 and next_calibration(night) == 22
+  expect estimated_drift(night) == 4.0 and next_calibration(night) == 31
   pass(edit night, sky, 10)
-  expect estimated_drift(night) == 24.0 and next_calibration(night) == 22
+  expect estimated_drift(night) == 24.0 and next_calibration(night) == 31
+}
+
+test "the rougher the air, the shorter the visit" {
+  expect [1.0, 3.0, 3.5].map(rate => next_calibration(opened(steady_wind(rate)))) == [52, 21, 18]
 }
 
 test "a calibration that's overdue is due now" {
   sky = steady_wind(2.0)
   var night = opened(sky)
-  pass(edit night, sky, 40)
-  expect next_calibration(night) == 45
+  pass(edit night, sky, 26)
+  for now in 31..340 {
+    expect next_calibration(night) == now
+    pass(edit night, sky, 1)
+  }
 }
 
 test "the roughest air still leaves four minutes on the target" {
@@ -32,8 +42,8 @@ test "excluding the outermost dishes buys time" {
   var night = opened(steady_wind(2.0))
   for dish in [array.Dish.f, :g, :h] { exclude(edit night, dish) }
 
-  // D–E is now the longest pair, at 581 m of 918, so 48° takes 37.9 minutes.
-  expect next_calibration(night) == 35
+  // D–E is now the longest pair, at 581 m of 918, so it drifts at 1.3° a minute.
+  expect next_calibration(night) == 40
 }
 
 test "more drift than the monitor predicted brings the next calibration forward" {
@@ -43,8 +53,8 @@ test "more drift than the monitor predicted brings the next calibration forward"
   observe_then_scan(edit night, sky, 10)
   accept_and_return(edit night, sky)
 
-  // The scan ended at minute 20, and at 3° a minute the next should end at 36.
-  expect correction(night) == 1.5 and next_calibration(night) == 31
+  // The scan ended at minute 20, and at 3° a minute a visit of 16 minutes banks most.
+  expect correction(night) == 1.5 and next_calibration(night) == 38
 }
 
 test "less drift than the monitor predicted is believed only so far" {
@@ -68,4 +78,46 @@ test "in still air there's only the last call, and nothing after it" {
   expect next_calibration(night) == 355
   pass(edit night, sky, 1)
   expect next_calibration(night) is none and next_calibration(Night()) is none
+}
+
+// A visit that began at this minute, and is a minute old. The air was still until its scan ended,
+// so the console has no reason to correct the monitor.
+fn arriving_at(minute: Int, degrees_a_minute: F64) -> Night {
+  var turbulence = List.filled(360, degrees_a_minute)
+  turbulence[..minute - 2].fill(0.0)
+  sky = Sky.scripted(turbulence, [], [], 1)
+  var night = opened(sky)
+  observe_then_scan(edit night, sky, minute - 12)
+  accept_and_return(edit night, sky)
+  pass(edit night, sky, 1)
+  night
+}
+
+test "near dawn a visit runs on to the last call, unless another would bank more" {
+  // Leaving after the usual 26 minutes would leave 2 minutes for another visit, or else 17.
+  expect next_calibration(arriving_at(320, 2.0)) == 355
+  expect next_calibration(arriving_at(305, 2.0)) == 331
+}
+
+test "two nights get the same advice for as long as they've measured the same" {
+  split = each(10, 60, 200, 349)
+  var rough = List.filled(360, 2.0)
+  rough[split..].fill(6.0)
+
+  // The second sky's fault begins before the split, but no scan can have seen it.
+  var one = Night(), other = Night()
+  calm = steady_wind(2.0)
+  unseen = Observer.console.run(calm).calibrations.last_where(made => made.start < split)
+    else panic("the night opens with a scan")
+  fault = Fault { dish: :g, start: unseen.end, end: 360, jitter: 40.0, slip: 6.0 }
+  stormy = Sky.scripted(rough, [fault], [], 1)
+  for _ in 0..split {
+    one.advance(calm)
+    other.advance(stormy)
+    expect next_calibration(one) == next_calibration(other)
+    expect advice.changes(one) == advice.changes(other)
+    expect advice.alarms(one) == advice.alarms(other)
+    Observer.console.act(edit one)
+    Observer.console.act(edit other)
+  }
 }

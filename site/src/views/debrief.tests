@@ -1,6 +1,7 @@
 import test_tabs { css, open_tab, role, wait }
 import ../driving {
-  choose_cold_front_412, follow_advice_until_dawn, ignoring_alarms, on_target, pass, scan, text,
+  choose_cold_front_412, follow_advice_until, follow_advice_until_dawn, ignoring_alarms, pass, scan,
+  text,
 }
 import ../rules/sky { Sky }
 
@@ -35,15 +36,15 @@ test "a trainee who calibrates once more and then sleeps is told what that cost"
 
 test "a trainee who's late for one calibration isn't told to bring dishes back sooner" {
   set_time_limit(120s)
-  tab = on_target()
-  wait(1m)
+  tab = open_tab("/")
+  follow_advice_until(tab, "00:38")
   tab.click("Keep going")
-  wait(1m)
+  pass(10)
   follow_advice_until_dawn(tab)
 
-  // The scans fall at other times than the console's, so dish H is out for longer.
+  // The scans fall at other times than the console's, so dish H is out for 10 minutes longer.
   expect text(tab, "#detail")
-    == "The console's advice would have banked 1.4 min more. No one habit cost much."
+    == "The console's advice would have banked 2.9 min more. No one habit cost much."
 }
 
 test "running the night again starts from a clean slate" {

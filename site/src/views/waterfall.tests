@@ -20,14 +20,12 @@ test "the waterfall shows the satellite in its channel, and forgets it after hal
 test "dropping the noisy channel by hand ends the alarm, and dropping another doesn't" {
   tab = on_target()
   pass(40)
-  tab.click("Keep going")
-  pass(40)
   tab.click("Channel 4")
   pass(2)
   expect text(tab, "#clock") == "22:34"
   tab.click("Channel 3")
   pass(2)
-  expect text(tab, "#clock") == "22:36"
+  expect text(tab, "#clock, #headline") == "22:35 | Time to calibrate"
 }
 
 test "interference in a scan shakes every pair until its channel is dropped" {
