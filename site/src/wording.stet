@@ -127,13 +127,17 @@ fn call_to_calibrate(night: Night) -> Message {
   }
 }
 
-// Warns of data that can't count on this visit, unless the message already has.
+// Warns of the data that this visit is going to lose.
 pub fn cautions(night: Night) -> List<Text> {
   if night.stage is not :returning(_) | :observing { return [] }
+  [uncalibrated_caution(night), drift_caution(night)].filter_map(line => line)
+}
+
+fn uncalibrated_caution(night: Night) -> Text? {
   letters = advice.uncalibrated_dishes(night).map(dish => dish.letter)
-  final = letters.last() else return []
+  final = try letters.last()
   if not schedule.is_anchored(night) {
-    return if message(night).detail == nothing_counts { [] } else { [nothing_counts] }
+    return if message(night).detail == nothing_counts { none } else { nothing_counts }
   }
 
   whose = if letters.size == 1 {
@@ -142,7 +146,14 @@ pub fn cautions(night: Night) -> List<Text> {
     "dishes {letters[..letters.size - 1].join(", ")} and {final}, so their"
   }
 
-  ["The last calibration wasn't good for {whose} data can't count until one is."]
+  "The last calibration wasn't good for {whose} data can't count until one is."
+}
+
+fn drift_caution(night: Night) -> Text? {
+  if not schedule.gives_up_pairs(night) { return none }
+  is_due = schedule.next_calibration(night) == night.now()
+  why = if is_due { "" } else { ", since leaving sooner would bank less" }
+  "The plan expects to give up the longest pairs{why}."
 }
 
 // A line for each change that the console recommends, with its evidence.

@@ -85,6 +85,15 @@ pub fn next_calibration(night: Night) -> Int? {
   if rest <= 0 or visit.banks(last_call) >= visit.banks(due) + F64(rest) { last_call } else { due }
 }
 
+// Whether some pair with data to lose is expected to drift past the limit, by the end of the scan
+// that the console recommends.
+pub fn gives_up_pairs(night: Night) -> Bool {
+  last = night.calibrations.last() else return false
+  due = next_calibration(night) else return false
+  visit = forecast(night, last.end)
+  visit.reaches.any(reach => reach * visit.final_drift(due) > F64(drift_limit))
+}
+
 pub spec fn has_data_at_stake(night: Night) -> Bool {
   night.calibrations.last() is some(last) and last.end + turn_minutes < night.now()
 }

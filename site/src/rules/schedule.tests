@@ -22,6 +22,18 @@ test "the rougher the air, the shorter the visit" {
   expect [1.0, 3.0, 3.5].map(rate => next_calibration(opened(steady_wind(rate)))) == [52, 21, 18]
 }
 
+test "the plan gives up pairs only if the longest with data to lose would pass the limit" {
+  // By the end of the next scan, the longest pair drifts 54° at 1° a minute, and 66° at 2°.
+  expect not gives_up_pairs(opened(steady_wind(1.0)))
+  var night = opened(steady_wind(2.0))
+  expect gives_up_pairs(night)
+
+  // Without the outermost dishes, it's 53°.
+  for dish in [array.Dish.f, :g, :h] { exclude(edit night, dish) }
+
+  expect not gives_up_pairs(night)
+}
+
 test "a calibration that's overdue is due now" {
   sky = steady_wind(2.0)
   var night = opened(sky)
@@ -120,4 +132,12 @@ test "two nights get the same advice for as long as they've measured the same" {
     Observer.console.act(edit one)
     Observer.console.act(edit other)
   }
+}
+
+test "the plan's warning agrees with the worst drift that's estimated when its scan ends" {
+  sky = steady_wind(F64(each(5..=35)) / 10.0)
+  var night = opened(sky)
+  (due, is_warned) = (next_calibration(night) else panic("it's dusk"), gives_up_pairs(night))
+  observe_then_scan(edit night, sky, due - 5)
+  expect is_warned == (estimated_drift(night) > 60.0)
 }

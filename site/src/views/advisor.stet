@@ -15,7 +15,6 @@ pub view Advisor() {
       <h2 id="headline">{@message.headline}</h2>
       if session.night.stage is :reviewing(_) { <Stakes/> }
       <p id="detail">{@message.detail}</p>
-      for line in @cautions { <p class="caution">{line}</p> }
       if not @suggestions.is_empty() {
         <div class="suggestions">
           <ul>
@@ -24,6 +23,8 @@ pub view Advisor() {
           <button class="small" on.click={session.take_advice()}>"Take the advice"</button>
         </div>
       }
+      // These come and go as the clock runs, so they go where they can't move a button.
+      for line in @cautions { <p class="caution">{line}</p> }
     </div>
     if @is_over { <Encore/> } else { <Orders/> }
   </section>

@@ -1,5 +1,5 @@
 import test_tabs { BrowserTab, css, open_tab }
-import ../driving { at_first_review, ignoring_alarms, pass, scan, text }
+import ../driving { at_due_alarm, at_first_review, ignoring_alarms, pass, scan, text }
 
 with test_tabs
 
@@ -45,6 +45,22 @@ test "the card names a dish that's brought back with no calibration behind it" {
   expect text(tab, "#pairs-in-use") == "28 of 28 pairs in use"
   tab.click("Dish A")
   expect not tab.is_visible(warning)
+}
+
+test "the card says when the plan gives up the longest pairs, and only then" {
+  tab = at_due_alarm()
+  expect text(tab, "#headline, .caution")
+    == "Time to calibrate | The plan expects to give up the longest pairs."
+  scan(tab)
+  expect text(tab, ".caution") == ""
+  tab.click("Accept the calibration")
+  pass(2)
+  expect text(tab, ".caution")
+    == "The plan expects to give up the longest pairs, since leaving sooner would bank less."
+
+  // The air calms down, and the plan no longer needs to.
+  pass(10)
+  expect text(tab, "#clock, #activity, .caution") == "22:52 | On the target"
 }
 
 // Expects the buttons to be where they were, and all of the card to be on the screen.
