@@ -7,7 +7,8 @@ import ./rules/programs { Program }
 data Records { best: Map<Text, Int> = Map() }
 Records is Json
 
-live records = storage.slot("records", Records {})
+// A record means nothing against another console, so a change to its timing needs a new name here.
+live records = storage.slot("records-2", Records {})
 
 pub fn best(program: Program) -> Int? { @records.value.best.get(program.name) }
 

@@ -1,4 +1,4 @@
-import test_tabs { BrowserTab, css, open_tab, wait }
+import test_tabs { BrowserTab, css, open_tab, role, wait }
 import ../driving { choose_cold_front_412, ignoring_alarms, on_target, pass, scan, text }
 
 with test_tabs
@@ -81,4 +81,31 @@ test "a record goes to its own program, even if the autopilot flew the night bef
   tab.click("Another night")
   expect tab.count(css(".best")) == 1
   expect text(tab, "[data-program=cold_front] .best") == "Best: 0% of the console"
+}
+
+test "a record against the console's old timing is dropped, and a new one takes its place" {
+  set_time_limit(120s)
+  tab = open_tab("/")
+  tab.store(:local, "records", `{"best":{"cold_front":113}}`)
+  tab.reload()
+  tab.click("Choose a night")
+  expect tab.count(css(".program")) == 4 and tab.count(css(".best")) == 0
+  expect tab.count(role(:alert)) == 0
+  tab.click("Cancel")
+
+  choose_cold_front_412(tab)
+  tab.click("Stop for alarms")
+  tab.click("Begin the night")
+  pass(3)
+  tab.click("Accept the calibration")
+  pass(22)
+  scan(tab)
+  tab.click("Accept the calibration")
+  pass(330)
+  [own, console, ..] = tab.texts(css(".ranking dd")) else panic("no ranking")
+  percent = (100.0 * 20.0 / (console.to_float() else panic("not a number"))).floor()
+  tab.reload()
+  tab.click("Choose a night")
+  expect own == "20.0"
+  expect text(tab, "[data-program=cold_front] .best") == "Best: {percent}% of the console"
 }
