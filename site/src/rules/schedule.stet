@@ -51,6 +51,13 @@ pub fn estimated_drift(night: Night) -> F64 {
 
 // The pairs in use that have a good calibration behind them, so that their data may yet be usable.
 fn anchored_pairs(night: Night) -> List<Pair> {
+  claim every pair: Pair {
+    result.has(pair)
+      == (night.selection.has_pair(pair)
+        and night.calibrations.last() is some(last)
+        and last.is_good_for_both(pair))
+  }
+
   last = night.calibrations.last() else return []
   good = last.good_dishes()
   night.selection.pairs().filter(pair => good.has(pair.first) and good.has(pair.second))
