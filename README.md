@@ -39,7 +39,9 @@ The brief leaves the rest open, and this page decides it so:
 - Switching a dish or a channel applies from then on, and to the scan under review. It never changes
   the past. What's left out is still monitored, so the console can say when it has recovered.
 - The console times its calibrations for the most usable data, going only by what has been measured
-  so far. It may give up the longest pairs when that banks more, and the card says when it expects to.
+  so far. It may give up the longest pairs when that banks more, and the card says when it expects to:
+  that is, when it estimates that a pair with data to lose will have drifted more than 60° by the end
+  of the next scan.
 - On the target and while turning to it, the card names each dish in use for which the last calibration
   wasn't good, or says in one sentence that no pair has one. That raises no alarm, and suggests no switch.
 - The card gives its reason beside its suggestions, and its main buttons stay put.
@@ -50,8 +52,8 @@ The brief leaves the rest open, and this page decides it so:
 - Timing is one habit, and costs Turning, Calibrating and Drifted together. Only someone who's behind
   the console gets a lesson on it, and a gap that shows as 0.0 is a match. The lesson is "sooner" if
   extra drift is at least half of the extra cost, and otherwise "less often".
-- Leaving a healthy dish out of a calibration is a habit too. It costs that dish's Uncalibrated data on
-  both sides, and a dish is healthy if the console would have kept it in.
+- Leaving a healthy dish out of a calibration is a habit too. It costs all of that dish's Uncalibrated
+  data on both sides, and a dish is healthy if the console would have kept it in.
 - Dawn's lesson is about mending, dropping or restoring only if the trainee lost data by not doing so.
   What a fault or a transmitter would have cost anyone isn't held against them.
 - The tally is in minutes of the whole array: one minute is all 28 pairs in all 8 channels.
@@ -61,9 +63,11 @@ The brief leaves the rest open, and this page decides it so:
 - Only dishes need calibrating, since the air's error is shared by the channels. Two calibrations with
   one channel in use make the data between them usable in all eight.
 - An observer can't know of a fault that no scan saw, so it doesn't spoil the data if the pair ends up
-  within 60° of where it began.
+  within 60° of where it began. On skies 1 to 200 of The long night, visits of 2 hours bank such data on
+  41, up to 8 minutes of it. The console's own visits bank none on skies 1 to 200 of any night.
 - A night isn't saved, so a reload ends it. The browser asks first.
-- Each of the tally's figures is rounded by itself, so on screen they may not quite add up.
+- Each of the tally's figures is rounded by itself, so on screen they may not quite add up. On those
+  800 skies, 429 of the console's nights total 0.1 or 0.2 more or less than 360.
 - The physics is a sketch. Phases don't wrap round at 360°, and the picture has noise and gaps but none
   of the phase error that's left after calibrating.
 
@@ -113,17 +117,41 @@ The brief leaves the rest open, and this page decides it so:
   channel in use raises an alarm. So does the last call itself. That any other calibration raises
   one when it's due, that an alarm stops the clock, and what the card lists and says, are only tested.
 - The time that it recommends for a calibration is never in the past, or too late to finish by dawn.
+  While some pair in use has a good calibration behind it, that time is the last call, or else leaves
+  time to come back to the target before it.
+- The dishes that it finds to have no calibration behind them are exactly those in use for which the
+  last one wasn't good. That the card names them is only tested.
 
-That time isn't the best one. Tests compare it, on skies 1 to 50 of each night, with observers who
-discard just as the console does but stay a fixed time on the target. The console beats visits of
-5 minutes and of 2 hours on all 200 skies. Visits of 25 minutes beat the console on 28 (First light),
-50 (Cold front), 49 (Crowded sky) and 46 (The long night), though on those skies it banks at least
-84% as much. The debrief's two habits discard nothing, so beating them says nothing about timing alone.
+**Dawn's lesson**
+
+- Nobody who matched or beat the console is told to calibrate sooner or less often. Nor is anyone whose
+  timing cost less than 2 minutes more than the console's. When it's one of those two, it's "sooner"
+  exactly when drift is at least half of that excess.
+- Someone who's behind, and whose timing cost at least 2 minutes more, gets some lesson. That it's about
+  their costliest habit, and what the other habits cost, are only tested.
+
+**How good the timing is** is only tested. The console forecasts each pair's drift from the turbulence
+monitor and the last two scans, and stays while another minute raises what the visit banks for each
+minute that it takes. It's given the night's log and never the sky, and a test checks that two nights
+get the same advice until their measurements differ.
+
+Tests compare it with observers who discard just as the console does, but stay a fixed time on the
+target. On skies 1 to 50 of each night, it beats visits of 5 minutes and of 2 hours on all 200. Against
+visits of 25 minutes, its mean is at least 99% of theirs on each night and higher over the four, both
+on skies 1 to 50 and on skies 51 to 100. They still win on some skies, and on about half of Crowded
+sky's, whose steady air suits a timer.
+
+| Mean usable minutes, skies 1 to 50 | First light | Cold front | Crowded sky | The long night |
+|-|-:|-:|-:|-:|
+| The console | 260.6 | 229.0 | 209.2 | 161.6 |
+| Visits of 25 minutes | 253.5 | 223.6 | 209.2 | 157.3 |
+
+The debrief's two habits discard nothing, so beating them says nothing about timing alone.
 
 The proofs are about calls that return, so they don't rule out a panic. Indexes and sums that the
 compiler can't prove safe are checked at run time.
 
-The simulated air, faults and transmitters, the picture, the clock, the records, dawn's lesson, and all
+The simulated air, faults and transmitters, the picture, the clock, the records, and all
 that the page draws are only tested. The page tests play nights by pointer and by keyboard, and read
 back the tally, the grid, the map, the waterfall, the timeline, the tables and the debrief. One makes
 generated moves, and compares the clock and the tally after each with what the proved rules give.
