@@ -12,6 +12,12 @@ tried only in Chromium.
     stet run --watch    # serves it at http://127.0.0.1:8080
     stet release        # writes the site to site/dist
 
+## Open questions
+
+- **Should a false `auto` be refused?** A file can mark as the autopilot's a move that it wouldn't have
+  made. For now the mark is taken on trust, since it changes nothing in the night, and removing a true
+  one could never be caught.
+
 ## Using it
 
 Press **Begin the night**, and read the console's card. It says when to calibrate and what to
@@ -22,11 +28,18 @@ it. The clock stops after each scan, so that you can mend the calibration before
 There are four nights, each with 9,999 numbered skies. The browser keeps your best result for each
 night.
 
+The logbook's **Log** sheet lists your moves, and what each acceptance banked and lost. **Go back**
+returns to just before a move, for practice. **Save the log** gives a file to hand in, and **Open a
+log**, in the dialog for choosing a night, replays one.
+
 ## The rules
 
 1. **Data is usable only between two good calibrations of both dishes.**
 2. **Excluding a dish removes exactly the pairs that contain it.**
 3. **Time spent turning never counts as time on the target.**
+4. **A night that's reopened or gone back to is exactly the night as it stood then.**
+5. **No file, however edited, gives a night that the controls couldn't have played.**
+6. **A practice night or an opened one never sets or changes a record.**
 
 The brief leaves the rest open, and this page decides it so:
 
@@ -58,6 +71,53 @@ The brief leaves the rest open, and this page decides it so:
   What a fault or a transmitter would have cost anyone isn't held against them.
 - The tally is in minutes of the whole array: one minute is all 28 pairs in all 8 channels.
 
+## The log
+
+- A move is an order to calibrate, an acceptance, or the switching of one dish or channel, even before
+  the night has begun. A press that changes nothing isn't one. Taking the advice is a move for each
+  switch, dishes A to H first and then channels 1 to 8. The autopilot's moves are marked as its own.
+- An acceptance's line gives the minutes that it banked, the suggestions that were still on the card,
+  and the largest loss since the calibration before, among Dishes out, Channels out, Interference,
+  Uncalibrated and Drifted. Losses are compared before they're rounded, and the first wins a tie.
+- Going back asks first, and the clock waits for the answer. The night then stands as it did just
+  before that move, paused, with the autopilot off. That move and all later ones are gone, and an alarm
+  that had been waved off stops the clock again. Nothing else changes the past.
+- A night that's been gone back into is practice. At its dawn, "Your first try" is the usable minutes
+  of its first dawn, if it had an earlier one. A log that was opened at dawn counts as one.
+- An opened log stands paused at its end, or at dawn, with the autopilot off. It becomes practice once
+  a minute passes or a move is made.
+- Running a night again, or choosing one, clears the log, the first try and the mark of practice.
+
+### Its file
+
+    Dishes log 1
+    First light, sky 25
+    practice
+    22:03 accept
+    22:34 drop 3 auto
+    22:35 calibrate
+    22:38 end
+
+It's plain text in UTF-8, and holds moves and never results. The third line is there only for practice.
+The moves are `calibrate`, `accept`, `exclude A`, `include A`, `drop 1` and `restore 1`, with `auto`
+after the autopilot's. Moves in one minute happen in the order written, and the last line gives the time
+that the night had reached. Blank lines, spaces at a line's ends and Windows line endings are ignored.
+Otherwise each line has to be spelled just as the page would write it.
+
+A file is refused, and the night that's running stays as it was, if it has:
+
+- a line that can't be read, an unknown night, or a sky outside 1 to 9999;
+- a time that runs backward, is outside the night, or passes a scan that wasn't accepted;
+- a move that couldn't be made then, or that would change nothing;
+- no `end`, or anything after it.
+
+The refusal says why, and gives the number of the first wrong line, counting blank ones. For a missing
+`end`, that's the line after the last one with anything on it. A file of more than 1 MB (1,000,000
+bytes) is refused unread. That's room for 47,000 moves.
+
+**A log can't prove who played it,** or how. Anyone can write one by hand, or remove `practice` or
+`auto` from one. All that opening it shows is that those moves give that night.
+
 ## Limits
 
 - Only dishes need calibrating, since the air's error is shared by the channels. Two calibrations with
@@ -65,7 +125,7 @@ The brief leaves the rest open, and this page decides it so:
 - An observer can't know of a fault that no scan saw, so it doesn't spoil the data if the pair ends up
   within 60° of where it began. On skies 1 to 200 of The long night, visits of 2 hours bank such data on
   41, up to 8 minutes of it. The console's own visits bank none on skies 1 to 200 of any night.
-- A night isn't saved, so a reload ends it. The browser asks first.
+- The browser doesn't keep a night, so a reload ends it. It asks first, and you can save the log.
 - Each of the tally's figures is rounded by itself, so on screen they may not quite add up. On those
   800 skies, 429 of the console's nights total 0.1 or 0.2 more or less than 360.
 - The physics is a sketch. Phases don't wrap round at 360°, and the picture has noise and gaps but none
