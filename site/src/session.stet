@@ -3,11 +3,11 @@ import browser
 import ./records
 import ./rules/advice { Alarm }
 import ./rules/array { Channel, Dish }
-import ./rules/diagnosis
 import ./rules/ledger
+import ./rules/logged_night { LoggedNight }
 import ./rules/night { Night }
 import ./rules/observers { Observer }
-import ./rules/programs { Program }
+import ./rules/programs { Program, Seed }
 import ./rules/sky { Sky }
 import ./verdict
 
@@ -19,10 +19,11 @@ pub table Speed | label: Str | minute: Duration {
 // This sky has its two troubles early, and one at a time, which suits a first visit.
 const opening_seed = 25
 
-pub var program = Program.first_light
-pub var seed = opening_seed
+pub var logged = LoggedNight(:first_light, opening_seed)
+pub live program = @logged.program
+pub live seed = @logged.seed
 pub live sky = Sky(@program, @seed)
-pub var night = Night()
+pub live night = @logged.night
 pub live rows = ledger.rows_of(@night)
 
 // The sky never changes under a night that has begun.
@@ -74,7 +75,7 @@ task keep_time {
   loop {
     await sleep(@speed.minute)
     if @is_automatic { fly() }
-    @night.advance(@sky)
+    @logged.advance()
 
     // An alarm that has ended is news again if it comes back.
     raised = @alarms
@@ -88,14 +89,14 @@ task review_automatically {
 
   await sleep(@speed.minute * 2)
   @was_flown = true
-  take_advice()
+  @logged.take_advice(:autopilot)
   await sleep(@speed.minute)
   fly()
 }
 
 fn fly() {
   @was_flown = true
-  Observer.console.act(edit @night)
+  @logged.fly()
 }
 
 task keep_records {
@@ -112,8 +113,8 @@ task guard_the_night {
   window.on_beforeunload(event => event.prevent_default())
 }
 
-pub fn start_over(program: Program, seed: Int) {
-  (@program, @seed, @night) = (program, seed, Night())
+pub fn start_over(program: Program, seed: Seed) {
+  @logged = LoggedNight(program, seed)
   (@has_begun, @is_paused, @waved_off) = (false, false, [])
   (@is_automatic, @was_flown) = (false, false)
 }
@@ -139,26 +140,27 @@ pub live order: Order? = if not @has_begun {
 pub fn give_order() {
   match @order else return {
     :begin => @has_begun = true
-    :calibrate => @night.calibrate()
-    :accept | :accept_bad => @night.accept()
+    :calibrate => @logged.make(:calibrate, :trainee)
+    :accept | :accept_bad => @logged.make(:accept, :trainee)
   }
 
   @is_paused = false
 }
 
-pub fn take_advice() { @night.select(diagnosis.recommended(@night)) }
+pub fn take_advice() { @logged.take_advice(:trainee) }
 
 // The page's switches go through the night's own, which claim exactly what they change.
 pub fn toggle_dish(dish: Dish) {
-  claim Night.toggle_dish(dish: dish) called and Night.toggle_dish.calls.size == 1
+  claim LoggedNight.toggle_dish(dish: dish) called and LoggedNight.toggle_dish.calls.size == 1
 
-  @night.toggle_dish(dish)
+  @logged.toggle_dish(dish)
 }
 
 pub fn toggle_channel(channel: Channel) {
-  claim Night.toggle_channel(channel: channel) called and Night.toggle_channel.calls.size == 1
+  claim LoggedNight.toggle_channel(channel: channel) called
+    and LoggedNight.toggle_channel.calls.size == 1
 
-  @night.toggle_channel(channel)
+  @logged.toggle_channel(channel)
 }
 
 pub fn wave_off() { @waved_off = @alarms }

@@ -1,5 +1,6 @@
 import test_tabs { BrowserTab, css, open_tab, wait }
 import ./driving { at_bad_review, at_due_alarm, ignoring_alarms, pass, text }
+import ./rules/diagnosis
 import ./rules/fixtures
 import ./wording
 

@@ -22,7 +22,7 @@ pub fn Observer.act(self, edit night: Night) {
   if @is_due(night) { night.calibrate() }
 }
 
-fn Observer.is_due(self, night: Night) -> Bool {
+pub fn Observer.is_due(self, night: Night) -> Bool {
   last = night.calibrations.last() else return false
   match self {
     :console => schedule.next_calibration(night) == night.now()

@@ -7,6 +7,11 @@ pub fn clock_time(minute: Int) -> Text {
   "{((22 + minute / 60) % 24).zero_pad(2)}:{(minute % 60).zero_pad(2)}"
 }
 
+// Each program has this many numbered skies.
+pub const last_seed = 9999
+
+pub type Seed = Int where 1 <= it <= last_seed, "Choose a number from 1 to 9999."
+
 pub table Program | title: Str       | target: Str           | faults: Int | bursts: Int {
   first_light     | "First light"    | "a radio galaxy"      | 1           | 1
   cold_front      | "Cold front"     | "a supernova remnant" | 1           | 2

@@ -2,16 +2,12 @@
 import icons { Icon }
 import widgets/dialog
 import ../records
-import ../rules/programs { Program }
+import ../rules/programs { Program, Seed, last_seed }
 import ../session
-
-const last_seed = 9999
-
-type Seed = Int where 1 <= it <= last_seed, "Choose a number from 1 to 9999."
 
 pub view NightPicker(on.close) {
   var program = session.program
-  var seed: Seed? = Seed.of(session.seed)
+  var seed: Seed? = session.seed
 
   fn start() {
     session.start_over(@program, @seed else return)

@@ -1,0 +1,52 @@
+import ./diagnosis
+
+fn pass(edit logged: LoggedNight, minutes: Int) {
+  for _ in 0..minutes { logged.advance() }
+}
+
+fn by_hand(at: Int, move: Move) -> Entry { Entry { at, move, by: :trainee } }
+
+test "each move is logged with its minute, and a press that changes nothing isn't" {
+  var logged = LoggedNight(:first_light, 25)
+  logged.toggle_dish(:c)
+  logged.make(:accept, :trainee)
+  pass(edit logged, 3)
+  logged.make(:calibrate, :trainee)
+  logged.toggle_dish(:c)
+  logged.take_advice(:trainee)
+  logged.make(:accept, :trainee)
+  logged.make(:accept, :trainee)
+  pass(edit logged, 357)
+  logged.toggle_channel(0)
+  expect logged.entries == [by_hand(0, :exclude(:c)), by_hand(3, :include(:c)), by_hand(3, :accept)]
+}
+
+test "taking the advice is a move for each switch, in the order of the dishes and then the channels" {
+  var logged = LoggedNight(:first_light, 25)
+  pass(edit logged, 3)
+  logged.make(:accept, :trainee)
+  pass(edit logged, 67)
+  logged.make(:calibrate, :trainee)
+  pass(edit logged, 5)
+  for channel in [6, 1] { logged.toggle_channel(channel) }
+
+  for dish in [Dish.g, :b] { logged.toggle_dish(dish) }
+
+  advised = diagnosis.recommended(logged.night)
+  logged.take_advice(:trainee)
+  expect logged.entries[6..].map(entry => entry.move)
+    == [:include(:b), :include(:g), :exclude(:h), :restore(1), :restore(6)]
+  expect logged.night.selection == advised
+}
+
+test "the autopilot's moves are its own, and give the console's night" {
+  (program, seed) = (each(Program.all), each(1..=5))
+  var logged = LoggedNight(program, seed)
+  while not logged.night.is_over() {
+    logged.advance()
+    logged.fly()
+  }
+
+  expect logged.night == Observer.console.run(Sky(program, seed))
+  expect logged.entries.all(entry => entry.by == :autopilot)
+}

@@ -1,0 +1,53 @@
+// The things that an observer can do to a night.
+import ./array { Channel, Dish, channels }
+import ./diagnosis
+import ./night { Night }
+
+pub type Move =
+  | calibrate
+  | accept
+  | exclude(Dish)
+  | include(Dish)
+  | drop(Channel)
+  | restore(Channel)
+
+// Whether the move could be made now, and would change something.
+pub fn Move.is_possible(self, night: Night) -> Bool {
+  match self {
+    :calibrate => night.can_calibrate()
+    :accept => night.stage is :reviewing(_)
+    :exclude(dish) => not night.is_over() and night.selection.has_dish(dish)
+    :include(dish) => not night.is_over() and not night.selection.has_dish(dish)
+    :drop(channel) => not night.is_over() and night.selection.has_channel(channel)
+    :restore(channel) => not night.is_over() and not night.selection.has_channel(channel)
+  }
+}
+
+// Works the night's own control for this move.
+pub fn Move.apply(self, edit night: Night) {
+  proved require @is_possible(night)
+
+  match self {
+    :calibrate => night.calibrate()
+    :accept => night.accept()
+    :exclude(dish) | :include(dish) => night.toggle_dish(dish)
+    :drop(channel) | :restore(channel) => night.toggle_channel(channel)
+  }
+}
+
+pub fn switch_of_dish(night: Night, dish: Dish) -> Move {
+  if night.selection.has_dish(dish) { :exclude(dish) } else { :include(dish) }
+}
+
+pub fn switch_of_channel(night: Night, channel: Channel) -> Move {
+  if night.selection.has_channel(channel) { :drop(channel) } else { :restore(channel) }
+}
+
+// The switches that the console suggests now, for dishes A to H and then channels 1 to 8.
+pub fn suggested(night: Night) -> List<Move> {
+  (now, advised) = (night.selection, diagnosis.recommended(night))
+  dishes = Dish.all.filter(dish => now.has_dish(dish) != advised.has_dish(dish))
+  changed = channels.filter(channel => now.has_channel(channel) != advised.has_channel(channel))
+  dishes.map(dish => switch_of_dish(night, dish))
+    + changed.map(channel => switch_of_channel(night, channel))
+}
