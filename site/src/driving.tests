@@ -1,6 +1,6 @@
 // Steps that the page tests share. In the sky that the page opens on, a satellite is on channel 3
 // in minutes 33..52, and dish H is unstable in minutes 69..137.
-import test_tabs { BrowserTab, css, open_tab, wait }
+import test_tabs { BrowserTab, css, open_tab, role, wait }
 
 pub fn text(tab: BrowserTab, selector: Str) -> Text { tab.texts(css(selector)).join(" | ") }
 
@@ -52,6 +52,24 @@ pub fn at_bad_review() -> BrowserTab {
   pass(12)
   scan(tab)
   tab
+}
+
+// The scan of 22:40 has just been accepted, with the satellite's channel still in it.
+pub fn at_unmended_acceptance() -> BrowserTab {
+  tab = ignoring_alarms()
+  pass(30)
+  scan(tab)
+  tab.click("Accept it anyway")
+  tab.click("Pause")
+  tab
+}
+
+// Opens the Log sheet, and gives what's written in each of its lines.
+pub fn log_lines(tab: BrowserTab) -> List<Text> {
+  tab.click(role(:tab, "Log"))
+  if tab.is_visible("No move has been made yet.") { return [] }
+  cells = tab.texts(css(".log tbody :is(td, th)"))
+  cells.chunks(5).map(line => line.filter(cell => cell != "").join(" | "))
 }
 
 // Does just what the console says, from wherever the night has got to.

@@ -4,6 +4,7 @@ import ./rules/array { channel_name }
 import ./rules/calibration { Calibration }
 import ./rules/diagnosis
 import ./rules/ledger { Fate, samples_a_minute }
+import ./rules/moves { Move }
 import ./rules/night { Night, last_call }
 import ./rules/programs { clock_time }
 import ./rules/schedule
@@ -30,6 +31,17 @@ pub fn activity(night: Night) -> Str {
     :returning(_) => "Turning to the target"
     :observing => "On the target"
     :leaving(_) => "Turning to the calibrator"
+  }
+}
+
+pub fn move(made: Move) -> Text {
+  match made {
+    :calibrate => "Calibrate"
+    :accept => "Accept"
+    :exclude(dish) => "Exclude dish {dish.letter}"
+    :include(dish) => "Bring back dish {dish.letter}"
+    :drop(channel) => "Drop channel {channel_name(channel)}"
+    :restore(channel) => "Restore channel {channel_name(channel)}"
   }
 }
 

@@ -3,6 +3,7 @@ import ./array { Channel, Dish }
 import ./moves { Move }
 import ./night { Night }
 import ./observers { Observer }
+import ./outcome { Outcome }
 import ./programs { Program, Seed }
 import ./sky { Sky }
 
@@ -17,6 +18,8 @@ pub type LoggedNight {
   sky: Sky,
   pub readonly night: Night = Night(),
   pub readonly entries: List<Entry> = [],
+  // What came of each acceptance, in order.
+  pub readonly outcomes: List<Outcome> = [],
 }
 
 pub fn LoggedNight.new(program: Program, seed: Seed) -> LoggedNight {
@@ -30,6 +33,7 @@ pub fn LoggedNight.advance(edit self) { @night.advance(@sky) }
 pub fn LoggedNight.make(edit self, move: Move, by: Mover) {
   if not move.is_possible(@night) { return }
   @entries.push(Entry { at: @night.now(), move, by })
+  if move == :accept { @outcomes.push(outcome.of_accepting(@night)) }
   move.apply(edit @night)
 }
 

@@ -1,4 +1,4 @@
-// The record of the night so far, as a timeline and as two tables.
+// The record of the night so far, as a timeline and as three tables.
 import fields
 import extra/data_table { column }
 import widgets/tabs
@@ -8,12 +8,14 @@ import ../rules/ledger { Fate }
 import ../rules/programs { clock_time }
 import ../session
 import ../wording
+import ./log_sheet { LogSheet }
 import ./timeline { Timeline }
 
 table Sheet    | title: Str {
   timeline     | "Timeline"
   calibrations | "Calibrations"
   pairs        | "By pair"
+  log          | "Log"
 }
 
 pub view Logbook() {
@@ -34,6 +36,7 @@ pub view Logbook() {
         :timeline => <Timeline/>
         :calibrations => <CalibrationTable/>
         :pairs => <PairTable/>
+        :log => <LogSheet/>
       }
     </tabs.Panel>
   </section>

@@ -1,0 +1,2 @@
+.log { max-height: 22rem; }
+.log .badge { margin-inline: 0; }
