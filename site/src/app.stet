@@ -1,4 +1,5 @@
 // A radio telescope's console, on which a trainee runs a simulated night.
+import widgets/dialog
 import widgets/shortcuts
 import widgets/tooltips
 import ./commands
@@ -51,6 +52,7 @@ view Page() {
     </main>
     if session.dialog == :night_picker { <NightPicker on.close={session.show(none)}/> }
     if session.dialog == :help { <Help on.close={session.show(none)}/> }
+    <dialog.ConfirmDialog/>
     <tooltips.Tooltips/>
   </div>
 }

@@ -69,7 +69,28 @@ pub fn log_lines(tab: BrowserTab) -> List<Text> {
   tab.click(role(:tab, "Log"))
   if tab.is_visible("No move has been made yet.") { return [] }
   cells = tab.texts(css(".log tbody :is(td, th)"))
-  cells.chunks(5).map(line => line.filter(cell => cell != "").join(" | "))
+  cells.chunks(6).map(line => line[..5].filter(cell => cell != "").join(" | "))
+}
+
+// The line is its time and its move, as in "22:03 Accept".
+pub fn go_back(tab: BrowserTab, line: Str) {
+  tab.click(role(:tab, "Log"))
+  tab.click("Go back to before {line}")
+  tab.click(css("dialog button", text: "Go back"))
+}
+
+// The tally's figures for these fates.
+pub fn tally(tab: BrowserTab, fates: [Str]) -> List<Text> {
+  fates.map(fate => text(tab, ".sidebar dl [data-fate={fate}] dd"))
+}
+
+// The record for First light, which is the only one that there may be.
+pub fn best(tab: BrowserTab) -> Text {
+  tab.click("Choose a night")
+  shown = text(tab, "[data-program=first_light] .best")
+  expect tab.count(css(".best")) <= 1
+  tab.click("Cancel")
+  shown
 }
 
 // Does just what the console says, from wherever the night has got to.

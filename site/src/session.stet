@@ -1,5 +1,6 @@
 // The night that's being run, its clock, and the orders that the trainee can give.
 import browser
+import widgets/dialog as dialogs
 import ./records
 import ./rules/advice { Alarm }
 import ./rules/array { Channel, Dish }
@@ -7,9 +8,10 @@ import ./rules/ledger
 import ./rules/logged_night { LoggedNight }
 import ./rules/night { Night }
 import ./rules/observers { Observer }
-import ./rules/programs { Program, Seed }
+import ./rules/programs { Program, Seed, clock_time }
 import ./rules/sky { Sky }
 import ./verdict
+import ./wording
 
 pub table Speed | label: Str | minute: Duration {
   normal        | "1×"       | 500ms
@@ -66,7 +68,7 @@ pub live is_held =
   @waits_for_alarms and not @is_automatic and @alarms.any(alarm => not @waved_off.has(alarm))
 
 pub live is_under_way = @has_begun and not @night.is_over()
-live is_attended = @has_begun and not @is_paused and @dialog is none
+live is_attended = @has_begun and not @is_paused and @dialog is none and not ask_to_go_back.running
 pub live is_running = @is_attended and not @is_held and @night.can_advance()
 
 task keep_time {
@@ -100,7 +102,7 @@ fn fly() {
 }
 
 task keep_records {
-  run while @night.is_over() and not @was_flown
+  run while @night.is_over() and not @was_flown and @logged.standing == :fresh
 
   records.enter(@program, verdict.percent_of_console(@rows, @console_rows))
 }
@@ -118,6 +120,26 @@ pub fn start_over(program: Program, seed: Seed) {
   (@has_begun, @is_paused, @waved_off) = (false, false, [])
   (@is_automatic, @was_flown) = (false, false)
 }
+
+pub action ask_to_go_back(index: Int) {
+  skip if running
+
+  entry = @logged.entries[index]
+  is_sure = await dialogs.confirm(
+    "Go back to {clock_time(entry.at)}?",
+    detail: "“{wording.move(entry.move)}” and every later move will be gone. The night becomes"
+      + " practice, which sets no record.",
+    accept: "Go back",
+    is_destructive: true,
+  )
+
+  if not is_sure { return }
+  @logged.go_back(index)
+  stand_by()
+}
+
+// Leaves a night that has just been replayed waiting for the trainee.
+fn stand_by() { (@is_paused, @is_automatic, @waved_off) = (@is_under_way, false, []) }
 
 // The one thing that moves the night along at each stage.
 pub table Order | label: Str {

@@ -1,5 +1,6 @@
 // A night, together with the log of the moves that made it.
 import ./array { Channel, Dish }
+import ./ledger
 import ./moves { Move }
 import ./night { Night }
 import ./observers { Observer }
@@ -12,6 +13,9 @@ pub type Mover = trainee | autopilot
 // A move, and the minute in which it was made.
 pub data Entry { at: Int, move: Move, by: Mover }
 
+// Only a fresh night can set a record.
+pub type Standing = fresh | practice
+
 pub type LoggedNight {
   pub readonly program: Program,
   pub readonly seed: Seed,
@@ -20,6 +24,9 @@ pub type LoggedNight {
   pub readonly entries: List<Entry> = [],
   // What came of each acceptance, in order.
   pub readonly outcomes: List<Outcome> = [],
+  pub readonly standing: Standing = :fresh,
+  // The usable samples of its first dawn, once it has been gone back from.
+  pub readonly first_try: Int? = none,
 }
 
 pub fn LoggedNight.new(program: Program, seed: Seed) -> LoggedNight {
@@ -28,6 +35,11 @@ pub fn LoggedNight.new(program: Program, seed: Seed) -> LoggedNight {
 
 // Lets one minute pass, unless the night is over or a scan awaits its review.
 pub fn LoggedNight.advance(edit self) { @night.advance(@sky) }
+
+// Lets time pass until the given minute, or for as long as it can.
+pub fn LoggedNight.advance_to(edit self, minute: Int) {
+  while @night.now() < minute and @night.can_advance() { @advance() }
+}
 
 // Makes the move and logs it, unless it can't be made now or would change nothing.
 pub fn LoggedNight.make(edit self, move: Move, by: Mover) {
@@ -54,4 +66,22 @@ pub fn LoggedNight.fly(edit self) {
   @take_advice(:autopilot)
   @make(:accept, :autopilot)
   if Observer.console.is_due(@night) { @make(:calibrate, :autopilot) }
+}
+
+// Returns to just before the move at this place in the log, by playing the night again up to there.
+pub fn LoggedNight.go_back(edit self, index: Int) {
+  require 0 <= index < @entries.size
+
+  var again = LoggedNight(@program, @seed)
+  for entry in @entries[..index] {
+    again.advance_to(entry.at)
+    again.make(entry.move, entry.by)
+  }
+
+  again.advance_to(@entries[index].at)
+  if @night.is_over() and @first_try is none {
+    @first_try = ledger.samples(ledger.rows_of(@night), :usable)
+  }
+
+  self = LoggedNight { ..again, standing: :practice, first_try: @first_try }
 }

@@ -1,4 +1,5 @@
 import ./diagnosis
+import ./fixtures { Presses, press }
 
 fn pass(edit logged: LoggedNight, minutes: Int) {
   for _ in 0..minutes { logged.advance() }
@@ -49,4 +50,47 @@ test "the autopilot's moves are its own, and give the console's night" {
 
   expect logged.night == Observer.console.run(Sky(program, seed))
   expect logged.entries.all(entry => entry.by == :autopilot)
+}
+
+test "going back to any line gives the night as it stood just before that move" (presses: Presses) {
+  var logged = LoggedNight(:long_night, 7)
+
+  // For each line, the night before the press that made it, and the place of that press's first
+  // line.
+  var stood = List<(Night, Int)>()
+  for pressed in presses {
+    before = (copy logged.night, logged.entries.size)
+    press(edit logged, pressed)
+    while stood.size < logged.entries.size { stood.push(before) }
+  }
+
+  for index, (night, first) in stood {
+    var expected = copy night, back = copy logged
+    for entry in logged.entries[first..index] { entry.move.apply(edit expected) }
+
+    back.go_back(index)
+    expect back.night == expected and back.entries == logged.entries[..index]
+    expect back.outcomes == logged.outcomes[..expected.calibrations.size]
+    expect back.standing == :practice
+  }
+}
+
+test "the first try is the first dawn, however many follow it" {
+  var logged = LoggedNight(:first_light, 25)
+  pass(edit logged, 3)
+  logged.make(:accept, :trainee)
+  logged.go_back(0)
+  expect logged.first_try is none
+
+  // Each try banks its one visit to the target.
+  for visit in [10, 20, 5] {
+    logged.make(:accept, :trainee)
+    pass(edit logged, 2 + visit)
+    logged.make(:calibrate, :trainee)
+    pass(edit logged, 5)
+    logged.make(:accept, :trainee)
+    pass(edit logged, 360)
+    logged.go_back(0)
+    expect logged.first_try == 10 * ledger.samples_a_minute
+  }
 }

@@ -1,6 +1,6 @@
 // What the page shows at dawn: the pictures, the comparison, and what really happened.
 import ../rules/array { channel_name }
-import ../rules/ledger { Row, samples_a_minute }
+import ../rules/ledger { samples_a_minute }
 import ../rules/night { Night }
 import ../rules/observers { Observer }
 import ../rules/programs { clock_time, night_minutes }
@@ -17,11 +17,14 @@ pub view Results() {
       <p class="note">"under the same sky"</p>
     </header>
     <dl class="ranking">
-      <Rank title="You" rows={session.rows} is_own={true}/>
+      <Rank title="You" usable={ledger.samples(session.rows, :usable)} is_own={true}/>
+      if session.logged.first_try is some(usable) {
+        <Rank title="Your first try" usable={usable} is_own={false}/>
+      }
       for observer in Observer.all {
         <Rank
           title={observer.title}
-          rows={ledger.rows_of(observer.run(session.sky))}
+          usable={ledger.samples(ledger.rows_of(observer.run(session.sky)), :usable)}
           is_own={false}
         />
       }
@@ -36,12 +39,10 @@ view Print(title: Str, night: Night, note: Str = "") {
   </section>
 }
 
-view Rank(title: Str, rows: List<Row>, is_own: Bool) {
-  live usable = ledger.samples(rows, :usable)
-
-  <div class.own={is_own} style.--share="{100 * @usable / (night_minutes * samples_a_minute)}%">
+view Rank(title: Str, usable: Int, is_own: Bool) {
+  <div class.own={is_own} style.--share="{100 * usable / (night_minutes * samples_a_minute)}%">
     <dt>{title}</dt>
-    <dd>{wording.minutes(@usable)}</dd>
+    <dd>{wording.minutes(usable)}</dd>
   </div>
 }
 

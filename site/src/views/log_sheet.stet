@@ -51,6 +51,7 @@ pub view LogSheet() {
     column("banked", "Minutes banked", sortable: false, width: 120, numeric: true),
     column("loss", "Largest loss", sortable: false, width: 170),
     column("untaken", "Advice not taken", sortable: false, cell_class: "wrap"),
+    data_table.actions_column("Go back", width: 96),
   ]
   live lines = lines_of(session.logged.entries, session.logged.outcomes)
   live table = data_table.table(@lines, line => "{line.index}", @columns, is_paged: false)
@@ -62,8 +63,19 @@ pub view LogSheet() {
           "{line.move}"
           if line.is_automatic { " " <span class="badge">"Autopilot"</span> }
         }
+        "actions" => <GoBack line={line}/>
         else => "{@table.cell_text(line, field)}"
       }
     }
   </data_table.Table>
+}
+
+view GoBack(line: LogLine) {
+  <button
+    class="small"
+    aria-label="Go back to before {line.time} {line.move}"
+    on.click={session.ask_to_go_back(line.index)}
+  >
+    "Go back"
+  </button>
 }

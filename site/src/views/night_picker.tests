@@ -1,5 +1,5 @@
-import test_tabs { BrowserTab, css, open_tab, role, wait }
-import ../driving { choose_cold_front_412, ignoring_alarms, on_target, pass, scan, text }
+import test_tabs { css, open_tab, role, wait }
+import ../driving { best, choose_cold_front_412, ignoring_alarms, on_target, pass, scan, text }
 
 with test_tabs
 
@@ -36,14 +36,6 @@ test "a sky number has to be from 1 to 9999" {
   expect tab.is_disabled("Go to this night")
   tab.click("Roll")
   expect tab.is_enabled("Go to this night")
-}
-
-fn best(tab: BrowserTab) -> Text {
-  tab.click("Choose a night")
-  shown = text(tab, "[data-program=first_light] .best")
-  expect tab.count(css(".best")) <= 1
-  tab.click("Cancel")
-  shown
 }
 
 test "the best result outlasts a worse night and a reload" {

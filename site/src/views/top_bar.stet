@@ -16,6 +16,9 @@ pub view TopBar() {
         {wording.activity(session.night)}
         if session.is_under_way and not session.is_running { " · clock stopped" }
       </span>
+      if session.logged.standing == :practice {
+        <span id="practice" class="badge warning">"Practice"</span>
+      }
     </p>
     <Pace/>
     <button
