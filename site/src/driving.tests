@@ -79,6 +79,12 @@ pub fn go_back(tab: BrowserTab, line: Str) {
   tab.click(css("dialog button", text: "Go back"))
 }
 
+// Saves the log, and gives the file's text.
+pub fn save_log(tab: BrowserTab) -> Text {
+  tab.click("Save the log")
+  tab.downloads().last()?.text() else panic("nothing was downloaded")
+}
+
 // The tally's figures for these fates.
 pub fn tally(tab: BrowserTab, fates: [Str]) -> List<Text> {
   fates.map(fate => text(tab, ".sidebar dl [data-fate={fate}] dd"))

@@ -1,6 +1,7 @@
 // The night that's being run, its clock, and the orders that the trainee can give.
 import browser
 import widgets/dialog as dialogs
+import ./log_file
 import ./records
 import ./rules/advice { Alarm }
 import ./rules/array { Channel, Dish }
@@ -107,7 +108,7 @@ task keep_records {
   records.enter(@program, verdict.percent_of_console(@rows, @console_rows))
 }
 
-// A night isn't saved, so leaving the page would end it. The router could ask too, but with it the
+// The browser doesn't keep a night, so leaving the page would end it. The router could ask too, but with it the
 // page jumps after a reload.
 task guard_the_night {
   run while @is_under_way
@@ -140,6 +141,8 @@ pub action ask_to_go_back(index: Int) {
 
 // Leaves a night that has just been replayed waiting for the trainee.
 fn stand_by() { (@is_paused, @is_automatic, @waved_off) = (@is_under_way, false, []) }
+
+pub fn save_log() { Files.download(File([log_file.write(@logged)], log_file.name(@logged))) }
 
 // The one thing that moves the night along at each stage.
 pub table Order | label: Str {

@@ -1,5 +1,6 @@
 // The record of the night so far, as a timeline and as three tables.
 import fields
+import icons { Icon }
 import extra/data_table { column }
 import widgets/tabs
 import ../rules/array { Dish, Pair, channel_count, channel_name, channels, pairs }
@@ -22,15 +23,20 @@ pub view Logbook() {
   var sheet = Sheet.timeline
 
   <section class="panel logbook" aria-label="The night so far">
-    <tabs.Tabs
-      id="logbook"
-      aria-label="Logbook"
-      items={Sheet.all}
-      selected={@sheet}
-      on.select={@sheet = value}
-    >
-      view label(sheet) { {sheet.title} }
-    </tabs.Tabs>
+    <header>
+      <tabs.Tabs
+        id="logbook"
+        aria-label="Logbook"
+        items={Sheet.all}
+        selected={@sheet}
+        on.select={@sheet = value}
+      >
+        view label(sheet) { {sheet.title} }
+      </tabs.Tabs>
+      <button class="small" disabled={not session.has_begun} on.click={session.save_log()}>
+        <Icon name={icons.download}/>"Save the log"
+      </button>
+    </header>
     <tabs.Panel id="logbook">
       match @sheet {
         :timeline => <Timeline/>

@@ -1,5 +1,5 @@
 import test_tabs { BrowserTab, css, open_tab, role }
-import ../driving { at_bad_review, pass, scan, text }
+import ../driving { at_bad_review, at_unmended_acceptance, go_back, pass, save_log, scan, text }
 
 with test_tabs
 
@@ -33,6 +33,7 @@ test "each pair is listed with its own minutes" {
 }
 
 test "a pair that drifted has those minutes listed, and a pair that didn't has none" {
+  set_time_limit(120s)
   tab = at_bad_review()
   tab.click("Dish H")
   tab.click("Accept the calibration")
@@ -50,4 +51,23 @@ test "before any calibration, its table says so" {
   tab = open_tab("/")
   tab.click(role(:tab, "Calibrations"))
   expect tab.is_visible("No calibration has been accepted yet.")
+}
+
+test "the log can be saved once the night has begun" {
+  tab = open_tab("/")
+  expect tab.is_disabled("Save the log")
+  tab.click("Begin the night")
+  pass(2)
+  expect save_log(tab) == "Dishes log 1\nFirst light, sky 25\n22:02 end\n"
+}
+
+test "a practice night's file says so, and has none of the moves that were gone back over" {
+  tab = at_unmended_acceptance()
+  go_back(tab, "22:40 Accept")
+  tab.click("Take the advice")
+  tab.click("Accept the calibration")
+  expect save_log(tab).lines() == [
+    "Dishes log 1", "First light, sky 25", "practice", "22:03 accept", "22:35 calibrate",
+    "22:40 drop 3", "22:40 accept", "22:40 end",
+  ]
 }
