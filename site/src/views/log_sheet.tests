@@ -50,7 +50,7 @@ test "going back to an acceptance reopens its review, to be mended as practice" 
   tab = at_unmended_acceptance()
   expect text(tab, "#practice") == ""
   go_back(tab, "22:40 Accept")
-  expect text(tab, "#clock, #practice, #headline") == "22:40 | Practice | This calibration is bad"
+  expect text(tab, "#practice, #clock, #headline") == "Practice | 22:40 | This calibration is bad"
   expect tally(tab, ["waiting", "uncalibrated"]) == ["28.0", "0.0"]
   expect log_lines(tab) == ["22:03 | Accept | 0.0", "22:35 | Calibrate"]
   tab.click("Take the advice")
@@ -130,4 +130,16 @@ test "choosing a night clears the log and the mark of practice" {
   go_back(tab, "22:35 Calibrate")
   choose_cold_front_412(tab)
   expect log_lines(tab).is_empty() and text(tab, "#practice") == ""
+}
+
+test "on a phone, the mark of practice doesn't make the card move as the clock's words change" {
+  tab = at_unmended_acceptance()
+  go_back(tab, "22:35 Calibrate")
+  tab.resize(360, 800)
+  gap = tab.bounding_box(css(".scene")).y - tab.bounding_box(css("h1")).y
+  for key in ["n", "p"] { tab.press(key) }
+
+  expect text(tab, "#activity") == "Turning to the calibrator · clock stopped"
+  expect tab.bounding_box(css(".scene")).y - tab.bounding_box(css("h1")).y == gap
+  expect tab.is_visible("Practice") and not tab.overflows_horizontally(css("html"))
 }

@@ -10,15 +10,15 @@ const autopilot_tip = "Watch the console take its own advice. The night won't se
 pub view TopBar() {
   <header>
     <h1><Icon name={icons.satellite_dish}/>"Keeping the Dishes in Step"</h1>
+    if session.logged.standing == :practice {
+      <span id="practice" class="badge warning">"Practice"</span>
+    }
     <p class="clock">
       <time id="clock">{clock_time(session.night.now())}</time>
       <span id="activity" role="status">
         {wording.activity(session.night)}
         if session.is_under_way and not session.is_running { " · clock stopped" }
       </span>
-      if session.logged.standing == :practice {
-        <span id="practice" class="badge warning">"Practice"</span>
-      }
     </p>
     <Pace/>
     <button
