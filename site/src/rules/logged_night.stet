@@ -13,8 +13,8 @@ pub type Mover = trainee | autopilot
 // A move, and the minute in which it was made.
 pub data Entry { at: Int, move: Move, by: Mover }
 
-// Only a fresh night can set a record.
-pub type Standing = fresh | practice
+// Only a fresh night can set a record. An opened one is still just as its file had it.
+pub type Standing = fresh | opened | practice
 
 pub type LoggedNight {
   pub readonly program: Program,
@@ -34,7 +34,11 @@ pub fn LoggedNight.new(program: Program, seed: Seed) -> LoggedNight {
 }
 
 // Lets one minute pass, unless the night is over or a scan awaits its review.
-pub fn LoggedNight.advance(edit self) { @night.advance(@sky) }
+pub fn LoggedNight.advance(edit self) {
+  if not @night.can_advance() { return }
+  if @standing == :opened { @standing = :practice }
+  @night.advance(@sky)
+}
 
 // Lets time pass until the given minute, or for as long as it can.
 pub fn LoggedNight.advance_to(edit self, minute: Int) {
@@ -44,6 +48,7 @@ pub fn LoggedNight.advance_to(edit self, minute: Int) {
 // Makes the move and logs it, unless it can't be made now or would change nothing.
 pub fn LoggedNight.make(edit self, move: Move, by: Mover) {
   if not move.is_possible(@night) { return }
+  if @standing == :opened { @standing = :practice }
   @entries.push(Entry { at: @night.now(), move, by })
   if move == :accept { @outcomes.push(outcome.of_accepting(@night)) }
   move.apply(edit @night)
@@ -66,6 +71,11 @@ pub fn LoggedNight.fly(edit self) {
   @take_advice(:autopilot)
   @make(:accept, :autopilot)
   if Observer.console.is_due(@night) { @make(:calibrate, :autopilot) }
+}
+
+// Says that the moves so far came from a file.
+pub fn LoggedNight.mark_as_opened(edit self, is_practice: Bool) {
+  if @standing == :fresh { @standing = if is_practice { :practice } else { :opened } }
 }
 
 // Returns to just before the move at this place in the log, by playing the night again up to there.
