@@ -85,6 +85,18 @@ pub fn save_log(tab: BrowserTab) -> Text {
   tab.downloads().last()?.text() else panic("nothing was downloaded")
 }
 
+// Chooses a file in the dialog, which has to be open.
+pub fn choose_file(tab: BrowserTab, contents: [u8]) {
+  tab.add_file("log.txt", "text/plain", contents)
+  tab.type(css("input[type=file]"), "log.txt")
+}
+
+pub fn open_log(tab: BrowserTab, log: Str) {
+  tab.click("Choose a night")
+  choose_file(tab, log)
+  expect not tab.is_visible("Open a log")
+}
+
 // The tally's figures for these fates.
 pub fn tally(tab: BrowserTab, fates: [Str]) -> List<Text> {
   fates.map(fate => text(tab, ".sidebar dl [data-fate={fate}] dd"))

@@ -7,6 +7,9 @@ import ./rules/programs { Program, Seed, clock_time, last_seed, night_minutes }
 
 const heading = "Dishes log 1"
 
+// A larger file isn't read, since one that's chosen by mistake could bring the page down.
+pub const max_megabytes = 1
+
 fn spelling(move: Move) -> Text {
   match move {
     :calibrate => "calibrate"

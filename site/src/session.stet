@@ -46,6 +46,9 @@ fn accepted(take night: Night) -> Night {
   night
 }
 
+// Opening a log is the only way for a night to be given another past.
+pub var logs_opened = 0
+
 pub var has_begun = false
 pub var is_paused = false
 pub var speed = Speed.normal
@@ -108,8 +111,8 @@ task keep_records {
   records.enter(@program, verdict.percent_of_console(@rows, @console_rows))
 }
 
-// The browser doesn't keep a night, so leaving the page would end it. The router could ask too, but with it the
-// page jumps after a reload.
+// The browser doesn't keep a night, so leaving the page would end it. The router could ask too, but
+// with it the page jumps after a reload.
 task guard_the_night {
   run while @is_under_way
 
@@ -120,6 +123,12 @@ pub fn start_over(program: Program, seed: Seed) {
   @logged = LoggedNight(program, seed)
   (@has_begun, @is_paused, @waved_off) = (false, false, [])
   (@is_automatic, @was_flown) = (false, false)
+}
+
+pub fn open(take replayed: LoggedNight) {
+  (@logged, @has_begun) = (replayed, true)
+  @logs_opened += 1
+  stand_by()
 }
 
 pub action ask_to_go_back(index: Int) {
@@ -140,9 +149,13 @@ pub action ask_to_go_back(index: Int) {
 }
 
 // Leaves a night that has just been replayed waiting for the trainee.
-fn stand_by() { (@is_paused, @is_automatic, @waved_off) = (@is_under_way, false, []) }
+fn stand_by() {
+  (@is_paused, @is_automatic, @waved_off) = (@is_under_way, false, [])
+}
 
-pub fn save_log() { Files.download(File([log_file.write(@logged)], log_file.name(@logged))) }
+pub fn save_log() {
+  Files.download(File([log_file.write(@logged)], log_file.name(@logged)))
+}
 
 // The one thing that moves the night along at each stage.
 pub table Order | label: Str {

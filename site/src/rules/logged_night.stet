@@ -75,7 +75,9 @@ pub fn LoggedNight.fly(edit self) {
 
 // Says that the moves so far came from a file.
 pub fn LoggedNight.mark_as_opened(edit self, is_practice: Bool) {
-  if @standing == :fresh { @standing = if is_practice { :practice } else { :opened } }
+  if @standing == :fresh {
+    @standing = if is_practice { :practice } else { :opened }
+  }
 }
 
 // Returns to just before the move at this place in the log, by playing the night again up to there.

@@ -16,3 +16,5 @@
 
 .sky { display: grid; grid-template-columns: 1fr auto; align-items: end; gap: 6px 8px; }
 .sky .note { grid-column: 1 / -1; }
+
+.open { margin-inline-end: auto; }

@@ -32,10 +32,11 @@ fn paint(canvas: HTMLCanvasElement, night: Night) {
   }
 }
 
-// Only a new calibration changes what's usable, so that's when the canvas is made afresh.
+// What's usable changes only with the calibrations, or when a log is opened, so that's when the
+// canvas is made afresh.
 pub view Picture(night: Night, label: Str) {
   <canvas
-    key={night.calibrations.size}
+    key={(session.logs_opened, night.calibrations.size)}
     width={side}
     height={side}
     role="img"

@@ -1,5 +1,6 @@
 import test_tabs
-import ../driving { ignoring_alarms, pass, scan }
+import ../driving { ignoring_alarms, open_log, pass, scan }
+import ../rules/fixtures { until_dawn }
 
 with test_tabs
 
@@ -12,4 +13,17 @@ test "the picture is blank until data is banked, and then has the galaxy's core 
   expect tab.color_at(picture, middle, middle).r < 10
   tab.click("Accept the calibration")
   expect tab.color_at(picture, middle, middle).r > 130
+}
+
+test "a log's picture replaces the last one's, though they have as many calibrations" {
+  set_time_limit(120s)
+  tab = test_tabs.open_tab("/")
+  picture = test_tabs.role(:img, "Your picture")
+  open_log(tab, until_dawn)
+  middle = tab.bounding_box(picture).width / 2.0
+  expect tab.color_at(picture, middle, middle).r > 130
+
+  // The satellite spoils this calibration, so nothing is banked.
+  open_log(tab, until_dawn.replace("03:55", "22:35").replace("04:00 accept", "22:40 accept"))
+  expect tab.color_at(picture, middle, middle).r < 10
 }
