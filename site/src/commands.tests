@@ -1,5 +1,5 @@
-import test_tabs { BrowserTab, css, open_tab, wait }
-import ./driving { at_bad_review, ignoring_alarms, on_target, pass, text }
+import test_tabs { BrowserTab, css, open_tab, role, wait }
+import ./driving { at_bad_review, ignoring_alarms, on_target, open_log, pass, text }
 
 with test_tabs
 
@@ -91,4 +91,48 @@ test "on each screen, the keyboard finds every tooltip that the pointer does" {
   // A cell's tip repeats what the grid and the table of pairs show. A label may repeat its field's.
   offered = tab.count(css("[data-tip]:not(.cell, :disabled, :has([data-tip]))"))
   expect tips_by_keyboard(tab).size == offered
+}
+
+test "the help explains the log" {
+  tab = open_tab("/")
+  tab.press("?")
+  for words in ["Go back", "practice", "Save the log", "Open a log"] {
+    expect tab.has_text(css("dialog"), words)
+  }
+}
+
+fn tab_to(tab: BrowserTab, target: Str) {
+  for _ in 0..100 {
+    tab.press("tab")
+    if tab.is_visible(target) and tab.is_focused(target) { return }
+  }
+
+  panic("Tab never reached {target}")
+}
+
+test "the keyboard reaches the last line of a long log, goes back to it, and saves the log" {
+  set_time_limit(120s)
+  tab = open_tab("/")
+  tab.resize(each(1280, 360), 800)
+  switches = "22:00 drop 1\n22:00 restore 1\n".repeat(15)
+  open_log(tab, "Dishes log 1\nFirst light, sky 25\n{switches}22:03 accept\n22:10 end")
+  tab_to(tab, role(:tab, "Timeline"))
+  tab.press("end")
+  tab_to(tab, "Go back to before 22:03 Accept")
+  tab.press("enter")
+  tab_to(tab, css("dialog button", text: "Go back"))
+  tab.press("enter")
+  expect text(tab, "#practice, #clock") == "Practice | 22:03"
+
+  // The line's button has gone, but the focus stays in the logbook, and the keys still work.
+  expect tab.count(css(".logbook:focus-within")) == 1
+  tab.press("n")
+  expect text(tab, "#activity") == "Turning to the target"
+  tab.press("p")
+  tab_to(tab, "Save the log")
+  tab.press("enter")
+  expect tab.downloads().size == 1
+  tab_to(tab, role(:button, "Choose a night"))
+  tab.press("enter")
+  tab_to(tab, "Open a log")
 }

@@ -35,9 +35,20 @@ pub view Help(on.close) {
         "A dish is in a quarter of the pairs, and a channel is an eighth of the band."
       </li>
     </ol>
+    <h3>"The log"</h3>
+    <p>
+      "The " <strong>"Log"</strong> " sheet, at the foot of the page, lists your moves, with what"
+      " each acceptance banked and lost. " <strong>"Go back"</strong> " returns to just before a"
+      " move, and forgets it and the ones after it. The night is then practice, which sets no record."
+    </p>
+    <p>
+      <strong>"Save the log"</strong> " gives you a file to hand in. " <strong>"Open a log"</strong>
+      ", where you choose a night, replays one. That sets no record either, and playing on makes it"
+      " practice."
+    </p>
     <h3>"Keys"</h3>
     <shortcuts.Sheet commands={commands.general}/>
-    <p class="note">"A to H switch the dishes, and 1 to 8 the channels."</p>
+    <p class="note">"A to H switch the dishes, and 1 to 8 the channels. Tab reaches the log and its buttons."</p>
     <footer><button class="primary" on.click={on.close()}>"Got it"</button></footer>
   </dialog.Dialog>
 }
