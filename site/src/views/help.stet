@@ -48,7 +48,9 @@ pub view Help(on.close) {
     </p>
     <h3>"Keys"</h3>
     <shortcuts.Sheet commands={commands.general}/>
-    <p class="note">"A to H switch the dishes, and 1 to 8 the channels. Tab reaches the log and its buttons."</p>
+    <p class="note">
+      "A to H switch the dishes, and 1 to 8 the channels. Tab reaches the log and its buttons."
+    </p>
     <footer><button class="primary" on.click={on.close()}>"Got it"</button></footer>
   </dialog.Dialog>
 }

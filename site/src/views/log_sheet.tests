@@ -1,7 +1,7 @@
 import test_tabs { BrowserTab, css, open_tab, role, wait }
 import ../driving {
   at_bad_review, at_due_alarm, at_unmended_acceptance, best, choose_cold_front_412, go_back,
-  ignoring_alarms, log_lines, on_target, pass, scan, tally, text,
+  ignoring_alarms, log_lines, on_target, open_log, pass, scan, tally, text,
 }
 
 with test_tabs
@@ -142,4 +142,12 @@ test "on a phone, the mark of practice doesn't make the card move as the clock's
   expect text(tab, "#activity") == "Turning to the calibrator · clock stopped"
   expect tab.bounding_box(css(".scene")).y - tab.bounding_box(css("h1")).y == gap
   expect tab.is_visible("Practice") and not tab.overflows_horizontally(css("html"))
+}
+
+test "on a laptop, the mark of practice leaves the top bar in one row" {
+  tab = open_tab("/")
+  tab.resize(1260, 800)
+  open_log(tab, "Dishes log 1\nThe long night, sky 9999\npractice\n22:01 end")
+  (clock, help) = (tab.bounding_box(css("#clock")), tab.bounding_box("How it works"))
+  expect tab.is_visible("Practice") and help.y < clock.y + clock.height
 }

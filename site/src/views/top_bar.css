@@ -7,6 +7,12 @@ time { font: 600 1.5rem var(--figures); color: var(--foreground); }
 
 .controls { display: flex; flex-wrap: wrap; align-items: center; gap: 8px 14px; }
 
+/* The mark of practice takes its room from the gaps and the title, so that the bar keeps to one row. */
+@media (min-width: 1151px) {
+  header:has(#practice) { column-gap: 10px; }
+  header:has(#practice) h1 { flex: 1000 1 10rem; max-width: max-content; line-height: 1; }
+}
+
 @media (max-width: 700px) {
   header { gap: 6px; }
   h1 { flex: 1; font-size: 1rem; }
