@@ -8,6 +8,8 @@ import ./outcome { Outcome }
 import ./programs { Program, Seed }
 import ./sky { Sky }
 
+part logged_night_claims
+
 pub type Mover = trainee | autopilot
 
 // A move, and the minute in which it was made.
@@ -28,6 +30,35 @@ pub type LoggedNight {
   // The usable samples of its first dawn, once it has been gone back from.
   pub readonly first_try: Int? = none,
 }
+  // The night is just what the controls give, if the logged moves are made at their times.
+  claim played(@sky, @entries, @night.now()) == some(@night)
+  claim identical(@sky, Sky(@program, @seed)) and @night.is_under(@sky)
+  claim @outcomes.size == @night.calibrations.size
+  claim @outcomes.size == @entries.count(entry => entry.move == :accept)
+  claim every method { (@program, @seed) == old (@program, @seed) }
+  // Short of going back, the past never changes.
+  claim every method except [go_back] {
+    @night.follows(old @night)
+      and @entries.starts_with(old @entries)
+      and @outcomes.starts_with(old @outcomes)
+      and @first_try == old @first_try
+  }
+  // Practice stays practice, and an opened night becomes practice as soon as it's played on.
+  claim every method except [go_back] {
+    match old @standing {
+      :fresh => true
+      :opened => @standing
+        == if (@entries, @night.now()) == old (@entries, @night.now()) {
+          :opened
+        } else {
+          :practice
+        }
+      :practice => @standing == :practice
+    }
+  }
+  claim every method except [go_back, mark_as_opened] {
+    if old @standing == :fresh { @standing == :fresh }
+  }
 
 pub fn LoggedNight.new(program: Program, seed: Seed) -> LoggedNight {
   LoggedNight { program, seed, sky: Sky(program, seed) }
@@ -35,6 +66,9 @@ pub fn LoggedNight.new(program: Program, seed: Seed) -> LoggedNight {
 
 // Lets one minute pass, unless the night is over or a scan awaits its review.
 pub fn LoggedNight.advance(edit self) {
+  claim @night.now() == old @night.now() + if (old @night).can_advance() { 1 } else { 0 }
+  claim @entries == old @entries
+
   if not @night.can_advance() { return }
   if @standing == :opened { @standing = :practice }
   @night.advance(@sky)
@@ -42,11 +76,29 @@ pub fn LoggedNight.advance(edit self) {
 
 // Lets time pass until the given minute, or for as long as it can.
 pub fn LoggedNight.advance_to(edit self, minute: Int) {
+  claim @entries == old @entries
+  claim if old @night.now() <= minute and played(@sky, @entries, minute) is not none {
+    @night.now() == minute
+  }
+
   while @night.now() < minute and @night.can_advance() { @advance() }
+
+  prove if @night.now() < minute { played(@sky, @entries, minute) is none } by {
+    if played(@sky, @entries, minute) is not none {
+      played_in_part(@sky, @entries, minute, @entries.size, @night.now() + 1)
+    }
+  }
 }
 
 // Makes the move and logs it, unless it can't be made now or would change nothing.
 pub fn LoggedNight.make(edit self, move: Move, by: Mover) {
+  claim @night.now() == old @night.now()
+  claim if move.is_possible(old @night) {
+    @entries == old @entries + [Entry { at: @night.now(), move, by }]
+  } else {
+    identical(self, old self)
+  }
+
   if not move.is_possible(@night) { return }
   if @standing == :opened { @standing = :practice }
   @entries.push(Entry { at: @night.now(), move, by })
@@ -55,10 +107,14 @@ pub fn LoggedNight.make(edit self, move: Move, by: Mover) {
 }
 
 pub fn LoggedNight.toggle_dish(edit self, dish: Dish) {
+  claim identical(@night, with_dish_toggled(old @night, dish))
+
   @make(moves.switch_of_dish(@night, dish), :trainee)
 }
 
 pub fn LoggedNight.toggle_channel(edit self, channel: Channel) {
+  claim identical(@night, with_channel_toggled(old @night, channel))
+
   @make(moves.switch_of_channel(@night, channel), :trainee)
 }
 
@@ -75,6 +131,8 @@ pub fn LoggedNight.fly(edit self) {
 
 // Says that the moves so far came from a file.
 pub fn LoggedNight.mark_as_opened(edit self, is_practice: Bool) {
+  claim @standing != :fresh
+
   if @standing == :fresh {
     @standing = if is_practice { :practice } else { :opened }
   }
@@ -83,13 +141,31 @@ pub fn LoggedNight.mark_as_opened(edit self, is_practice: Bool) {
 // Returns to just before the move at this place in the log, by playing the night again up to there.
 pub fn LoggedNight.go_back(edit self, index: Int) {
   require 0 <= index < @entries.size
+  claim @entries == old @entries[..index] and @night.now() == old @entries[index].at
+  claim @standing == :practice
+
+  // What was measured and accepted before that move is just as it was.
+  claim (old @night).follows(@night)
+  claim @first_try
+    == if old @first_try is none and (old @night).is_over() {
+      ledger.samples(ledger.rows_of(old @night), :usable)
+    } else {
+      old @first_try
+    }
 
   var again = LoggedNight(@program, @seed)
-  for entry in @entries[..index] {
+  for count, entry in @entries[..index] {
+    invariant (again.program, again.seed) == (@program, @seed)
+      and again.entries == @entries[..count]
+    invariant again.night.now() == if count == 0 { 0 } else { @entries[count - 1].at }
+
+    proof played_in_part(@sky, @entries, @night.now(), count, entry.at)
+    proof played_in_part(@sky, @entries, @night.now(), count + 1, entry.at)
     again.advance_to(entry.at)
     again.make(entry.move, entry.by)
   }
 
+  proof played_in_part(@sky, @entries, @night.now(), index, @entries[index].at)
   again.advance_to(@entries[index].at)
   if @night.is_over() and @first_try is none {
     @first_try = ledger.samples(ledger.rows_of(@night), :usable)
