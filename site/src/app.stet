@@ -3,6 +3,7 @@ import widgets/dialog
 import widgets/shortcuts
 import widgets/tooltips
 import ./commands
+import ./rules/logged_night { LoggedNight }
 import ./session
 import ./views/advisor { Advisor }
 import ./views/debrief { Results, Truth }
@@ -17,6 +18,9 @@ import ./views/scope { Scope }
 import ./views/tally { Tally }
 import ./views/top_bar { TopBar }
 import ./views/waterfall { Waterfall }
+
+// The page goes back only after asking.
+claim before LoggedNight.go_back { dialog.confirm returned true }
 
 view Page() {
   var listener = shortcuts.Listener()

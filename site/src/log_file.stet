@@ -54,6 +54,8 @@ fn Line.refusal(self, reason: Str) -> Refusal { Refusal { line: @number, reason 
 // Plays the file's moves through the night's own controls. Each line is played before the next is
 // read, so that the first wrong one is found, whatever is wrong with it.
 pub fn replay(text: Str) -> LoggedNight {
+  claim if succeeds { result.standing != :fresh }
+
   var lines = List<Line>()
   for index, line in text.lines() {
     if not line.trim().is_empty() { lines.push(Line { number: index + 1, text: line.trim() }) }

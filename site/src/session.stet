@@ -106,9 +106,12 @@ fn fly() {
 }
 
 task keep_records {
-  run while @night.is_over() and not @was_flown and @logged.standing == :fresh
+  run while @night.is_over() and not @was_flown
 
-  records.enter(@program, verdict.percent_of_console(@rows, @console_rows))
+  finished = @logged
+  if finished.standing == :fresh {
+    records.enter(finished, verdict.percent_of_console(@rows, @console_rows))
+  }
 }
 
 // The browser doesn't keep a night, so leaving the page would end it. The router could ask too, but

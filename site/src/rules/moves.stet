@@ -27,6 +27,18 @@ pub fn Move.is_possible(self, night: Night) -> Bool {
 pub fn Move.apply(self, edit night: Night) {
   proved require @is_possible(night)
 
+  // A move does what its name says, so none is logged that changed nothing.
+  claim match self {
+    :calibrate => old night.stage == :observing and night.stage == :leaving(0)
+    :accept => night.calibrations.size == old night.calibrations.size + 1
+    :exclude(dish) => (old night.selection).has_dish(dish) and not night.selection.has_dish(dish)
+    :include(dish) => not (old night.selection).has_dish(dish) and night.selection.has_dish(dish)
+    :drop(channel) =>
+      (old night.selection).has_channel(channel) and not night.selection.has_channel(channel)
+    :restore(channel) =>
+      not (old night.selection).has_channel(channel) and night.selection.has_channel(channel)
+  }
+
   match self {
     :calibrate => night.calibrate()
     :accept => night.accept()

@@ -25,6 +25,23 @@ pub fn of_accepting(review: Night) -> Outcome {
 }
 
 fn largest_loss(rows: [ledger.Row]) -> Loss? {
+  spec ranked = [Fate.excluded, :dropped, :swamped, :uncalibrated, :drifted]
+  claim (result is none) == every fate in ranked { ledger.samples(rows, fate) <= 0 }
+  claim if result is some(loss) {
+    ranked.has(loss.fate)
+      and loss.samples == ledger.samples(rows, loss.fate)
+      and every fate in ranked { ledger.samples(rows, fate) <= loss.samples }
+  }
+
+  // The first of them wins a tie.
+  claim if result is some(loss) {
+    every place, fate in ranked {
+      if fate == loss.fate {
+        every earlier in 0..place { ledger.samples(rows, ranked[earlier]) < loss.samples }
+      }
+    }
+  }
+
   var largest: Loss? = none
   for fate in losses {
     samples = ledger.samples(rows, fate)
