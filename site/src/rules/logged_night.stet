@@ -1,5 +1,6 @@
 // A night, together with the log of the moves that made it.
 import ./array { Channel, Dish }
+import ./diagnosis
 import ./ledger
 import ./moves { Move }
 import ./night { Night }
@@ -99,6 +100,23 @@ pub fn LoggedNight.make(edit self, move: Move, by: Mover) {
     identical(self, old self)
   }
 
+  // A switch sets its own dish or channel, and no other.
+  claim if not (old @night).is_over() {
+    every dish: Dish {
+      @night.selection.has_dish(dish)
+        == (move == :include(dish)
+          or (move != :exclude(dish) and (old @night).selection.has_dish(dish)))
+    }
+  }
+
+  claim if not (old @night).is_over() {
+    every channel: Channel {
+      @night.selection.has_channel(channel)
+        == (move == :restore(channel)
+          or (move != :drop(channel) and (old @night).selection.has_channel(channel)))
+    }
+  }
+
   if not move.is_possible(@night) { return }
   if @standing == :opened { @standing = :practice }
   @entries.push(Entry { at: @night.now(), move, by })
@@ -119,7 +137,44 @@ pub fn LoggedNight.toggle_channel(edit self, channel: Channel) {
 }
 
 pub fn LoggedNight.take_advice(edit self, by: Mover) {
-  for move in moves.suggested(@night) { @make(move, by) }
+  spec was = old @night
+  spec advised = diagnosis.recommended(was)
+  claim if not was.is_over() {
+    (every dish: Dish { @night.selection.has_dish(dish) == advised.has_dish(dish) })
+      and every channel: Channel {
+        @night.selection.has_channel(channel) == advised.has_channel(channel)
+      }
+  }
+
+  switches = moves.suggested(@night)
+  for at, move in switches {
+    invariant @night.is_over() == was.is_over()
+    invariant if not was.is_over() {
+      every i in 0..at { not switches[i].is_possible(@night) }
+    }
+
+    invariant every dish: Dish {
+      @night.selection.has_dish(dish) == was.selection.has_dish(dish)
+        or @night.selection.has_dish(dish) == advised.has_dish(dish)
+    }
+
+    invariant every channel: Channel {
+      @night.selection.has_channel(channel) == was.selection.has_channel(channel)
+        or @night.selection.has_channel(channel) == advised.has_channel(channel)
+    }
+
+    prove every dish: Dish {
+      (if move == :include(dish) { advised.has_dish(dish) })
+        and if move == :exclude(dish) { not advised.has_dish(dish) }
+    }
+
+    prove every channel: Channel {
+      (if move == :restore(channel) { advised.has_channel(channel) })
+        and if move == :drop(channel) { not advised.has_channel(channel) }
+    }
+
+    @make(move, by)
+  }
 }
 
 // Makes whatever moves the console would make at this moment.

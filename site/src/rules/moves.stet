@@ -57,6 +57,28 @@ pub fn switch_of_channel(night: Night, channel: Channel) -> Move {
 
 // The switches that the console suggests now, for dishes A to H and then channels 1 to 8.
 pub fn suggested(night: Night) -> List<Move> {
+  spec was = night.selection
+  spec wanted = diagnosis.recommended(night)
+  claim every move in result {
+    match move {
+      :calibrate | :accept => false
+      :exclude(dish) => was.has_dish(dish) and not wanted.has_dish(dish)
+      :include(dish) => not was.has_dish(dish) and wanted.has_dish(dish)
+      :drop(channel) => was.has_channel(channel) and not wanted.has_channel(channel)
+      :restore(channel) => not was.has_channel(channel) and wanted.has_channel(channel)
+    }
+  }
+
+  claim every dish: Dish {
+    if was.has_dish(dish) != wanted.has_dish(dish) { result.has(switch_of_dish(night, dish)) }
+  }
+
+  claim every channel: Channel {
+    if was.has_channel(channel) != wanted.has_channel(channel) {
+      result.has(switch_of_channel(night, channel))
+    }
+  }
+
   (now, advised) = (night.selection, diagnosis.recommended(night))
   dishes = Dish.all.filter(dish => now.has_dish(dish) != advised.has_dish(dish))
   changed = channels.filter(channel => now.has_channel(channel) != advised.has_channel(channel))
