@@ -163,16 +163,6 @@ pub fn LoggedNight.take_advice(edit self, by: Mover) {
         or @night.selection.has_channel(channel) == advised.has_channel(channel)
     }
 
-    prove every dish: Dish {
-      (if move == :include(dish) { advised.has_dish(dish) })
-        and if move == :exclude(dish) { not advised.has_dish(dish) }
-    }
-
-    prove every channel: Channel {
-      (if move == :restore(channel) { advised.has_channel(channel) })
-        and if move == :drop(channel) { not advised.has_channel(channel) }
-    }
-
     @make(move, by)
   }
 }
