@@ -100,6 +100,10 @@ pub fn LoggedNight.make(edit self, move: Move, by: Mover) {
     identical(self, old self)
   }
 
+  // No order or acceptance that the night would take is turned away.
+  claim if move == :calibrate and (old @night).can_calibrate() { @night.stage == :leaving(0) }
+  claim if move == :accept and old @night.stage is :reviewing(_) { @night.stage == :returning(0) }
+
   // A switch sets its own dish or channel, and no other.
   claim if not (old @night).is_over() {
     every dish: Dish {
