@@ -145,7 +145,8 @@ bytes) is refused unread. That's room for 47,000 moves.
   25°. So exactly 25° is good, and a shaky pair of two other dishes doesn't count against it.
 - Every calibration is a whole scan, and no scan is thrown away. In a night that's run under one sky,
   each reading and each scan is that sky's for those very minutes, and a scan hears interference just
-  when one of its minutes had some. That the page keeps to one sky is only tested.
+  when one of its minutes had some. The night that the page runs keeps to the sky of its name and
+  number. That the rest of the page shows that same sky is only tested.
 
 **The tally**
 
@@ -155,7 +156,8 @@ bytes) is refused unread. That's room for 47,000 moves.
   minutes is only tested. Each is rounded to a tenth, so the figures on screen may not quite add up.
 - No minute, order, acceptance or switch changes what has been logged. Banked data stays banked, lost
   data stays lost, and "Usable" never falls. This covers every method of a night, even one that's
-  added later. It doesn't cover replacing the whole night, which the page does to start over.
+  added later. It doesn't cover going back, or replacing the whole night, which the page does to start
+  over or to open a log.
 
 **Switches and turns**
 
@@ -181,6 +183,29 @@ bytes) is refused unread. That's room for 47,000 moves.
   time to come back to the target before it.
 - The dishes that it finds to have no calibration behind them are exactly those in use for which the
   last one wasn't good. That the card names them is only tested.
+
+**The log**
+
+- A night is always just what the controls give, if the moves in its log are made at their times under
+  its sky. Each of those moves could be made then, and changed something. That goes for a night from a
+  file too, however the file was edited.
+- Two nights with the same name, sky, moves and time are the same night. The tally and the advice are
+  worked out from nothing else.
+- Going back leaves exactly the moves before that line, at that line's time, so it gives the night as
+  it stood then. The page goes back only after a yes. No other change to a night alters a line of its
+  log. That each button goes back to its own line, and leaves the night paused, is only tested.
+- Taking the advice before dawn leaves just the advised dishes and channels in use. The order of its
+  lines, and whose they're marked as, are only tested.
+- A night that's been gone back into is practice, and stays so. A night from a file is an opened one
+  or practice, and an opened one becomes practice just when a minute passes or a move is made. No record
+  is ever entered for either.
+- Going back from a dawn makes its usable data the first try, unless there's one already, and nothing
+  else changes that. Showing it is only tested.
+- The loss that's named is the largest of the five, and the first of them on a tie. That it's counted
+  since the calibration before, and what a line says was banked or not taken, are only tested.
+- Writing and reading the text are only tested: that a saved night opens with the same moves and time,
+  and saves as the same text, and which files are refused, at which line. Those tests include generated
+  nights and generated edits.
 
 **Dawn's lesson**
 
@@ -224,8 +249,13 @@ In site/src, rules/ has the telescope and the console, with no vars or views. im
 picture, session.stet holds the night and its clock, and views/ draws it. Claims stand beside the
 code that they're about, and the tally's rules are in rules/ledger_claims.stet.
 
-The page uses Stet's look, icons, dialogs, tabs, tooltips, shortcuts and data table. It leaves out:
+Every move goes through rules/logged_night.stet, whether it comes from the trainee, the autopilot or a
+file. Going back and opening a log both play the night again from dusk, and log_file.stet has the text.
+
+The page uses Stet's look, icons, dialogs, tabs, tooltips, shortcuts, file button and data table. It
+leaves out:
 
 - the data table for the grid of pairs, which is a heat map with two measures and no rows to sort;
+- undo, since the log's moves already give every earlier night, and going back has no redo;
 - toasts, since advice has to stay in one place until it's acted on;
 - panes and zoomable, since each panel is whole at its size and has no finer detail to show.
