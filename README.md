@@ -12,17 +12,12 @@ tried only in Chromium.
     stet run --watch    # serves it at http://127.0.0.1:8080
     stet release        # writes the site to site/dist
 
-## Open questions
-
-- **Should a false `auto` be refused?** A file can mark as the autopilot's a move that it wouldn't have
-  made. For now the mark is taken on trust, since it changes nothing in the night, and removing a true
-  one could never be caught.
-
 ## Using it
 
 Press **Begin the night**, and read the console's card. It says when to calibrate and what to
 discard, and you may overrule it. Press a dish on the map or a channel under the waterfall to switch
-it. The clock stops after each scan, so that you can mend the calibration before you accept it.
+it. The clock stops after each scan, so that you can mend the calibration before you accept it. If you
+order one by mistake, press **Call it off**, or X, before its scan is finished.
 **Autopilot** shows how it's done, and `?` lists the keys.
 
 There are four nights, each with 9,999 numbered skies. The browser keeps your best result for each
@@ -40,6 +35,8 @@ log**, in the dialog for choosing a night, replays one.
 4. **A night that's reopened or gone back to is exactly the night as it stood then.**
 5. **No file, however edited, gives a night that the controls couldn't have played.**
 6. **A practice night or an opened one never sets or changes a record.**
+7. **A calibration that's called off neither banks nor spoils any data.**
+8. **Every finished scan makes a calibration, and no other does.**
 
 The brief leaves the rest open, and this page decides it so:
 
@@ -71,11 +68,29 @@ The brief leaves the rest open, and this page decides it so:
   What a fault or a transmitter would have cost anyone isn't held against them.
 - The tally is in minutes of the whole array: one minute is all 28 pairs in all 8 channels.
 
+## Calling off a calibration
+
+- From an order to calibrate until its scan is finished, the card offers **Call it off** in place of
+  **Keep going**. Its key is X, which does nothing at any other time. A finished scan has to be accepted,
+  and the night's opening scan can't be called off.
+- The dishes turn back at once, and collect again when they reach the target. By rule 3, that takes as
+  long as they had turned: no time if the clock hasn't moved, 1 minute from halfway, and 2 from the
+  calibrator. The minutes that were spent stay in the tally as Turning and Calibrating.
+- An unfinished scan measures nothing. Unconfirmed data stays unconfirmed, for the next calibration to
+  bank. If the dishes get back after the last call, at 03:55, there can't be another.
+- Like an order, it resumes a paused clock. It doesn't make the night practice or stop a record, though
+  like any move it makes an opened log practice.
+- The autopilot never calls off. The trainee can call off its order, and it orders again when one is due.
+- Alarms, advice and dawn's lessons have no rule of their own for it. So a calibration that was due is
+  due again once the dishes are back, and never sooner. An alarm that was waved off stays so if the
+  clock hasn't moved since the order.
+
 ## The log
 
-- A move is an order to calibrate, an acceptance, or the switching of one dish or channel, even before
-  the night has begun. A press that changes nothing isn't one. Taking the advice is a move for each
-  switch, dishes A to H first and then channels 1 to 8. The autopilot's moves are marked as its own.
+- A move is an order to calibrate, calling one off, an acceptance, or the switching of one dish or
+  channel, even before the night has begun. A press that changes nothing isn't one. Taking the advice is
+  a move for each switch, dishes A to H first and then channels 1 to 8. The autopilot's moves are marked
+  as its own.
 - An acceptance's line gives the minutes that it banked, the suggestions that were still on the card,
   and the largest loss since the calibration before, among Dishes out, Channels out, Interference,
   Uncalibrated and Drifted. Losses are compared before they're rounded, and the first wins a tie.
@@ -99,10 +114,12 @@ The brief leaves the rest open, and this page decides it so:
     22:38 end
 
 It's plain text in UTF-8, and holds moves and never results. The third line is there only for practice.
-The moves are `calibrate`, `accept`, `exclude A`, `include A`, `drop 1` and `restore 1`, with `auto`
-after the autopilot's. Moves in one minute happen in the order written, and the last line gives the time
-that the night had reached. Blank lines, spaces at a line's ends and Windows line endings are ignored.
-Otherwise each line has to be spelled just as the page would write it.
+The moves are `calibrate`, `cancel` (the sheet's "Call off"), `accept`, `exclude A`, `include A`,
+`drop 1` and `restore 1`, with `auto` after the autopilot's. That mark changes nothing in the night, and
+is taken on trust, even on a move that the autopilot wouldn't have made, such as `cancel`. Moves in one
+minute happen in the order written, and the last line gives the time that the night had reached. Blank
+lines, spaces at a line's ends and Windows line endings are ignored. Otherwise each line has to be
+spelled just as the page would write it.
 
 A file is refused, and the night that's running stays as it was, if it has:
 
