@@ -38,6 +38,13 @@ pub fn observe_then_scan(edit night: Night, sky: Sky, minutes: Int) {
   pass(edit night, sky, 5)
 }
 
+// Orders a calibration, and calls it off this many minutes later.
+pub fn slip(edit night: Night, sky: Sky, minutes: Int) {
+  night.calibrate()
+  pass(edit night, sky, minutes)
+  night.call_off()
+}
+
 pub fn accept_and_return(edit night: Night, sky: Sky) {
   night.accept()
   pass(edit night, sky, 2)

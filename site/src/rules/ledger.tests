@@ -1,6 +1,7 @@
 import ./array { Channel, Selection }
 import ./fixtures {
-  accept_and_return, drop, exclude, observe_then_scan, opened, pass, satellite, shaking, still_sky,
+  accept_and_return, drop, exclude, observe_then_scan, opened, pass, satellite, shaking, slip,
+  still_sky,
 }
 import ./programs { Program }
 import ./sky { Fault, Sky }
@@ -73,12 +74,25 @@ test "the pairs of a dish that slips too far between calibrations are lost" {
   expect count(night, :drifted) == 10 * 7 * 8 and count(night, :usable) == 10 * 21 * 8
 }
 
+test "a scan that's called off banks nothing and spoils nothing, whatever it would have found" {
+  sky = each(still_sky(), still_sky([shaking(:c, 17, 19)], [satellite(2, 17, 19)]))
+  var night = opened(sky)
+  pass(edit night, sky, 10)
+  slip(edit night, sky, 4)
+  expect count(night, :waiting) == 10 * 224 and count(night, :usable) == 0
+  observe_then_scan(edit night, sky, 2 + 6)
+  night.accept()
+  expect [Fate.usable, :turning, :calibrating].map(fate => count(night, fate) / 224) == [16, 8, 8]
+}
+
 type Minutes = Int where 0 <= it <= 30
+type Delay = Int where 0 <= it <= 5
 
 type Step =
   | wait(Minutes)
   | cycle(Minutes)
   | calibrate
+  | slip(Delay)
   | accept
   | exclude(Dish)
   | drop(Channel)
@@ -95,6 +109,7 @@ fn play(program: Program, seed: Int, steps: [Step]) -> Night {
         accept_and_return(edit night, sky)
       }
       :calibrate => night.calibrate()
+      :slip(minutes) => slip(edit night, sky, minutes)
       :accept => night.accept()
       :exclude(dish) => exclude(edit night, dish)
       :drop(channel) => drop(edit night, channel)
@@ -116,8 +131,9 @@ fn usable_by_hand(night: Night) -> Int {
         continue
       }
 
-      // The two minutes at each end are the turns.
+      // The two minutes at each end are the turns, and calling off may have left more in between.
       for minute in night.minutes[before.end + 2..after.start - 2] {
+        if minute.activity != :on_target { continue }
         kept = channels.filter(channel => minute.selection.has_channel(channel))
         is_clean = kept.all(channel => minute.reading.noise[channel] < 30)
         if is_clean and minute.selection.has_pair(pair) { usable += kept.size }

@@ -12,8 +12,8 @@ pub const scan_minutes = 3
 // A calibration that's ordered after this minute wouldn't be finished by dawn.
 pub const last_call = night_minutes - turn_minutes - scan_minutes
 
-// The stages follow each other in this order, round and round. The clock stands still in a review,
-// while the observer chooses what to solve the scan with.
+// The stages follow each other in this order, round and round, unless a calibration is called off.
+// The clock stands still in a review, while the observer chooses what to solve the scan with.
 pub type Stage =
   | scanning(done: Int)
   | reviewing(Scan)
@@ -69,9 +69,15 @@ pub type Night {
   claim every later in 0..@calibrations.size {
     every earlier in 0..later { @calibrations[earlier].end <= @calibrations[later].start }
   }
-  // No scan is thrown away, however bad it was.
-  claim @minutes.count(minute => minute.activity == :on_calibrator)
-    == scan_minutes * @calibrations.size + @stage.minutes_scanned()
+  // No finished scan is thrown away, however bad it was.
+  claim every end in scan_minutes..=@minutes.size {
+    if every i in end - scan_minutes..end { @minutes[i].activity == :on_calibrator } {
+      @calibrations.any(made => made.end == end)
+        or (end == @minutes.size and @stage is :reviewing(_))
+    }
+  }
+  // Nor is an unfinished one, unless it's called off.
+  claim every method except [call_off] { @minutes_abandoned() == (old self).minutes_abandoned() }
   claim @minutes.size <= night_minutes
   // Nothing that's done to a night changes its past.
   claim every method { @follows(old self) }
@@ -97,6 +103,16 @@ pub type Night {
       :on_calibrator => minutes_ago >= turn_minutes - @stage.distance()
     }
   }
+  claim if @stage is :scanning(_) | :reviewing(_) and @stage.minutes_scanned() < @minutes.size {
+    @minutes[@minutes.size - 1 - @stage.minutes_scanned()].activity == :turning
+  }
+
+// The minutes on the calibrator that are in no calibration, and not in the scan that's under way.
+spec fn Night.minutes_abandoned(self) -> Int {
+  @minutes.count(minute => minute.activity == :on_calibrator)
+    - scan_minutes * @calibrations.size
+    - @stage.minutes_scanned()
+}
 
 // Whether this night's log is the earlier one's, with more at its end and no calibration backdated.
 pub spec fn Night.follows(self, earlier: Night) -> Bool {
@@ -125,6 +141,7 @@ pub spec fn Night.is_under(self, sky: Sky) -> Bool {
 // The night opens with the dishes on the calibrator.
 pub fn Night.new() -> Night {
   claim result.minutes.is_empty() and result.calibrations.is_empty()
+  claim result.minutes_abandoned() == 0
   claim every sky: Sky { result.is_under(sky) }
 
   Night { minutes: [], calibrations: [], selection: Selection(), stage: :scanning(0) }
@@ -150,6 +167,11 @@ pub fn Night.can_calibrate(self) -> Bool {
   claim result == (@stage == :observing and @minutes.size + 2 + 3 <= 360)
 
   @stage == :observing and @now() <= last_call
+}
+
+// From an order until its scan is finished. The opening scan wasn't ordered.
+pub fn Night.can_call_off(self) -> Bool {
+  @stage is :leaving(_) or (@stage is :scanning(_) and not @calibrations.is_empty())
 }
 
 // Lets one minute pass, unless the night is over or a scan awaits its review.
@@ -212,6 +234,23 @@ pub fn Night.calibrate(edit self) {
   claim @selection == old @selection
 
   if @can_calibrate() { @stage = :leaving(0) }
+}
+
+// Gives up the calibration that was ordered, if that can be done now, and turns back to the target.
+pub fn Night.call_off(edit self) {
+  claim if not (old self).can_call_off() { identical(self, old self) }
+  claim @minutes == old @minutes and @calibrations == old @calibrations
+  claim @selection == old @selection
+
+  // The dishes turn back from just where they are, and collect at once if they haven't yet moved.
+  claim @stage.distance() == (old @stage).distance()
+  claim if (old self).can_call_off() {
+    @stage is :returning(_) | :observing and (@stage == :observing) == (old @stage == :leaving(0))
+  }
+
+  if not @can_call_off() { return }
+  distance = @stage.distance()
+  @stage = if distance == 0 { :observing } else { :returning(turn_minutes - distance) }
 }
 
 // The calibration that the scan under review would make, with what's selected now.

@@ -56,6 +56,50 @@ test "an order to calibrate doesn't restart or cut short a turn" {
   expect log_of(night) == "ccc--T--ccc--" and night.stage == :observing
 }
 
+test "the way back from a calibration that's called off is as long as the way out" {
+  (minutes, log) = each((0, "TTT"), (1, "--TT"), (2, "----T"), (3, "--c--T"), (4, "--cc--T"))
+  var night = observing_at(6)
+  night.calibrate()
+  pass(edit night, minutes)
+  night.call_off()
+  pass(edit night, 3)
+  expect log_of(night) == "ccc--T{log}" and night.calibrations.size == 1
+}
+
+test "only an order can be called off, and only until its scan is finished" {
+  var night = Night(), offered = List<Int>()
+  while not night.is_over() {
+    if night.now() is 9 | 355 { night.calibrate() }
+    if night.can_call_off() { offered.push(night.now()) }
+    night.accept()
+    pass(edit night, 1)
+  }
+
+  expect offered == [9, 10, 11, 12, 13, 355, 356, 357, 358, 359] and not night.can_call_off()
+}
+
+test "the scan after one that was called off starts afresh" {
+  var night = observing_at(6)
+  night.calibrate()
+  pass(edit night, 4)
+  night.call_off()
+  pass(edit night, 2)
+  night.calibrate()
+  pass(edit night, 9)
+  night.accept()
+  expect log_of(night) == "ccc--T--cc----ccc"
+  expect night.calibrations.map(made => (made.start, made.end)) == [(0, 3), (14, 17)]
+}
+
+test "dawn may find the dishes turning back" {
+  var night = observing_at(355)
+  night.calibrate()
+  pass(edit night, 4)
+  night.call_off()
+  pass(edit night, 9)
+  expect night.is_over() and log_of(night).ends_with("T--cc-") and night.calibrations.size == 1
+}
+
 test "a scan is solved with what's selected when it's accepted" {
   var night = Night(), selection = Selection()
   pass(edit night, 3)
