@@ -13,6 +13,7 @@ pub const max_megabytes = 1
 fn spelling(move: Move) -> Text {
   match move {
     :calibrate => "calibrate"
+    :call_off => "cancel"
     :accept => "accept"
     :exclude(dish) => "exclude {dish.letter}"
     :include(dish) => "include {dish.letter}"
@@ -22,7 +23,7 @@ fn spelling(move: Move) -> Text {
 }
 
 const moves_by_spelling: Map<Text, Move> = Map.of(
-  [Move.calibrate, :accept]
+  [Move.calibrate, :call_off, :accept]
     + Dish.all.flat_map(dish => [Move.exclude(dish), :include(dish)])
     + channels.flat_map(channel => [Move.drop(channel), :restore(channel)]),
   move => (spelling(move), move),
@@ -153,6 +154,9 @@ fn obstacle(move: Move, night: Night) -> Text {
   match move {
     :calibrate if night.stage != :observing => "A calibration can be ordered only on the target."
     :calibrate => "The last call for a calibration is at {clock_time(last_call)}."
+    :call_off if night.stage is :reviewing(_) => "A finished scan has to be accepted."
+    :call_off if night.stage is :scanning(_) => "The night's opening scan can't be called off."
+    :call_off => "There's no calibration to call off at {clock_time(night.now())}."
     :accept => "There's no scan to accept at {clock_time(night.now())}."
     :exclude(dish) => "This would change nothing, since dish {dish.letter} is already out."
     :include(dish) => "This would change nothing, since dish {dish.letter} is in use."

@@ -9,6 +9,7 @@ test "every kind of move is written with its time, and the autopilot's with its 
   logged.advance_to(120)
   logged.make(:calibrate, :trainee)
   logged.advance_to(121)
+  logged.make(:call_off, :trainee)
   expect name(logged) == "dishes-the-long-night-9999.txt"
   expect write(logged) == """
     Dishes log 1
@@ -19,6 +20,7 @@ test "every kind of move is written with its time, and the autopilot's with its 
     22:03 restore 8 auto
     22:03 accept auto
     00:00 calibrate
+    00:01 cancel
     00:01 end
 
     """
@@ -143,6 +145,25 @@ test "a move that couldn't be made, or would change nothing, is refused" {
     == "6: No move can be made once the night is over."
   expect refusal_of(until_dawn.replace("03:55", "03:56"))
     == "4: The last call for a calibration is at 03:55."
+}
+
+fn with_moves(moves: [Str]) -> Text {
+  refusal_of("Dishes log 1\nFirst light, sky 25\n{moves.join("\n")}\n22:30 end")
+}
+
+test "a calibration can be called off only between its order and the end of its scan" {
+  expect with_moves(["22:01 cancel"]) == "3: The night's opening scan can't be called off."
+  expect with_moves(["22:03 accept", "22:20 cancel"])
+    == "4: There's no calibration to call off at 22:20."
+  expect with_moves(["22:03 accept", "22:20 calibrate", "22:25 cancel"])
+    == "5: A finished scan has to be accepted."
+  expect with_moves(["22:03 accept", "22:20 calibrate", "22:20 cancel", "22:20 cancel"])
+    == "6: There's no calibration to call off at 22:20."
+  expect with_moves(["22:03 accept", "22:20 calibrate", "22:24 cancel"]) == "opened"
+}
+
+test "the autopilot's mark is taken on trust, even on a move that it never makes" {
+  expect with_moves(["22:03 accept", "22:20 calibrate auto", "22:20 cancel auto"]) == "opened"
 }
 
 test "a log has to end, and nothing may follow that" {

@@ -37,6 +37,7 @@ pub fn activity(night: Night) -> Str {
 pub fn move(made: Move) -> Text {
   match made {
     :calibrate => "Calibrate"
+    :call_off => "Call off"
     :accept => "Accept"
     :exclude(dish) => "Exclude dish {dish.letter}"
     :include(dish) => "Bring back dish {dish.letter}"

@@ -81,13 +81,29 @@ pub fn with_fixed_visits(minutes: Int, sky: Sky) -> Night {
 
 // What a trainee can do at the controls, whether or not it changes anything.
 pub type Wait = Int where 1 <= it <= 150
-pub type Press = wait(Wait) | order | advice | autopilot | dish(Dish) | channel(Channel)
+pub type Delay = Int where 0 <= it <= 5
+
+pub type Press =
+  | wait(Wait)
+  | order
+  | slip(Delay)
+  | advice
+  | autopilot
+  | dish(Dish)
+  | channel(Channel)
+
 pub type Presses = List<Press> where it.size <= 40
 
 pub fn press(edit logged: LoggedNight, pressed: Press) {
   match pressed {
     :wait(minutes) => for _ in 0..minutes { logged.advance() }
     :order => logged.make(if logged.night.can_calibrate() { :calibrate } else { :accept }, :trainee)
+    :slip(minutes) => {
+      logged.make(:calibrate, :trainee)
+      for _ in 0..minutes { logged.advance() }
+
+      logged.make(:call_off, :trainee)
+    }
     :advice => logged.take_advice(:trainee)
     :autopilot => logged.fly()
     :dish(dish) => logged.toggle_dish(dish)

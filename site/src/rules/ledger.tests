@@ -1,7 +1,7 @@
 import ./array { Channel, Selection }
 import ./fixtures {
-  accept_and_return, drop, exclude, observe_then_scan, opened, pass, satellite, shaking, slip,
-  still_sky,
+  Delay, accept_and_return, drop, exclude, observe_then_scan, opened, pass, satellite, shaking,
+  slip, still_sky,
 }
 import ./programs { Program }
 import ./sky { Fault, Sky }
@@ -86,7 +86,6 @@ test "a scan that's called off banks nothing and spoils nothing, whatever it wou
 }
 
 type Minutes = Int where 0 <= it <= 30
-type Delay = Int where 0 <= it <= 5
 
 type Step =
   | wait(Minutes)

@@ -100,8 +100,9 @@ pub fn LoggedNight.make(edit self, move: Move, by: Mover) {
     identical(self, old self)
   }
 
-  // No order or acceptance that the night would take is turned away.
+  // No order, calling off or acceptance that the night would take is turned away.
   claim if move == :calibrate and (old @night).can_calibrate() { @night.stage == :leaving(0) }
+  claim if move == :call_off and (old @night).can_call_off() { not @night.can_call_off() }
   claim if move == :accept and old @night.stage is :reviewing(_) { @night.stage == :returning(0) }
 
   // A switch sets its own dish or channel, and no other.

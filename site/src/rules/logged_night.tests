@@ -66,7 +66,11 @@ test "going back to any line gives the night as it stood just before that move" 
 
   for index, (night, first) in stood {
     var expected = copy night, back = copy logged
-    for entry in logged.entries[first..index] { entry.move.apply(edit expected) }
+    for place in first..=index {
+      entry = logged.entries[place]
+      fixtures.pass(edit expected, logged.sky, entry.at - expected.now())
+      if place < index { entry.move.apply(edit expected) }
+    }
 
     back.go_back(index)
     expect back.night == expected and back.entries == logged.entries[..index]

@@ -5,6 +5,7 @@ import ./night { Night }
 
 pub type Move =
   | calibrate
+  | call_off
   | accept
   | exclude(Dish)
   | include(Dish)
@@ -15,6 +16,7 @@ pub type Move =
 pub fn Move.is_possible(self, night: Night) -> Bool {
   match self {
     :calibrate => night.can_calibrate()
+    :call_off => night.can_call_off()
     :accept => night.stage is :reviewing(_)
     :exclude(dish) => not night.is_over() and night.selection.has_dish(dish)
     :include(dish) => not night.is_over() and not night.selection.has_dish(dish)
@@ -30,6 +32,8 @@ pub fn Move.apply(self, edit night: Night) {
   // A move does what its name says, so none is logged that changed nothing.
   claim match self {
     :calibrate => old night.stage == :observing and night.stage == :leaving(0)
+    :call_off =>
+      old night.stage is :leaving(_) | :scanning(_) and night.stage is :returning(_) | :observing
     :accept => night.calibrations.size == old night.calibrations.size + 1
     :exclude(dish) => (old night.selection).has_dish(dish) and not night.selection.has_dish(dish)
     :include(dish) => not (old night.selection).has_dish(dish) and night.selection.has_dish(dish)
@@ -41,6 +45,7 @@ pub fn Move.apply(self, edit night: Night) {
 
   match self {
     :calibrate => night.calibrate()
+    :call_off => night.call_off()
     :accept => night.accept()
     :exclude(dish) | :include(dish) => night.toggle_dish(dish)
     :drop(channel) | :restore(channel) => night.toggle_channel(channel)
@@ -61,7 +66,7 @@ pub fn suggested(night: Night) -> List<Move> {
   spec wanted = diagnosis.recommended(night)
   claim every move in result {
     match move {
-      :calibrate | :accept => false
+      :calibrate | :call_off | :accept => false
       :exclude(dish) => was.has_dish(dish) and not wanted.has_dish(dish)
       :include(dish) => not was.has_dish(dish) and wanted.has_dish(dish)
       :drop(channel) => was.has_channel(channel) and not wanted.has_channel(channel)
