@@ -70,6 +70,11 @@ pub fn next_calibration(night: Night) -> Int? {
   // The advice is never in the past, and never so late that dawn would cut the scan short.
   claim if result is some(due) { night.now() <= due and due + 5 <= programs.night_minutes }
 
+  // Nor is it for a time when the dishes will still be turning back.
+  claim if result is some(due) and night.stage is :returning(turned) {
+    night.now() + 2 - turned <= due
+  }
+
   // Data on the target is never left without advice while a scan could still save it.
   claim if night.can_calibrate() and has_data_at_stake(night) { result is not none }
 
@@ -79,12 +84,15 @@ pub fn next_calibration(night: Night) -> Int? {
 
   last = night.calibrations.last() else return none
   arrival = last.end + turn_minutes
-  if night.now() > last_call or arrival >= last_call { return none }
-  if not is_anchored(night) { return max(arrival, night.now()) }
+
+  // A calibration that's called off leaves the dishes turning back in the middle of a visit.
+  soonest = night.now() + (if night.stage is :returning(_) { night.stage.distance() } else { 0 })
+  if soonest > last_call or arrival >= last_call { return none }
+  if not is_anchored(night) { return max(arrival, soonest) }
   visit = forecast(night, last.end)
 
   // Stay for as long as another minute raises what the visit banks for each minute that it takes.
-  var due = max(night.now(), arrival + shortest_visit)
+  var due = max(soonest, arrival + shortest_visit)
   while due < last_call and visit.pace(due + 1) > visit.pace(due) { due += 1 }
 
   // Near dawn, running on to the last call may bank more than even a flawless extra visit would.

@@ -1,6 +1,6 @@
 import ./advice
 import ./fixtures {
-  accept_and_return, exclude, observe_then_scan, opened, pass, shaking, still_sky,
+  accept_and_return, exclude, observe_then_scan, opened, pass, shaking, slip, still_sky,
 }
 import ./observers { Observer }
 import ./sky { Fault, Sky }
@@ -42,6 +42,39 @@ test "a calibration that's overdue is due now" {
     expect next_calibration(night) == now
     pass(edit night, sky, 1)
   }
+}
+
+test "calling off leaves the plan as it was, but never sooner than the dishes are back" {
+  sky = steady_wind(2.0)
+  (ordered, minutes, due) = each((15, 4, 31), (31, 0, 31), (31, 1, 33), (31, 4, 37))
+  var night = opened(sky)
+  pass(edit night, sky, ordered - 5)
+  slip(edit night, sky, minutes)
+  while night.now() < due {
+    expect next_calibration(night) == due and advice.alarms(night).is_empty()
+    pass(edit night, sky, 1)
+  }
+
+  expect advice.alarms(night) == [:due]
+}
+
+test "with no good calibration behind them, the dishes are due to leave as soon as they're back" {
+  sky = still_sky(faults: [shaking(:b, 0, 9)])
+  var night = opened(sky)
+  slip(edit night, sky, 3)
+  expect night.now() == 8 and next_calibration(night) == 10
+}
+
+test "after calling off, the last call is advised only if the dishes will be back for it" {
+  sky = still_sky()
+  var night = opened(sky)
+  pass(edit night, sky, 346)
+  var late = copy night
+  slip(edit night, sky, 2)
+  slip(edit late, sky, 3)
+  expect next_calibration(night) == 355 and next_calibration(late) is none
+  pass(edit night, sky, 2)
+  expect advice.alarms(night) == [:last_call]
 }
 
 test "the roughest air still leaves four minutes on the target" {
