@@ -1,7 +1,9 @@
-import test_tabs { css, open_tab, wait }
+import test_tabs { BrowserTab, css, open_tab, role, wait }
 import ./driving {
-  at_bad_review, at_due_alarm, at_first_review, ignoring_alarms, on_target, pass, scan, text,
+  at_bad_review, at_due_alarm, at_first_review, best, go_back, ignoring_alarms, log_lines,
+  on_target, open_log, pass, save_log, scan, tally, text,
 }
+import ./rules/fixtures { until_dawn }
 
 with test_tabs
 
@@ -106,4 +108,149 @@ test "an alarm that was waved off stops the clock again the next time" {
   tab.click("Accept the calibration")
   wait(5m)
   expect text(tab, "#headline") == "Time to calibrate" and tab.is_enabled("Keep going")
+}
+
+// The clock is paused at 22:20, on the target.
+fn before_the_slip() -> BrowserTab {
+  tab = ignoring_alarms()
+  pass(15)
+  tab.click("Pause")
+  tab
+}
+
+test "a calibration that's called off at once costs nothing, and the next one banks the data" {
+  tab = before_the_slip()
+  tab.click("Calibrate now")
+  expect not tab.is_visible("Keep going")
+  each(tab.click("Call it off"), tab.press("x"))
+  expect tally(tab, ["waiting", "turning", "calibrating"]) == ["15.0", "2.0", "3.0"]
+  expect text(tab, "#practice, #activity, #headline")
+    == "On the target | Calibrate at 22:36, in 16 min"
+  expect save_log(tab).lines() == [
+    "Dishes log 1",
+    "First light, sky 25",
+    "22:03 accept",
+    "22:20 calibrate",
+    "22:20 cancel",
+    "22:20 end",
+  ]
+
+  pass(14)
+  tab.click("Channel 3")
+  pass(1)
+  scan(tab)
+  tab.click("Accept the calibration")
+  expect log_lines(tab)[1..] == [
+    "22:20 | Calibrate",
+    "22:20 | Call off",
+    "22:34 | Drop channel 3",
+    "22:35 | Calibrate",
+    "22:40 | Accept | 28.9 | Interference, 1.0",
+  ]
+  tab.click(role(:tab, "Calibrations"))
+  expect tab.count(css("tbody tr")) == 2
+}
+
+test "calling off later costs the minutes there and back, and resumes a paused clock" {
+  (minutes, figures) = each((1, "19.0 4.0 3.0"), (2, "17.0 6.0 3.0"), (4, "15.0 6.0 5.0"))
+  tab = before_the_slip()
+  tab.press("n")
+  pass(minutes)
+  tab.click("Pause")
+  tab.click("Call it off")
+  expect text(tab, "#activity") == "Turning to the target" and tab.is_disabled("Keep going")
+  pass(6 - minutes)
+  expect text(tab, "#clock, #activity") == "22:26 | On the target"
+  expect tally(tab, ["waiting", "turning", "calibrating"]).join(" ") == figures
+}
+
+// If the clock is paused, it has to stay so.
+fn expect_nothing_to_call_off(tab: BrowserTab) {
+  (lines, screen) = (log_lines(tab), tab.screen())
+  expect not tab.is_visible("Call it off")
+  tab.press("x")
+  expect tab.screen() == screen and log_lines(tab) == lines
+}
+
+test "at any other time calling off isn't offered, and its key does nothing" {
+  set_time_limit(120s)
+  tab = open_tab("/")
+  tab.click("Stop for alarms")
+  expect_nothing_to_call_off(tab)
+  for (key, minutes, clock) in [
+    ("n", 1, "22:01"),
+    ("p", 2, "22:03"),
+    ("n", 1, "22:04"),
+    ("p", 16, "22:20"),
+    ("n", 5, "22:25"),
+    ("n", 335, "04:00"),
+  ] {
+    tab.press(key)
+    pass(minutes)
+    tab.press("p")
+    expect text(tab, "#clock") == clock
+    expect_nothing_to_call_off(tab)
+  }
+
+  expect text(tab, "#activity") == "Dawn"
+}
+
+test "calling off a calibration that's due brings its alarm back" {
+  tab = at_due_alarm()
+  tab.click("Calibrate now")
+  tab.click("Call it off")
+  wait(1m)
+  expect text(tab, "#clock, #headline") == "22:35 | Time to calibrate"
+
+  // Once the dishes have moved, it waits until they're back.
+  tab.click("Calibrate now")
+  pass(3)
+  tab.click("Call it off")
+  expect text(tab, "#clock, #headline") == "22:38 | Calibrate at 22:40, in 2 min"
+  wait(1m)
+  expect text(tab, "#clock, #headline") == "22:40 | Time to calibrate"
+}
+
+test "an alarm that was waved off stays so, if the clock hasn't moved since the order" {
+  tab = at_due_alarm()
+  for key in ["k", "n", "x"] { tab.press(key) }
+
+  pass(2)
+  expect text(tab, "#clock, #activity") == "22:37 | On the target"
+}
+
+test "the trainee can call off the autopilot's order, and it orders again" {
+  tab = at_due_alarm()
+  tab.click("Autopilot")
+  pass(1)
+  tab.click("Call it off")
+  pass(2)
+  expect log_lines(tab)[2..]
+    == ["22:35 | Calibrate Autopilot", "22:36 | Call off", "22:37 | Calibrate Autopilot"]
+}
+
+test "a log with a calibration called off opens, and can be gone back into" {
+  set_time_limit(120s)
+  tab = open_tab("/")
+  open_log(
+    tab,
+    until_dawn.replace("03:55 calibrate", "03:55 calibrate\n03:55 cancel\n03:55 calibrate"),
+  )
+  expect text(tab, "#activity, #usable") == "Dawn | 70.9"
+  go_back(tab, "03:55 Call off")
+  wait(1m)
+  expect text(tab, "#clock") == "03:55"
+    and tab.is_visible("Resume")
+    and tab.is_enabled("Call it off")
+}
+
+test "calling off doesn't stop a record" {
+  set_time_limit(120s)
+  tab = ignoring_alarms()
+  pass(350)
+  tab.click("Calibrate now")
+  tab.click("Call it off")
+  scan(tab)
+  tab.click(css("#order"))
+  expect text(tab, "#practice, #usable") == "70.9" and best(tab) == "Best: 25% of the console"
 }

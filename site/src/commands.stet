@@ -3,11 +3,20 @@ import widgets/shortcuts { Command }
 import ./rules/array { Channel, Dish, channel_name, channels }
 import ./session
 
-pub type Action = order | take_advice | keep_going | pause | help | dish(Dish) | channel(Channel)
+pub type Action =
+  | order
+  | call_off
+  | take_advice
+  | keep_going
+  | pause
+  | help
+  | dish(Dish)
+  | channel(Channel)
 
 // These are the ones that the help lists.
 pub const general: List<Command<Action>> = [
   Command { id: :order, label: "Next step: begin, calibrate or accept", keys: "n" },
+  Command { id: :call_off, label: "Call off a calibration", keys: "x" },
   Command { id: :take_advice, label: "Take the advice on dishes and channels", keys: "t" },
   Command { id: :keep_going, label: "Keep going past an alarm", keys: "k" },
   Command { id: :pause, label: "Pause or resume", keys: "p" },
@@ -29,6 +38,7 @@ pub const all: List<Command<Action>> = general
 pub fn run(action: Action) {
   match action {
     :order => session.give_order()
+    :call_off => session.call_off()
     :take_advice => session.take_advice()
     :keep_going => session.wave_off()
     :pause => session.toggle_pause()

@@ -101,6 +101,14 @@ test "the help explains the log" {
   }
 }
 
+test "the help explains calling off, and lists its key" {
+  tab = open_tab("/")
+  tab.press("?")
+  expect tab.has_text(css("dialog"), "press Call it off before its scan is finished")
+  expect tab.has_text(css("dialog dl"), "Call off a calibration")
+  expect tab.texts(css("dialog kbd")).has("X")
+}
+
 fn tab_to(tab: BrowserTab, target: Str) {
   for _ in 0..100 {
     tab.press("tab")

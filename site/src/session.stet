@@ -188,6 +188,12 @@ pub fn give_order() {
   @is_paused = false
 }
 
+pub fn call_off() {
+  if not @night.can_call_off() { return }
+  @logged.make(:call_off, :trainee)
+  @is_paused = false
+}
+
 pub fn take_advice() { @logged.take_advice(:trainee) }
 
 // The page's switches go through the night's own, which claim exactly what they change.

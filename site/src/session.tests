@@ -97,7 +97,16 @@ test "nothing that's pressed at random breaks the page" {
 }
 
 type Minutes = Int where 1 <= it <= 40
-type Move = wait(Minutes) | order | visit(Minutes) | advice | dish(Dish) | channel(Channel)
+
+type Move =
+  | wait(Minutes)
+  | order
+  | visit(Minutes)
+  | slip(fixtures.Delay)
+  | advice
+  | dish(Dish)
+  | channel(Channel)
+
 type Moves = List<Move> where it.size <= 10
 
 // Makes the move on the page, and on a night of our own by the proved rules alone.
@@ -113,6 +122,12 @@ fn make(move: Move, tab: BrowserTab, edit own: Night, own_sky: Sky) {
     }
     :visit(minutes) => for part in [Move.wait(minutes), :order, :wait(5), :order] {
       make(part, tab, edit own, own_sky)
+    }
+    :slip(minutes) => {
+      make(:order, tab, edit own, own_sky)
+      if minutes > 0 { make(:wait(minutes), tab, edit own, own_sky) }
+      tab.press("x")
+      own.call_off()
     }
     :advice => {
       tab.press("t")

@@ -65,7 +65,9 @@ view Orders() {
     >
       {(session.order else session.Order.calibrate).label}
     </button>
-    if session.has_begun {
+    if session.night.can_call_off() {
+      <button on.click={session.call_off()}>"Call it off"</button>
+    } else if session.has_begun {
       // It stays when there's no alarm, or its neighbor would slide under a double click.
       <button disabled={not session.is_held} on.click={session.wave_off()}>"Keep going"</button>
     } else {

@@ -16,6 +16,15 @@ test "a bad calibration shows its stakes, its reason and its remedy at once" {
   expect tab.bounding_box("Accept it anyway") == place
 }
 
+test "the button for calling off takes just the place of the one for going on" {
+  set_time_limit(120s)
+  tab = at_due_alarm()
+  tab.resize(each(360, 800, 1366), 800)
+  places = (tab.bounding_box("Calibrate now"), tab.bounding_box("Keep going"))
+  tab.press("n")
+  expect (tab.bounding_box("Calibrate now"), tab.bounding_box("Call it off")) == places
+}
+
 test "interference on the target shows its reason beside its remedy" {
   tab = ignoring_alarms()
   pass(20)

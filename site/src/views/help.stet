@@ -35,6 +35,13 @@ pub view Help(on.close) {
         "A dish is in a quarter of the pairs, and a channel is an eighth of the band."
       </li>
     </ol>
+    <h3>"Calling off"</h3>
+    <p>
+      "If you order a calibration by mistake, press " <strong>"Call it off"</strong> " before its"
+      " scan is finished. The dishes turn back, which takes as long as they had turned. Nothing is"
+      " measured, so unconfirmed data waits for the next calibration, if there's still time for one."
+      " It doesn't stop a record."
+    </p>
     <h3>"The log"</h3>
     <p>
       "The " <strong>"Log"</strong> " sheet, at the foot of the page, lists your moves, with what"

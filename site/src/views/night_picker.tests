@@ -218,6 +218,7 @@ test "the autopilot's night opens in another browser just as it was" {
   wait(5m)
   (saved, lines) = (save_log(tab), log_lines(tab))
   expect text(tab, "#usable") == "275.6" and lines.all(line => line.contains(" Autopilot"))
+  expect not lines.any(line => line.contains("Call off"))
   expect lines.filter(line => line.contains("Accept")).map(line => line.split_text(" | ").list()[2])
     == ["0.0", "28.9", "26.3", "51.4", "46.0", "40.0", "32.0", "51.0"]
 
