@@ -1,6 +1,6 @@
 import test_tabs
 import ../driving { ignoring_alarms, open_log, pass, scan }
-import ../rules/fixtures { until_dawn }
+import ../rules/fixtures { half_a_night, until_dawn }
 
 with test_tabs
 
@@ -26,4 +26,15 @@ test "a log's picture replaces the last one's, though they have as many calibrat
   // The satellite spoils this calibration, so nothing is banked.
   open_log(tab, until_dawn.replace("03:55", "22:35").replace("04:00 accept", "22:40 accept"))
   expect tab.color_at(picture, middle, middle).r < 10
+}
+
+test "on a laptop, showing a long log leaves the picture where it was" {
+  set_time_limit(120s)
+  tab = test_tabs.open_tab("/")
+  tab.resize(each(1200, 1366, 1600), 1200)
+  picture = test_tabs.role(:img, "Your picture of the target")
+  open_log(tab, half_a_night)
+  place = tab.bounding_box(picture)
+  tab.click(test_tabs.role(:tab, "Log"))
+  expect tab.bounding_box(picture) == place
 }
