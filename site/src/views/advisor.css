@@ -21,9 +21,10 @@ ul { margin: 0; padding: 0; list-style: none; }
 
 /* The buttons are above the message, so they stay under the pointer however long it grows. */
 .orders { display: flex; order: -1; gap: 8px; }
-/* The second button is as wide for "Call it off" as for "Keep going". */
-.orders button { min-width: 7.75rem; min-height: 2.6rem; }
+.orders button { min-height: 2.6rem; }
 .lead { flex: 1; font-size: 1rem; font-weight: 650; }
+/* The second button is as wide for "Call it off" as for "Keep going". */
+.lead + button { min-width: 6.5rem; }
 
 @media (min-width: 640px) and (max-width: 1150px) {
   .console { flex-direction: row; align-items: start; gap: 20px; }
