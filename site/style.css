@@ -27,7 +27,7 @@ html, body { background: var(--night); }
 
 /* The look's controls and dialogs take the night's blues in place of its grays. The tables
    go by the root's. */
-:root, .dark { --background: #0f1629; --card: #0f1629; --popover: #141d36; --muted: #1a2440; --accent: #1f2b4d; --secondary: #1a2440; --border: #2b3860; }
+:root:has(.dark), .dark { --background: #0f1629; --card: #0f1629; --popover: #141d36; --muted: #1a2440; --accent: #1f2b4d; --secondary: #1a2440; --border: #2b3860; }
 
 h1, h2, h3, p { margin: 0; }
 
