@@ -176,6 +176,19 @@ pub proof fn a_settled_fate_is_final(
   }
 }
 
+// Only a new calibration changes a fate, and one that's called off never makes one. So from before
+// its order until after the dishes are back, nothing is banked and nothing is spoiled.
+pub proof fn no_fate_changes_without_a_calibration(earlier: Night, later: Night) {
+  require later.follows(earlier) and later.calibrations == earlier.calibrations
+  claim every at in 0..earlier.minutes.size {
+    every pair: Pair {
+      every channel: Channel {
+        fate_of(later, at, pair, channel) == fate_of(earlier, at, pair, channel)
+      }
+    }
+  }
+}
+
 // Whatever the trainee does next, the "Usable" figure never goes down.
 pub proof fn the_usable_line_never_falls(earlier: Night, later: Night) {
   require later.follows(earlier)

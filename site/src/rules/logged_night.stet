@@ -106,6 +106,7 @@ pub fn LoggedNight.make(edit self, move: Move, by: Mover) {
   claim if move == :accept and old @night.stage is :reviewing(_) { @night.stage == :returning(0) }
 
   // A switch sets its own dish or channel, and no other.
+  claim if move is not :calibrate | :call_off | :accept { @night.stage == old @night.stage }
   claim if not (old @night).is_over() {
     every dish: Dish {
       @night.selection.has_dish(dish)
@@ -151,9 +152,12 @@ pub fn LoggedNight.take_advice(edit self, by: Mover) {
       }
   }
 
+  claim @times_called_off() == (old self).times_called_off()
+
   switches = moves.suggested(@night)
   for at, move in switches {
-    invariant @night.is_over() == was.is_over()
+    invariant @times_called_off() == (old self).times_called_off()
+    invariant @night.stage == was.stage and @night.now() == was.now()
     invariant if not was.is_over() {
       every i in 0..at { not switches[i].is_possible(@night) }
     }
@@ -174,6 +178,8 @@ pub fn LoggedNight.take_advice(edit self, by: Mover) {
 
 // Makes whatever moves the console would make at this moment.
 pub fn LoggedNight.fly(edit self) {
+  claim @times_called_off() == (old self).times_called_off()
+
   @take_advice(:autopilot)
   @make(:accept, :autopilot)
   if Observer.console.is_due(@night) { @make(:calibrate, :autopilot) }

@@ -51,6 +51,10 @@ fn with_channel_toggled(night: Night, channel: Channel) -> Night {
   after
 }
 
+spec fn LoggedNight.times_called_off(self) -> Int {
+  @entries.count(entry => entry.move == :call_off)
+}
+
 // A log decides its night. So one that's reached again, by going back or from a file, is the same
 // in everything that the tally and the advice are worked out from.
 pub proof fn the_same_log_is_the_same_night(one: LoggedNight, other: LoggedNight) {

@@ -106,6 +106,8 @@ pub type Night {
   claim if @stage is :scanning(_) | :reviewing(_) and @stage.minutes_scanned() < @minutes.size {
     @minutes[@minutes.size - 1 - @stage.minutes_scanned()].activity == :turning
   }
+  claim @calibrations.is_empty()
+    == (@stage is :scanning(_) | :reviewing(_) and @stage.minutes_scanned() == @minutes.size)
 
 // The minutes on the calibrator that are in no calibration, and not in the scan that's under way.
 spec fn Night.minutes_abandoned(self) -> Int {
@@ -171,6 +173,12 @@ pub fn Night.can_calibrate(self) -> Bool {
 
 // From an order until its scan is finished. The opening scan wasn't ordered.
 pub fn Night.can_call_off(self) -> Bool {
+  claim result == match @stage {
+    :leaving(_) => true
+    :scanning(done) => @minutes.size > done
+    :reviewing(_) | :returning(_) | :observing => false
+  }
+
   @stage is :leaving(_) or (@stage is :scanning(_) and not @calibrations.is_empty())
 }
 
