@@ -142,6 +142,8 @@ bytes) is refused unread. That's room for 47,000 moves.
 - An observer can't know of a fault that no scan saw, so it doesn't spoil the data if the pair ends up
   within 60° of where it began. On skies 1 to 200 of The long night, visits of 2 hours bank such data on
   41, up to 8 minutes of it. The console's own visits bank none on skies 1 to 200 of any night.
+- The console's forecast counts a visit from the dishes' first arrival, so it takes the minutes that were
+  lost to calling off as minutes on the target. Dawn's lesson counts them under timing.
 - The browser doesn't keep a night, so a reload ends it. It asks first, and you can save the log.
 - Each of the tally's figures is rounded by itself, so on screen they may not quite add up. On those
   800 skies, 429 of the console's nights total 0.1 or 0.2 more or less than 360.
@@ -160,10 +162,11 @@ bytes) is refused unread. That's room for 47,000 moves.
 - A calibration is good for a dish exactly when the dish and some other are in use, a channel is in
   use, no channel in use had interference, and none of the dish's pairs in use wobbled by more than
   25°. So exactly 25° is good, and a shaky pair of two other dishes doesn't count against it.
-- Every calibration is a whole scan, and no scan is thrown away. In a night that's run under one sky,
-  each reading and each scan is that sky's for those very minutes, and a scan hears interference just
-  when one of its minutes had some. The night that the page runs keeps to the sky of its name and
-  number. That the rest of the page shows that same sky is only tested.
+- Every calibration is a whole scan, and every finished scan is a calibration or is under review. An
+  unfinished one is given up only by calling it off.
+- In a night that's run under one sky, each reading and each scan is that sky's for those very minutes,
+  and a scan hears interference just when one of its minutes had some. The night that the page runs keeps
+  to the sky of its name and number. That the rest of the page shows that same sky is only tested.
 
 **The tally**
 
@@ -171,10 +174,9 @@ bytes) is refused unread. That's room for 47,000 moves.
   pair in one channel for one minute. The lines add up to the minutes that have passed, and "Usable"
   is exactly the samples, in channels that were in use, that meet the rule above. Showing them in
   minutes is only tested. Each is rounded to a tenth, so the figures on screen may not quite add up.
-- No minute, order, acceptance or switch changes what has been logged. Banked data stays banked, lost
-  data stays lost, and "Usable" never falls. This covers every method of a night, even one that's
-  added later. It doesn't cover going back, or replacing the whole night, which the page does to start
-  over or to open a log.
+- No minute and no move changes what has been logged. Banked data stays banked, lost data stays lost,
+  and "Usable" never falls. This covers every method of a night, even one that's added later. It doesn't
+  cover going back, or replacing the whole night, which the page does to start over or to open a log.
 
 **Switches and turns**
 
@@ -185,6 +187,17 @@ bytes) is refused unread. That's room for 47,000 moves.
 - A minute is logged on the target exactly when the dishes point there at its start and at its end,
   and a whole turn separates it from every minute on the calibrator.
 
+**Calling off**
+
+- A calibration can be called off exactly while the dishes are leaving the target, or in an unfinished
+  scan that isn't the night's first. At any other time, trying changes nothing in the night or its log.
+- The dishes turn back from just where they are, and are on the target at once if they hadn't moved.
+- It makes no calibration, and without a new one no sample's fate changes. So it banks nothing and
+  spoils nothing.
+- It leaves a fresh night fresh, and the autopilot's routine never does it.
+- The button, the key and resuming the clock are only tested. So is that a night with nothing called off
+  gives the same figures and advice as it did before there was calling off.
+
 **The advice**
 
 - Taking the console's advice in a review leaves no unsteady pair, and each dish that it excludes is
@@ -193,11 +206,12 @@ bytes) is refused unread. That's room for 47,000 moves.
 - It would drop a channel exactly when that had interference in the last five minutes, or in the scan
   under review.
 - On the target, more than two minutes after a calibration and until the last call, interference in a
-  channel in use raises an alarm. So does the last call itself. That any other calibration raises
-  one when it's due, that an alarm stops the clock, and what the card lists and says, are only tested.
-- The time that it recommends for a calibration is never in the past, or too late to finish by dawn.
-  While some pair in use has a good calibration behind it, that time is the last call, or else leaves
-  time to come back to the target before it.
+  channel in use raises an alarm. So does the last call itself, if the dishes are on the target then.
+  That any other calibration raises one when it's due, that an alarm stops the clock, and what the card
+  lists and says, are only tested.
+- The time that it recommends for a calibration is never in the past, during the turn back to the
+  target, or too late to finish by dawn. While some pair in use has a good calibration behind it, that
+  time is the last call, or else leaves time to come back to the target before it.
 - The dishes that it finds to have no calibration behind them are exactly those in use for which the
   last one wasn't good. That the card names them is only tested.
 
@@ -256,7 +270,8 @@ compiler can't prove safe are checked at run time.
 The simulated air, faults and transmitters, the picture, the clock, the records, and all
 that the page draws are only tested. The page tests play nights by pointer and by keyboard, and read
 back the tally, the grid, the map, the waterfall, the timeline, the tables and the debrief. One makes
-generated moves, and compares the clock and the tally after each with what the proved rules give.
+generated moves, and compares the clock and the tally after each with what the proved rules give. No test
+can read a table's color, so that's checked by eye.
 
     stet prove --thorough && stet test --thorough --scripts
 
