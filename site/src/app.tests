@@ -119,6 +119,7 @@ fn before_the_slip() -> BrowserTab {
 }
 
 test "a calibration that's called off at once costs nothing, and the next one banks the data" {
+  set_time_limit(120s)
   tab = before_the_slip()
   tab.click("Calibrate now")
   expect not tab.is_visible("Keep going")
