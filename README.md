@@ -144,7 +144,8 @@ bytes) is refused unread. That's room for 47,000 moves.
   41, up to 8 minutes of it. The console's own visits bank none on skies 1 to 200 of any night.
 - The console's forecast counts a visit from the dishes' first arrival, so it takes the minutes that were
   lost to calling off as minutes on the target. Dawn's lesson counts them under timing.
-- The browser doesn't keep a night, so a reload ends it. It asks first, and you can save the log.
+- The browser doesn't keep a night, so a reload ends it. Until dawn it asks first, so that you can save
+  the log. At dawn it doesn't ask.
 - Each of the tally's figures is rounded by itself, so on screen they may not quite add up. On those
   800 skies, 429 of the console's nights total 0.1 or 0.2 more or less than 360.
 - The physics is a sketch. Phases don't wrap round at 360°, and the picture has noise and gaps but none
@@ -152,104 +153,104 @@ bytes) is refused unread. That's room for 47,000 moves.
 
 ## What's proved, and what's tested
 
-`stet prove` proves these for every night and every order of actions.
+`stet prove` proves these for every night and every order of actions. They're about the rules behind
+the page. That each button and key makes the right move, and that the card and the panels show what the
+rules worked out, is only tested.
 
 **Usable data**
 
-- A pair's minute is marked usable exactly when it was on the target, both dishes were in use, the
-  calibrations on each side were good for both, the drift was within 60°, and there were channels in
-  use and all were quiet. Calibrations are in order of time, so those two are its neighbors.
+- A pair's minute is usable exactly when it was on the target, both dishes were in use, the
+  calibrations just before and just after were good for both, the pair drifted no more than 60° between
+  them, and there were channels in use and all were quiet.
 - A calibration is good for a dish exactly when the dish and some other are in use, a channel is in
   use, no channel in use had interference, and none of the dish's pairs in use wobbled by more than
   25°. So exactly 25° is good, and a shaky pair of two other dishes doesn't count against it.
 - Every calibration is a whole scan, and every finished scan is a calibration or is under review. An
   unfinished one is given up only by calling it off.
-- In a night that's run under one sky, each reading and each scan is that sky's for those very minutes,
-  and a scan hears interference just when one of its minutes had some. The night that the page runs keeps
-  to the sky of its name and number. That the rest of the page shows that same sky is only tested.
+- Every measurement comes from the sky that was chosen, at the minute when it was made. A scan hears
+  interference just when one of its minutes had some.
 
 **The tally**
 
-- Each of the nine lines is exactly the number of samples that met its fate, where a sample is one
-  pair in one channel for one minute. The lines add up to the minutes that have passed, and "Usable"
-  is exactly the samples, in channels that were in use, that meet the rule above. Showing them in
-  minutes is only tested. Each is rounded to a tenth, so the figures on screen may not quite add up.
-- No minute and no move changes what has been logged. Banked data stays banked, lost data stays lost,
-  and "Usable" never falls. This covers every method of a night, even one that's added later. It doesn't
-  cover going back, or replacing the whole night, which the page does to start over or to open a log.
+- It counts samples, and a sample is one pair in one channel for one minute. Each sample is in exactly
+  one of the nine lines, the one for what became of it, so the lines add up to the time that has passed.
+  "Usable" is exactly the samples, in channels that were in use, that meet the rule above.
+- Banked data stays banked, lost data stays lost, and "Usable" never falls, unless you go back, start
+  over or open a log.
 
 **Switches and turns**
 
-- Until dawn, the switch of a dish or a channel changes that one alone, and at dawn it changes
-  nothing. Excluding a dish takes away its own pairs and no others, and never spoils another pair's
-  calibration. The ledger writes a pair off as excluded only when one of its own dishes was out.
-  That each button and key works the right switch is only tested.
-- A minute is logged on the target exactly when the dishes point there at its start and at its end,
-  and a whole turn separates it from every minute on the calibrator.
+- Until dawn, the switch of a dish or a channel changes that one alone, and at dawn it changes nothing.
+- Excluding a dish takes away its own pairs and no others, and never spoils another pair's calibration.
+  A pair counts under "Dishes out" only when one of its own dishes was out.
+- A minute is on the target exactly when the dishes point there at its start and at its end. A whole
+  turn separates it from every minute on the calibrator.
 
 **Calling off**
 
 - A calibration can be called off exactly while the dishes are leaving the target, or in an unfinished
   scan that isn't the night's first. At any other time, trying changes nothing in the night or its log.
 - The dishes turn back from just where they are, and are on the target at once if they hadn't moved.
-- It makes no calibration, and without a new one no sample's fate changes. So it banks nothing and
-  spoils nothing.
-- It leaves a fresh night fresh, and the autopilot's routine never does it.
-- The button, the key and resuming the clock are only tested. So is that a night with nothing called off
-  gives the same figures and advice as it did before there was calling off.
+- It makes no calibration, so it banks nothing and spoils nothing. Unconfirmed data still needs a
+  later calibration, and near dawn there may be no time left for one.
+- It doesn't make a night practice, unless that's an opened log. The autopilot never does it.
+- It's only tested that a night with nothing called off gives the same figures and advice as it did
+  before there was calling off.
 
 **The advice**
 
-- Taking the console's advice in a review leaves no unsteady pair, and each dish that it excludes is
-  unsteady against one that it keeps. That it picks the dish that's really at fault is only tested.
-  In the roughest air, another choice can sometimes keep more dishes.
-- It would drop a channel exactly when that had interference in the last five minutes, or in the scan
-  under review.
-- On the target, more than two minutes after a calibration and until the last call, interference in a
-  channel in use raises an alarm. So does the last call itself, if the dishes are on the target then.
-  That any other calibration raises one when it's due, that an alarm stops the clock, and what the card
-  lists and says, are only tested.
+- Taking the advice before dawn leaves just the advised dishes and channels in use.
+- In a review, that leaves no unsteady pair, and each dish that it excludes is unsteady against one
+  that it keeps. That it picks the dish that's really at fault is only tested. In the roughest air,
+  another choice can sometimes keep more dishes.
+- The console would drop a channel exactly when that had interference in the last five minutes, or in
+  the scan under review.
+- While the dishes are on the target, from three minutes after a calibration until the last call, an
+  alarm is raised by interference in a channel in use, and by the last call itself. The alarm for any
+  other calibration that's due is only tested.
 - The time that it recommends for a calibration is never in the past, during the turn back to the
-  target, or too late to finish by dawn. While some pair in use has a good calibration behind it, that
-  time is the last call, or else leaves time to come back to the target before it.
-- The dishes that it finds to have no calibration behind them are exactly those in use for which the
-  last one wasn't good. That the card names them is only tested.
+  target, or too late to finish by dawn. If some pair in use has a good calibration behind it, that
+  time is the last call, or else leaves room for another visit to the target. It isn't proved to be a
+  good time.
+- The dishes that it finds to be uncalibrated are exactly those in use for which the last calibration
+  wasn't good.
 
 **The log**
 
-- A night is always just what the controls give, if the moves in its log are made at their times under
-  its sky. Each of those moves could be made then, and changed something. That goes for a night from a
-  file too, however the file was edited.
-- Two nights with the same name, sky, moves and time are the same night. The tally and the advice are
-  worked out from nothing else.
+- A night is always just what you'd get by making the moves in its log, at their times, under its sky.
+  Each of those moves could be made then, and changed something. That goes for a night from a file too,
+  however the file was edited.
+- Two nights with the same name, sky, moves and time are the same night, with the same tally and advice.
 - Going back leaves exactly the moves before that line, at that line's time, so it gives the night as
-  it stood then. The page goes back only after a yes. No other change to a night alters a line of its
-  log. That each button goes back to its own line, and leaves the night paused, is only tested.
-- Taking the advice before dawn leaves just the advised dishes and channels in use. The order of its
-  lines, and whose they're marked as, are only tested.
-- A night that's been gone back into is practice, and stays so. A night from a file is an opened one
-  or practice, and an opened one becomes practice just when a minute passes or a move is made. No record
-  is ever entered for either.
-- Going back from a dawn makes its usable data the first try, unless there's one already, and nothing
-  else changes that. Showing it is only tested.
-- The loss that's named is the largest of the five, and the first of them on a tie. That it's counted
-  since the calibration before, and what a line says was banked or not taken, are only tested.
-- Writing and reading the text are only tested: that a saved night opens with the same moves and time,
+  it stood then. The page goes back only after a yes. Nothing else alters a line of a night's log.
+- A night that's been gone back into is practice, and stays so. An opened log becomes practice as soon
+  as a minute passes or a move is made. Neither ever sets a record. That the autopilot's night sets none
+  is only tested.
+- Going back from a dawn makes its usable data "Your first try", unless there's one already, and nothing
+  else changes that.
+- The loss on an acceptance's line is the largest of the five, and the first of them on a tie. That it's
+  counted since the calibration before, and the rest of that line, are only tested. So are the order of
+  the lines for taking the advice, and which moves are marked as the autopilot's.
+- Writing and reading the file are only tested: that a saved night opens with the same moves and time,
   and saves as the same text, and which files are refused, at which line. Those tests include generated
   nights and generated edits.
 
 **Dawn's lesson**
 
 - Nobody who matched or beat the console is told to calibrate sooner or less often. Nor is anyone whose
-  timing cost less than 2 minutes more than the console's. When it's one of those two, it's "sooner"
-  exactly when drift is at least half of that excess.
-- Someone who's behind, and whose timing cost at least 2 minutes more, gets some lesson. That it's about
-  their costliest habit, and what the other habits cost, are only tested.
+  timing cost less than 2 minutes more than the console's. A lesson on timing is "sooner" exactly when
+  drift is at least half of that extra cost.
+- Someone who's behind, and whose timing cost at least 2 minutes more, gets some lesson.
+- The rest is only tested: that the night you're compared with is the one that the console's advice
+  gives, what the other habits cost, and that the lesson names the costliest. REVIEWS.md has nights on
+  which it names the wrong habit.
 
-**How good the timing is** is only tested. The console forecasts each pair's drift from the turbulence
-monitor and the last two scans, and stays while another minute raises what the visit banks for each
-minute that it takes. It's given the night's log and never the sky, and a test checks that two nights
-get the same advice until their measurements differ.
+**How good the timing is** is only tested, and only on nights in which all the advice on discards is
+taken. The console forecasts drift from the turbulence monitor and the last two scans. It stays on the
+target for as long as that raises the data banked per minute, counting the time that a calibration takes.
+It counts only the pairs that have a good calibration behind them, so after one that was good for just
+a few dishes it can stay far too long, as REVIEWS.md shows. It's given the night's measurements and never
+the sky, and a test checks that two nights get the same advice until their measurements differ.
 
 Tests compare it with observers who discard just as the console does, but stay a fixed time on the
 target. On skies 1 to 50 of each night, it beats visits of 5 minutes and of 2 hours on all 200. Against
