@@ -123,3 +123,106 @@ These look deliberate, and most are in README.md, but each could hurt a trainee.
   6.5 are from a dish that had lost its lock.
 - **One channel calibrates all eight.** On First light 25, drop channels 2 to 8 for just the reviews of
   22:03 and 22:25. All 15.0 minutes between them are usable.
+
+## 2027-01-09, a second look, at 9794d74
+
+Two more bugs, one in dawn's lesson and one in the advice on dishes. The code hasn't changed since the
+review above, so its three still stand. They're numbered on from there.
+
+**What I tried,** where that review didn't look:
+
+- Natively, the console's own night on skies 1 to 1,000 of each night. I compared the dishes that it
+  blamed with the true faults, and it missed none. I also tried refusing its swaps of one dish for
+  another, and leaving early for the last calibration, which loses data on average.
+- Natively, dawn's lesson for a trainee who takes all the advice on discards but keeps to visits of 10 to
+  80 minutes, on skies 1 to 200 of each night.
+- On the released page in Chromium: sorting the tables, and replacing the night under each sheet. Keys
+  after a button is disabled, with Caps Lock, and after a click beside a dialog. Double clicks that close
+  a dialog, blocked storage, touch, and screens from 320 to 1,440 pixels wide. The only flaw was that
+  "Run this night again" sticks out of its card at 320.
+
+Each example below was seen on that page.
+
+### 4. A trainee who always stays too long is told "No one habit cost much", even 112 minutes behind
+
+    Dishes log 1
+    First light, sky 25
+    22:03 accept
+    22:34 drop 3
+    22:57 restore 3
+    23:05 calibrate
+    23:10 exclude H
+    23:10 accept
+    00:12 calibrate
+    00:17 accept
+    01:19 calibrate
+    01:24 include H
+    01:24 accept
+    02:26 calibrate
+    02:31 accept
+    03:33 calibrate
+    03:38 accept
+    03:55 calibrate
+    04:00 accept
+    04:00 end
+
+This trainee takes every suggestion on dishes and channels at once, and has just one habit: staying an
+hour on the target.
+
+- **Right:** a lesson to calibrate sooner. Timing is the only way in which this night differs from the
+  console's, so it cost the whole gap.
+- **Seen:** "The console's advice would have banked 19.3 min more. No one habit cost much."
+
+It's far worse on The long night, sky 54. Take all the advice on discards, and calibrate only at 23:25,
+00:52, 02:19, 03:46 and 03:55. That banks **37.9** against the console's **150.1**, with 71.8 Drifted
+against 6.9. Dawn says "The console's advice would have banked 112.2 min more. No one habit cost much."
+
+It isn't rare. With visits of 40, 50, 60 and 80 minutes, 2,302 nights ended 20 minutes or more behind, and
+231 of them got no lesson. On The long night with visits of 40 minutes, it was 92 of 144.
+
+The page does follow README.md here, which says that timing "costs Turning, Calibrating and Drifted
+together". I count it as a bug all the same, since what the trainee is told is false, and it's about the
+very choice that the page is there to teach. So that rule has to change too.
+
+### 5. "Take the advice" spoils data that a good calibration was about to bank
+
+    Dishes log 1
+    Cold front, sky 968
+    22:03 accept
+    22:49 calibrate
+    22:54 drop 7
+    22:54 accept
+    23:21 restore 7
+    23:39 calibrate
+    23:44 exclude F
+    23:44 accept
+    00:19 calibrate
+    00:24 accept
+    00:48 calibrate
+    00:53 end
+
+That's the console's own night. F has been out for the whole visit, and the only unsteady pair is F–G, at
+26°. The card says "Good calibration for 7 dishes" and "Accepting it banks 16.5 of 16.5 min".
+
+- **Right:** no suggestion. One of F and G has to be out either way, and only G has data waiting.
+  Accept it as it is and press Autopilot, and the night banks **225.0**.
+- **Seen:** "Exclude dish G" and "Bring back dish F: it's steady enough". Press **Take the advice**, and
+  it's still good for 7 dishes, but banks **11.8 of 16.5**. The night then banks **222.8**. The autopilot
+  makes the same swap.
+
+On skies 1 to 1,000, the console's own nights have 65 such swaps, all on Cold front and The long night.
+Of those, 64 lose data on the spot, 1.7 minutes on average, and none gains any. By dawn, refusing the swap
+is better in 49. README.md's gap, that "another choice can sometimes keep more dishes", is a different one.
+
+### For the owner to decide
+
+- **Making the last calibration two minutes early is taught as calibrating too often.** In the console's
+  night under bug 2, order the last one at 03:53 and accept it at 03:58. With the same eight calibrations
+  as the console, the trainee is told "Calibrate less often while the air is calm." That happens on 535
+  of the 800 skies.
+- **A healthy dish that's switched off by a slip gets no word on the card until the next scan.** The key
+  C, an easy guess for "calibrate", excludes dish C. Do that at 22:06 on First light 25. Nothing is
+  suggested, and even the autopilot leaves it out until 22:37, which costs 6.5 minutes.
+- **A moment of Autopilot stops a record, and nothing at dawn says why.** Switch it on for the first
+  minute of the opening scan, when there's nothing to decide, and play the rest by hand. No move is marked
+  as the autopilot's and the night isn't practice, yet no record is set. Only the switch's tooltip warns of it.
