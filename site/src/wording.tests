@@ -1,3 +1,7 @@
+import ./logs {
+  after_a_poor_calibration, banked, consoles_moves, flown_until_dawn, on_first_light,
+  opened_without, played,
+}
 import ./rules/array { Dish, Pair, Selection, pairs }
 import ./rules/fixtures { pass, shaking, still_sky }
 import ./rules/instruments { Scan }
@@ -40,6 +44,38 @@ test "several dishes with no calibration behind them share a sentence" {
   pass(edit night, still_sky(), 2)
   night.calibrate()
   expect cautions(night).is_empty()
+}
+
+fn not_good_for(dishes: Str) -> Text {
+  "The last calibration wasn't good for dishes {dishes}, so their data can't count until one is."
+}
+
+test "with 1 pair of 21 able to count, it's time to calibrate" {
+  logged = played(after_a_poor_calibration)
+  expect card(logged.night) == "Time to calibrate {not_good_for("A, D, E, F and H")}"
+  expect banked(flown_until_dawn(logged).night) == "232.0"
+}
+
+test "six or two dishes that missed the opening calibration make another due on arrival" {
+  six = opened_without("C D E F G H")
+  expect card(six.night) == "Time to calibrate {not_good_for("C, D, E, F, G and H")}"
+  expect banked(flown_until_dawn(six).night) == "268.9"
+  expect card(opened_without("G H").night) == "Time to calibrate {not_good_for("G and H")}"
+}
+
+test "one dish that missed it is named, and raises no alarm" {
+  night = opened_without("H").night
+  expect message(night).headline == "Calibrate at 22:37, in 32 min"
+  expect cautions(night)[0].starts_with("The last calibration wasn't good for dish H,")
+  expect advice.alarms(night).is_empty()
+}
+
+test "with no room for another visit, uncalibrated dishes wait for the last call" {
+  before = consoles_moves.cut_text("03:02 accept").0
+  after = "03:02 exclude G, 03:02 exclude H, 03:02 accept, 03:50 include G, 03:50 include H"
+  night = on_first_light("{before}{after}, 03:50 end").night
+  expect message(night).headline == "Calibrate at 03:55, in 5 min"
+  expect cautions(night)[0] == not_good_for("G and H")
 }
 
 type Few = List<Dish> where it.size <= 8

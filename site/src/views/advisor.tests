@@ -1,5 +1,6 @@
 import test_tabs { BrowserTab, css, open_tab }
-import ../driving { at_due_alarm, at_first_review, ignoring_alarms, pass, scan, text }
+import ../driving { at_due_alarm, at_first_review, ignoring_alarms, open_log, pass, scan, text }
+import ../logs
 
 with test_tabs
 
@@ -54,6 +55,19 @@ test "the card names a dish that's brought back with no calibration behind it" {
   expect text(tab, "#pairs-in-use") == "28 of 28 pairs in use"
   tab.click("Dish A")
   expect not tab.is_visible(warning)
+}
+
+test "a calibration that was good for few dishes stops the clock for another, until it's waved off" {
+  tab = open_tab("/")
+  open_log(tab, logs.after_a_poor_calibration)
+  tab.click("Resume")
+  pass(2)
+  expect text(tab, "#clock, #headline, #detail, .caution")
+    == "01:03 | Time to calibrate | The last calibration wasn't good for dishes A, D, E, F and H,"
+      + " so their data can't count until one is."
+  tab.click("Keep going")
+  pass(2)
+  expect text(tab, "#clock, #headline") == "01:05 | Time to calibrate"
 }
 
 test "the card says when the plan gives up the longest pairs, and only then" {

@@ -1,0 +1,53 @@
+// Nights for the tests, written as their logs. Commas separate the lines.
+import ./log_file
+import ./rules/ledger
+import ./rules/logged_night { LoggedNight }
+import ./rules/night { Night }
+import ./wording
+
+pub fn log_of(night: Str, moves: Str) -> Text {
+  "Dishes log 1\n{night}\n{moves.replace(", ", "\n")}\n"
+}
+
+pub fn played(log: Str) -> LoggedNight {
+  log_file.replay(log) catch refusal { panic("line {refusal.line}: {refusal.reason}") }
+}
+
+pub fn on_first_light(moves: Str) -> LoggedNight { played(log_of("First light, sky 25", moves)) }
+
+pub fn flown_until_dawn(take logged: LoggedNight) -> LoggedNight {
+  while not logged.night.is_over() {
+    logged.fly()
+    logged.advance()
+  }
+
+  logged
+}
+
+pub fn banked(night: Night) -> Text {
+  wording.minutes(ledger.samples(ledger.rows_of(night), :usable))
+}
+
+// The console's own moves on First light, sky 25, which bank 275.6 minutes.
+pub const consoles_moves: Text =
+  "22:03 accept, 22:34 drop 3, 22:35 calibrate, 22:40 accept, 22:57 restore 3, 23:19 calibrate,"
+  + " 23:24 exclude H, 23:24 accept, 00:38 calibrate, 00:43 include H, 00:43 accept,"
+  + " 01:31 calibrate, 01:36 accept, 02:18 calibrate, 02:23 accept, 02:57 calibrate, 03:02 accept,"
+  + " 03:55 calibrate, 04:00 accept, 04:00 end"
+
+// The dishes are just back from a calibration that was good for only two of the seven in use.
+pub const after_a_poor_calibration = log_of(
+  "Cold front, sky 25",
+  "22:03 accept, 22:50 calibrate, 22:55 accept, 22:58 drop 1, 23:21 restore 1, 23:38 calibrate,"
+    + " 23:43 accept, 00:15 calibrate, 00:20 accept, 00:38 calibrate, 00:41 drop 5,"
+    + " 00:43 exclude G, 00:43 accept, 00:56 calibrate, 01:01 accept, 01:03 end",
+)
+
+// First light at 22:05, with these dishes left out of the opening calibration and then brought back.
+pub fn opened_without(letters: Str) -> LoggedNight {
+  dishes = letters.words().list()
+  moves = dishes.map(letter => "22:03 exclude {letter}")
+    + ["22:03 accept"]
+    + dishes.map(letter => "22:03 include {letter}")
+  on_first_light("{moves.join(", ")}, 22:05 end")
+}
