@@ -116,3 +116,35 @@ test "whenever the tally is losing a dish's data as Uncalibrated, the card says 
     }
   }
 }
+
+test "the card calls at once for a calibration just when the tally is losing over a third" (
+  left_out: Few,
+  switched: Few,
+) {
+  // The air is still, so nothing else makes one due before the last call.
+  sky = still_sky()
+  var night = Night()
+  pass(edit night, sky, 3)
+  for dish in left_out { fixtures.exclude(edit night, dish) }
+
+  night.accept()
+  for dish in switched { night.toggle_dish(dish) }
+
+  var ahead = copy night
+  pass(edit ahead, sky, 3)
+  rows = ledger.rows_of(ahead)
+  (lost, kept) = (ledger.samples(rows, :uncalibrated), ledger.samples(rows, :waiting))
+
+  // In turn: turning, arrived, the last minute with room for another visit, and the next.
+  for minutes in [0, 2, 342, 1] {
+    pass(edit night, sky, minutes)
+    is_due = kept == 0 or (2 * lost > kept and night.now() < 348)
+    due = if is_due { max(night.now(), 5) } else { 355 }
+    expect schedule.next_calibration(night) == due
+    expect advice.alarms(night).has(:due) == (due == night.now())
+    if is_due and lost > 0 {
+      reason = if kept == 0 { "No pair in use" } else { "The last calibration wasn't good" }
+      expect message(night).detail.starts_with(reason) and cautions(night).is_empty()
+    }
+  }
+}

@@ -29,6 +29,12 @@ pub fn alarms(night: Night) -> List<Alarm> {
     }
   }
 
+  // Nor does one that over a third of the pairs spend uncalibrated, while there's room for another
+  // visit.
+  claim if night.stage == :observing and schedule.is_wasteful(night) and night.now() + 7 < 355 {
+    result.has(:due)
+  }
+
   if night.stage != :observing { return [] }
   due = schedule.next_calibration(night) else return []
   var raised = changes(night).drop.map(channel => Alarm.interference(channel))

@@ -82,6 +82,13 @@ pub fn next_calibration(night: Night) -> Int? {
   // unless there's none to lose.
   claim if result is some(due) and is_anchored(night) { due == 355 or due + 7 < 355 }
 
+  // Nobody is told to stay while over a third of the pairs in use can bank nothing, unless the rest
+  // can, and leaving would give no other visit.
+  spec back = night.now() + night.stage.distance()
+  claim if result is some(due) and night.stage is :returning(_) | :observing and is_wasteful(night) {
+    due == if is_anchored(night) and back + 7 >= 355 { 355 } else { back }
+  }
+
   last = night.calibrations.last() else return none
   arrival = last.end + turn_minutes
 
@@ -111,6 +118,14 @@ pub fn gives_up_pairs(night: Night) -> Bool {
 
 pub spec fn has_data_at_stake(night: Night) -> Bool {
   night.calibrations.last() is some(last) and last.end + turn_minutes < night.now()
+}
+
+// More than a third of the pairs in use have no good calibration behind them.
+pub spec fn is_wasteful(night: Night) -> Bool {
+  last = night.calibrations.last() else return false
+  in_use = pairs.count(pair => night.selection.has_pair(pair))
+  lost = pairs.count(pair => night.selection.has_pair(pair) and not last.is_good_for_both(pair))
+  3 * lost > in_use
 }
 
 // What the console expects of this visit to the target, if the air stays as it is.
