@@ -53,7 +53,11 @@ The brief leaves the rest open, and this page decides it so:
   that is, when it estimates that a pair with data to lose will have drifted more than 60° by the end
   of the next scan.
 - On the target and while turning to it, the card names each dish in use for which the last calibration
-  wasn't good, or says in one sentence that no pair has one. That raises no alarm, and suggests no switch.
+  wasn't good, or says in one sentence that no pair has one. That suggests no switch.
+- When more than a third of the pairs in use have no good calibration behind them, a calibration is due
+  as soon as the dishes are on the target. It raises the usual alarm, and the card gives those dishes as
+  its reason. If some pair can still count and there's no room for another visit, which is from 03:48,
+  the advice is the last call. A third or fewer raise no alarm.
 - The card gives its reason beside its suggestions, and its main buttons stay put.
 - A night in which the autopilot decided anything sets no record. A record is a percentage of what the
   console banked, so those that were set against its earlier timing are dropped.
@@ -206,12 +210,14 @@ rules worked out, is only tested.
 - The console would drop a channel exactly when that had interference in the last five minutes, or in
   the scan under review.
 - While the dishes are on the target, from three minutes after a calibration until the last call, an
-  alarm is raised by interference in a channel in use, and by the last call itself. The alarm for any
-  other calibration that's due is only tested.
+  alarm is raised by interference in a channel in use, and by the last call itself.
+- On the target before 03:48, an alarm is raised whenever more than a third of the pairs in use have no
+  good calibration behind them. The alarm for any other calibration that's due is only tested.
 - The time that it recommends for a calibration is never in the past, during the turn back to the
   target, or too late to finish by dawn. If some pair in use has a good calibration behind it, that
-  time is the last call, or else leaves room for another visit to the target. It isn't proved to be a
-  good time.
+  time is the last call, or else leaves room for another visit to the target. If more than a third have
+  none, it's as soon as the dishes are on the target, unless that rule makes it the last call. Otherwise
+  it isn't proved to be a good time.
 - The dishes that it finds to be uncalibrated are exactly those in use for which the last calibration
   wasn't good.
 
@@ -248,9 +254,9 @@ rules worked out, is only tested.
 **How good the timing is** is only tested, and only on nights in which all the advice on discards is
 taken. The console forecasts drift from the turbulence monitor and the last two scans. It stays on the
 target for as long as that raises the data banked per minute, counting the time that a calibration takes.
-It counts only the pairs that have a good calibration behind them, so after one that was good for just
-a few dishes it can stay far too long, as REVIEWS.md shows. It's given the night's measurements and never
-the sky, and a test checks that two nights get the same advice until their measurements differ.
+The forecast counts only the pairs that have a good calibration behind them, which are at least two thirds
+of those in use. It's given the night's measurements and never the sky, and a test checks that two nights
+get the same advice until their measurements differ.
 
 Tests compare it with observers who discard just as the console does, but stay a fixed time on the
 target. On skies 1 to 50 of each night, it beats visits of 5 minutes and of 2 hours on all 200. Against

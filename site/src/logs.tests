@@ -31,9 +31,9 @@ pub fn banked(night: Night) -> Text {
 // The console's own moves on First light, sky 25, which bank 275.6 minutes.
 pub const consoles_moves: Text =
   "22:03 accept, 22:34 drop 3, 22:35 calibrate, 22:40 accept, 22:57 restore 3, 23:19 calibrate,"
-  + " 23:24 exclude H, 23:24 accept, 00:38 calibrate, 00:43 include H, 00:43 accept,"
-  + " 01:31 calibrate, 01:36 accept, 02:18 calibrate, 02:23 accept, 02:57 calibrate, 03:02 accept,"
-  + " 03:55 calibrate, 04:00 accept, 04:00 end"
+    + " 23:24 exclude H, 23:24 accept, 00:38 calibrate, 00:43 include H, 00:43 accept,"
+    + " 01:31 calibrate, 01:36 accept, 02:18 calibrate, 02:23 accept, 02:57 calibrate, 03:02 accept,"
+    + " 03:55 calibrate, 04:00 accept, 04:00 end"
 
 // The dishes are just back from a calibration that was good for only two of the seven in use.
 pub const after_a_poor_calibration = log_of(
@@ -43,7 +43,8 @@ pub const after_a_poor_calibration = log_of(
     + " 00:43 exclude G, 00:43 accept, 00:56 calibrate, 01:01 accept, 01:03 end",
 )
 
-// First light at 22:05, with these dishes left out of the opening calibration and then brought back.
+// First light at 22:05, with these dishes left out of the opening calibration and then brought
+// back.
 pub fn opened_without(letters: Str) -> LoggedNight {
   dishes = letters.words().list()
   moves = dishes.map(letter => "22:03 exclude {letter}")

@@ -115,7 +115,8 @@ fn plan(night: Night) -> Message {
     detail: if due == last_call {
       "That's the last call before dawn."
     } else {
-      "Stay longer and you collect more, but pairs that drift past 60° are lost."
+      reason_not_to_wait(night)
+        else "Stay longer and you collect more, but pairs that drift past 60° are lost."
     },
   }
 }
@@ -133,26 +134,31 @@ fn call_to_calibrate(night: Night) -> Message {
     tone: :urgent,
     headline: "Time to calibrate",
     detail: if schedule.is_anchored(night) {
-      "The drift goes on during the turn and the scan, and the longest pairs go first."
+      reason_not_to_wait(night)
+        else "The drift goes on during the turn and the scan, and the longest pairs go first."
     } else {
       nothing_counts
     },
   }
 }
 
-// Warns of the data that this visit is going to lose.
+fn reason_not_to_wait(night: Night) -> Text? {
+  if schedule.is_poorly_anchored(night) { uncalibrated_caution(night) } else { none }
+}
+
+// Warns of the data that this visit is going to lose, unless the card's reason already does.
 pub fn cautions(night: Night) -> List<Text> {
   if night.stage is not :returning(_) | :observing { return [] }
-  [uncalibrated_caution(night), drift_caution(night)].filter_map(line => line)
+  detail = message(night).detail
+  [uncalibrated_caution(night), drift_caution(night)]
+    .filter_map(line => line)
+    .filter(line => line != detail)
 }
 
 fn uncalibrated_caution(night: Night) -> Text? {
   letters = advice.uncalibrated_dishes(night).map(dish => dish.letter)
   final = try letters.last()
-  if not schedule.is_anchored(night) {
-    return if message(night).detail == nothing_counts { none } else { nothing_counts }
-  }
-
+  if not schedule.is_anchored(night) { return nothing_counts }
   whose = if letters.size == 1 {
     "dish {final}, so its"
   } else {

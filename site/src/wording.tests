@@ -29,6 +29,10 @@ fn card(night: Night) -> Text {
   ([said.headline, said.detail] + cautions(night) + suggestions(night)).join(" ")
 }
 
+fn not_good_for(dishes: Str) -> Text {
+  "The last calibration wasn't good for dishes {dishes}, so their data can't count until one is."
+}
+
 test "several dishes with no calibration behind them share a sentence" {
   var night = Night()
   pass(edit night, still_sky(), 3)
@@ -36,18 +40,12 @@ test "several dishes with no calibration behind them share a sentence" {
 
   night.accept()
   night.select(Selection())
-  expect cautions(night) == [
-    "The last calibration wasn't good for dishes B, E and G, so their data can't count until one is.",
-  ]
+  expect card(night) == "Calibrate at 22:05, in 2 min {not_good_for("B, E and G")}"
 
   // The next scan is their chance, so it isn't prejudged.
   pass(edit night, still_sky(), 2)
   night.calibrate()
-  expect cautions(night).is_empty()
-}
-
-fn not_good_for(dishes: Str) -> Text {
-  "The last calibration wasn't good for dishes {dishes}, so their data can't count until one is."
+  expect card(night) == "Leaving the target Nothing is collected during a turn."
 }
 
 test "with 1 pair of 21 able to count, it's time to calibrate" {

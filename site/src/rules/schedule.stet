@@ -65,6 +65,16 @@ fn anchored_pairs(night: Night) -> List<Pair> {
 
 pub fn is_anchored(night: Night) -> Bool { not anchored_pairs(night).is_empty() }
 
+// Whether so many of the pairs in use can bank nothing that a calibration can't wait for the drift.
+pub fn is_poorly_anchored(night: Night) -> Bool {
+  claim result == is_wasteful(night)
+
+  if night.calibrations.is_empty() { return false }
+  anchored = anchored_pairs(night)
+  lost = pairs.count(pair => night.selection.has_pair(pair) and not anchored.has(pair))
+  3 * lost > pairs.count(pair => night.selection.has_pair(pair))
+}
+
 // The minute at which to leave the target, if there's time for another calibration.
 pub fn next_calibration(night: Night) -> Int? {
   // The advice is never in the past, and never so late that dawn would cut the scan short.
@@ -85,7 +95,9 @@ pub fn next_calibration(night: Night) -> Int? {
   // Nobody is told to stay while over a third of the pairs in use can bank nothing, unless the rest
   // can, and leaving would give no other visit.
   spec back = night.now() + night.stage.distance()
-  claim if result is some(due) and night.stage is :returning(_) | :observing and is_wasteful(night) {
+  claim if result is some(due)
+      and night.stage is :returning(_) | :observing
+      and is_wasteful(night) {
     due == if is_anchored(night) and back + 7 >= 355 { 355 } else { back }
   }
 
@@ -95,7 +107,16 @@ pub fn next_calibration(night: Night) -> Int? {
   // A calibration that's called off leaves the dishes turning back in the middle of a visit.
   soonest = night.now() + (if night.stage is :returning(_) { night.stage.distance() } else { 0 })
   if soonest > last_call or arrival >= last_call { return none }
-  if not is_anchored(night) { return max(arrival, soonest) }
+  at_once = max(arrival, soonest)
+  prove if night.stage is :returning(_) | :observing { at_once == back } by {
+    prove night.minutes[last.end - 1].activity == :on_calibrator
+  }
+
+  if not is_anchored(night) { return at_once }
+  if is_poorly_anchored(night) {
+    return if at_once + round_trip < last_call { at_once } else { last_call }
+  }
+
   visit = forecast(night, last.end)
 
   // Stay for as long as another minute raises what the visit banks for each minute that it takes.
