@@ -1,8 +1,10 @@
+import ./logs { banked, flown_until_dawn, opened_without }
 import ./rules/fixtures {
   accept_and_return, drop, exclude, observe_then_scan, opened, pass, satellite, shaking, still_sky,
   with_fixed_visits,
 }
 import ./rules/advice
+import ./rules/logged_night { LoggedNight }
 import ./rules/night { Night, last_call }
 import ./rules/observers { Observer }
 import ./rules/programs { Program }
@@ -190,6 +192,39 @@ test "visits of 5 minutes are told to calibrate less often" {
   own = with_fixed_visits(5, sky)
   expect figures(own, [:usable, :turning, :calibrating, :drifted]) == "136.1 120.0 93.0 0.0"
   expect lesson(own, Observer.console.run(sky)).starts_with("Calibrate less often")
+}
+
+fn at_dawn(logged: LoggedNight) -> Text {
+  told(logged.night, Observer.console.run(Sky(logged.program, logged.seed)))
+}
+
+// Takes all the advice on discards at once, and calibrates at just these times.
+fn calibrating_at(times: Str, take logged: LoggedNight) -> LoggedNight {
+  while not logged.night.is_over() {
+    logged.advance()
+    logged.take_advice(:trainee)
+    logged.make(:accept, :trainee)
+    if times.contains(programs.clock_time(logged.night.now())) { logged.make(:calibrate, :trainee) }
+  }
+
+  logged
+}
+
+test "someone whose only mistake is to stay too long is told to calibrate sooner" {
+  rough = calibrating_at("23:25 00:52 02:19 03:46 03:55", LoggedNight(:long_night, 54))
+  expect banked(rough.night) == "37.9"
+  expect at_dawn(rough)
+    == "The console's advice would have banked 112.2 min more. {Habit.lingering.remedy}"
+
+  calm = calibrating_at("23:05 00:12 01:19 02:26 03:33 03:55", LoggedNight(:first_light, 25))
+  expect banked(calm.night) == "256.4"
+  expect at_dawn(calm)
+    == "The console's advice would have banked 19.3 min more. {Habit.lingering.remedy}"
+}
+
+test "a calibration that the card called for, to make up for a poor one, isn't bad timing" {
+  expect at_dawn(flown_until_dawn(opened_without("C D E F G H")))
+    == "The console's advice would have banked 6.8 min more. No one habit cost much."
 }
 
 test "leaving a healthy dish out of every calibration gets its own lesson" {
