@@ -350,3 +350,93 @@ test "whichever dishes were left out of whichever reviews, dawn explains the los
 
   if own.calibrations == console.calibrations { expect lesson(own, console) == no_lesson }
 }
+
+type Stay = Int where 0 <= it <= 120
+
+// A visit to the target, and the order that ends it, which may be called off some minutes later.
+data Plan { stay: Stay, calls_off: fixtures.Delay? }
+
+// Takes all the advice on discards at once, and keeps to the plans in turn, round and round.
+fn keeping_to(plans: [Plan], heeds_last_call: Bool, take logged: LoggedNight) -> LoggedNight {
+  var turn = 0, stayed = 0, call_off_at: Int? = none
+  while not logged.night.is_over() {
+    logged.advance()
+    logged.take_advice(:trainee)
+    logged.make(:accept, :trainee)
+    now = logged.night.now()
+    if logged.night.stage == :observing and not plans.is_empty() {
+      plan = plans[turn % plans.size]
+      stayed += 1
+      if stayed > plan.stay {
+        logged.make(:calibrate, :trainee)
+        (turn, stayed, call_off_at) = (turn + 1, 0, plan.calls_off.map(delay => now + delay))
+      }
+    }
+
+    if call_off_at == now { logged.make(:call_off, :trainee) }
+    if heeds_last_call and now == last_call { logged.make(:calibrate, :trainee) }
+  }
+
+  logged
+}
+
+test "for someone who takes all the advice on discards, timing and the last visit explain the gap" (
+  plans: List<Plan>,
+  heeds_last_call: Bool,
+  program: Program,
+  seed: Seed,
+) {
+  set_time_limit(120s)
+  own = keeping_to(plans, heeds_last_call, LoggedNight(program, seed))
+  rows = ledger.rows_of(own.night)
+  console = ledger.rows_of(Observer.console.run(Sky(program, seed)))
+  unconfirmed = max(excess_of(rows, console, :waiting), 0)
+  timing = -excess_of(rows, console, :usable) - unconfirmed
+  overhead = excess_of(rows, console, :turning) + excess_of(rows, console, :calibrating)
+  taught = if max(timing, unconfirmed) < 2 * 224 {
+    no_lesson
+  } else if unconfirmed > timing {
+    Habit.overrunning.remedy
+  } else if excess_of(rows, console, :drifted) >= overhead {
+    Habit.lingering.remedy
+  } else {
+    Habit.fussing.remedy
+  }
+
+  expect at_dawn(own).ends_with(taught)
+}
+
+// What a trainee may do besides, at the first review or some minutes after their last mischief.
+type Mischief = dish(Dish) | channel(array.Channel) | advice | instant_slip
+type Pause = Int where 0 <= it <= 40
+
+test "whoever calibrates exactly when the card says is never told to change their timing" (
+  mischiefs: List<(Pause, Mischief)>,
+  mends: Bool,
+  program: Program,
+  seed: Seed,
+) {
+  set_time_limit(120s)
+  var logged = LoggedNight(program, seed), next = 0, last = 3
+  while not logged.night.is_over() {
+    logged.advance()
+    if mends and logged.night.stage is :reviewing(_) { logged.take_advice(:trainee) }
+    while mischiefs.get(next) is some((pause, mischief)) and last + pause == logged.night.now() {
+      match mischief {
+        :dish(dish) => logged.toggle_dish(dish)
+        :channel(channel) => logged.toggle_channel(channel)
+        :advice => logged.take_advice(:trainee)
+        :instant_slip => if logged.night.can_calibrate() { fixtures.press(edit logged, :slip(0)) }
+      }
+
+      (next, last) = (next + 1, last + pause)
+    }
+
+    logged.make(:accept, :trainee)
+    if wording.message(logged.night).headline is "Time to calibrate" | "Last call: calibrate now" {
+      logged.make(:calibrate, :trainee)
+    }
+  }
+
+  expect not at_dawn(logged).contains("Calibrate")
+}
