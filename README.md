@@ -63,9 +63,15 @@ The brief leaves the rest open, and this page decides it so:
   console banked, so those that were set against its earlier timing are dropped.
 - Dawn's lesson is about the habit that cost most beyond what it cost the console, if that's 2 minutes
   or more. Otherwise it says that no one habit cost much.
-- Timing is one habit, and costs Turning, Calibrating and Drifted together. Only someone who's behind
-  the console gets a lesson on it, and a gap that shows as 0.0 is a match. The lesson is "sooner" if
-  extra drift is at least half of the extra cost, and otherwise "less often".
+- Timing is one habit. It's judged by the night of someone who orders and calls off calibrations just
+  when the trainee did, but takes all the advice on discards. It costs the usable minutes by which that
+  night trails the console's, less any extra that it leaves Unconfirmed, which is a habit of its own.
+- Timing costs nothing for a trainee who calibrated exactly when the card said to, all night. Each order
+  is judged by the card as it stood then. Calling off counts against that only if the clock had moved
+  since the order.
+- Only someone who's behind the console gets a lesson on timing, and a gap that shows as 0.0 is a match.
+  The lesson is "sooner" if the trainee's extra Drifted is at least their extra Turning and Calibrating,
+  and otherwise "less often".
 - Leaving a healthy dish out of a calibration is a habit too. It costs all of that dish's Uncalibrated
   data on both sides, and a dish is healthy if the console would have kept it in.
 - Dawn's lesson is about mending, dropping or restoring only if the trainee lost data by not doing so.
@@ -85,7 +91,7 @@ The brief leaves the rest open, and this page decides it so:
 - Like an order, it resumes a paused clock. It doesn't make the night practice or stop a record, though
   like any move it makes an opened log practice.
 - The autopilot never calls off. The trainee can call off its order, and it orders again when one is due.
-- Alarms, advice and dawn's lessons have no rule of their own for it. So a calibration that was due is
+- Alarms and advice have no rule of their own for it. So a calibration that was due is
   due again once the dishes are back, and never sooner. An alarm that was waved off stays so if the
   clock hasn't moved since the order.
 
@@ -244,9 +250,12 @@ rules worked out, is only tested.
 **Dawn's lesson**
 
 - Nobody who matched or beat the console is told to calibrate sooner or less often. Nor is anyone whose
-  timing cost less than 2 minutes more than the console's. A lesson on timing is "sooner" exactly when
-  drift is at least half of that extra cost.
-- Someone who's behind, and whose timing cost at least 2 minutes more, gets some lesson.
+  timing cost less than 2 minutes, or who's found to have calibrated just when the card said. Anyone
+  else gets some lesson.
+- A lesson on timing is "sooner" exactly when the extra Drifted is at least the extra Turning and
+  Calibrating.
+- Finding who calibrated when the card said, and playing the night by which timing is judged, are only
+  tested.
 - The rest is only tested: that the night you're compared with is the one that the console's advice
   gives, what the other habits cost, and that the lesson names the costliest. REVIEWS.md has nights on
   which it names the wrong habit.

@@ -3,7 +3,9 @@ import ./rules/array { Dish, channels, pairs }
 import ./rules/calibration { Calibration }
 import ./rules/diagnosis
 import ./rules/ledger { Fate, Row, samples_a_minute }
+import ./rules/logged_night { LoggedNight }
 import ./rules/night { Night }
+import ./rules/timing
 import ./wording
 
 // The trainee's usable data as a percentage of the console's, rounded down.
@@ -45,7 +47,8 @@ table Habit   | remedy: Str {
 const no_lesson = "No one habit cost much."
 
 // The remedy for whatever cost the trainee most, beyond what it cost the console.
-pub fn lesson(own: Night, console: Night) -> Str {
+pub fn lesson(logged: LoggedNight, console: Night) -> Str {
+  spec own = logged.night
   spec is_sooner = result == Habit.lingering.remedy
   spec is_on_timing = is_sooner or result == Habit.fussing.remedy
 
@@ -53,28 +56,52 @@ pub fn lesson(own: Night, console: Night) -> Str {
   // samples shows as 0.0 minutes, which is a match.
   claim if is_on_timing { surplus(own, console, :usable) < -11 }
 
-  // Timing is one trade, so neither side of it is blamed unless the whole cost 2 minutes more.
-  spec drifted = surplus(own, console, :drifted)
-  spec timing = surplus(own, console, :turning) + surplus(own, console, :calibrating) + drifted
-  claim if is_on_timing { timing >= 2 * 224 and is_sooner == (2 * drifted >= timing) }
+  // Nor is anyone who calibrated just when the card said.
+  claim if is_on_timing { not timing.was_as_advised(logged) }
 
-  // Someone who's behind, and whose timing did cost that much, isn't left without a lesson.
-  claim if surplus(own, console, :usable) < -11 and timing >= 2 * 224 {
+  // Nor anyone whose timing, with the right discards, would have lost less than 2 minutes.
+  spec timed = timing.with_advised_discards(logged)
+  spec cost = -surplus(timed, console, :usable) - max(surplus(timed, console, :waiting), 0)
+  claim if is_on_timing { cost >= 2 * 224 }
+
+  spec overhead = surplus(own, console, :turning) + surplus(own, console, :calibrating)
+  claim if is_on_timing { is_sooner == (surplus(own, console, :drifted) >= overhead) }
+
+  // Anyone else whose timing did cost that much isn't left without a lesson.
+  claim if surplus(own, console, :usable) < -11
+      and not timing.was_as_advised(logged)
+      and cost >= 2 * 224 {
     any habit: Habit { result == habit.remedy }
   }
 
-  costs = [timing_cost(ledger.rows_of(own), ledger.rows_of(console))] + other_costs(own, console)
+  if timing.was_as_advised(logged) { return costliest(logged.night, 0, console) }
+  costliest(logged.night, timing_cost(timing.with_advised_discards(logged), console), console)
+}
+
+// What a night with the right discards lost by its timing. What it leaves Unconfirmed is a habit of
+// its own.
+fn timing_cost(timed: Night, console: Night) -> Int {
+  (rows, console_rows) = (ledger.rows_of(timed), ledger.rows_of(console))
+  -excess_of(rows, console_rows, :usable) - max(excess_of(rows, console_rows, :waiting), 0)
+}
+
+fn costliest(own: Night, lost_to_timing: Int, console: Night) -> Str {
+  (rows, console_rows) = (ledger.rows_of(own), ledger.rows_of(console))
+
+  // Someone who kept up with the console paid a fair price for their timing.
+  on_timing = (
+    timing_habit(rows, console_rows),
+    if lead(rows, console_rows) < 0 { lost_to_timing } else { 0 },
+  )
+  costs = [on_timing] + other_costs(own, console)
   (worst, excess) = costs.max_by(cost => cost.1) else panic("there are habits")
   if excess >= 2 * samples_a_minute { worst.remedy } else { no_lesson }
 }
 
-// Drift is the price of fewer turns and scans, so the three are judged together. Someone who kept
-// up with the console paid a fair price.
-fn timing_cost(own: [Row], console: [Row]) -> (Habit, Int) {
-  drifted = excess_of(own, console, :drifted)
-  total = excess_of(own, console, :turning) + excess_of(own, console, :calibrating) + drifted
-  habit: Habit = if 2 * drifted >= total { :lingering } else { :fussing }
-  (habit, if lead(own, console) < 0 { total } else { 0 })
+// Drift is the price of fewer turns and scans, so the habit is whichever of those grew more.
+fn timing_habit(own: [Row], console: [Row]) -> Habit {
+  overhead = excess_of(own, console, :turning) + excess_of(own, console, :calibrating)
+  if excess_of(own, console, :drifted) >= overhead { :lingering } else { :fussing }
 }
 
 fn other_costs(own: Night, console: Night) -> List<(Habit, Int)> {

@@ -7,8 +7,9 @@ import ./rules/advice
 import ./rules/logged_night { LoggedNight }
 import ./rules/night { Night, last_call }
 import ./rules/observers { Observer }
-import ./rules/programs { Program }
+import ./rules/programs { Program, Seed }
 import ./rules/sky { Fault, Sky }
+import ./rules/moves
 
 // A night with visits of these lengths to the target, and nothing discarded.
 fn night_of(sky: Sky, visits: [Int]) -> Night {
@@ -29,14 +30,19 @@ test "the standing says who is ahead, and by how much" {
   expect percent_of_console(bold, fussy) == 135 and percent_of_console(fussy, bold) == 74
 }
 
+// The lesson for a night in which there was nothing to discard.
+fn lesson_on_timing(own: Night, console: Night) -> Str {
+  costliest(own, timing_cost(own, console), console)
+}
+
 test "the lesson is about the largest loss that the console avoided" {
   clean = night_of(still_sky(), [27])
   jammed = night_of(still_sky(bursts: [satellite(0, 6, 15)]), [10, 10])
   spoiled = night_of(still_sky(faults: [shaking(:a, 0, 99)]), [27])
-  expect lesson(night_of(still_sky(), [10, 10]), clean) == Habit.fussing.remedy
-  expect lesson(jammed, clean) == Habit.dozing.remedy
-  expect lesson(spoiled, clean) == Habit.trusting.remedy
-  expect lesson(clean, clean) == "No one habit cost much."
+  expect lesson_on_timing(night_of(still_sky(), [10, 10]), clean) == Habit.fussing.remedy
+  expect costliest(jammed, 7 * 224, clean) == Habit.dozing.remedy
+  expect costliest(spoiled, 0, clean) == Habit.trusting.remedy
+  expect lesson_on_timing(clean, clean) == "No one habit cost much."
 }
 
 // With one pair in one channel, each minute on the target is one sample.
@@ -54,15 +60,15 @@ fn thin_night_of(visits: [Int]) -> Night {
   night
 }
 
-fn told(own: Night, console: Night) -> Text {
-  "{standing(ledger.rows_of(own), ledger.rows_of(console))} {lesson(own, console)}"
+fn told(own: Night, console: Night, taught: Str) -> Text {
+  "{standing(ledger.rows_of(own), ledger.rows_of(console))} {taught}"
 }
 
 test "someone who's behind by too little to show has matched, and gets no lesson on timing" {
-  fussy = thin_night_of([10, 10])
-  expect told(fussy, thin_night_of([31]))
+  (fussy, level, ahead) = (thin_night_of([10, 10]), thin_night_of([31]), thin_night_of([32]))
+  expect told(fussy, level, costliest(fussy, 7 * 224, level))
     == "You matched the console's advice. No one habit cost much."
-  expect told(fussy, thin_night_of([32]))
+  expect told(fussy, ahead, costliest(fussy, 7 * 224, ahead))
     == "The console's advice would have banked 0.1 min more. {Habit.fussing.remedy}"
 }
 
@@ -73,23 +79,33 @@ fn slipping_sky() -> Sky {
 
 test "drift that bought as much time on the target is no reason to calibrate sooner" {
   // One calibration fewer saves 7 minutes, and a quarter of the first visit drifts.
-  console = night_of(still_sky(), [20, 20])
-  expect lesson(night_of(slipping_sky(), [35]), console) == no_lesson
-  expect lesson(night_of(slipping_sky(), [36]), console) == Habit.lingering.remedy
+  (visit, taught) = each((35, no_lesson), (36, Habit.lingering.remedy))
+  console = night_of(still_sky(), [14, visit - 14 - 7])
+  expect lesson_on_timing(night_of(slipping_sky(), [visit]), console) == taught
 }
 
-test "the lesson is to calibrate sooner once drift is half of what the timing cost" {
+test "only the extra that's left Unconfirmed is taken off what the timing cost" {
+  closed = night_of(still_sky(), [27])
+  var unclosed = night_of(still_sky(), [10])
+  pass(edit unclosed, still_sky(), 12)
+  expect timing_cost(unclosed, closed) == (27 - 10 - 12) * 224
+  expect timing_cost(closed, unclosed) == (10 - 27) * 224
+}
+
+test "the lesson is to calibrate sooner once the extra drift is as much as the extra turns and scans" {
   // One calibration more costs 7 minutes, and so does a quarter of 28.
   console = night_of(still_sky(), [45])
-  expect lesson(night_of(slipping_sky(), [28, 10]), console) == Habit.lingering.remedy
-  expect lesson(night_of(slipping_sky(), [27, 11]), console) == Habit.fussing.remedy
+  expect lesson_on_timing(night_of(slipping_sky(), [28, 10]), console) == Habit.lingering.remedy
+  expect lesson_on_timing(night_of(slipping_sky(), [27, 11]), console) == Habit.fussing.remedy
 }
 
 test "it's the whole cost of the timing that competes with another habit" {
   // The timing costs 7 + 5 minutes, and a burst's first minute is nobody's fault.
   (swamped, taught) = each((11, Habit.fussing), (13, :dozing))
   sky = still_sky(slipping_sky().faults, [satellite(0, 33, 34 + swamped)])
-  expect lesson(night_of(sky, [20, 20]), night_of(still_sky(), [47])) == taught.remedy
+  console = night_of(still_sky(), [47])
+  lost_to_timing = timing_cost(night_of(slipping_sky(), [20, 20]), console)
+  expect costliest(night_of(sky, [20, 20]), lost_to_timing, console) == taught.remedy
 }
 
 test "a burst's first minute is nobody's fault, and nor are the five quiet ones after it" {
@@ -116,7 +132,7 @@ test "a dish is forgotten only once a scan has shown it steady" {
   // The dish spoiled the first visit, was rightly out for the second, and was missed in the third.
   expect avoidable_losses(night)[:uncalibrated] == 0
   expect avoidable_losses(night)[:excluded] == 10 * 7 * 8
-  expect lesson(night, night_of(still_sky(), [10, 10, 10])) == Habit.forgetting.remedy
+  expect costliest(night, 0, night_of(still_sky(), [10, 10, 10])) == Habit.forgetting.remedy
 }
 
 test "a bad calibration is blamed for the visits on both sides of it" {
@@ -150,7 +166,7 @@ test "a dish that's left out of a calibration is blamed on both sides, unless it
 test "a sidelined dish competes with the other habits, and counts after the last scan too" {
   (swamped, taught) = each((3, Habit.sidelining), (5, :dozing))
   sky = still_sky(bursts: [satellite(0, 36, 37 + swamped)])
-  expect lesson(night_without([:c], sky), night_without([], still_sky())) == taught.remedy
+  expect costliest(night_without([:c], sky), 0, night_without([], still_sky())) == taught.remedy
 
   var night = opened(sky)
   observe_then_scan(edit night, sky, 0)
@@ -161,41 +177,9 @@ test "a sidelined dish competes with the other habits, and counts after the last
   expect sidelined_losses(night) == 9 * 7 * 8
 }
 
-fn figures(night: Night, fates: [Fate]) -> Text {
-  fates.map(fate => wording.minutes(ledger.samples(ledger.rows_of(night), fate))).join(" ")
-}
-
-test "a trainee who beats the console with 25-minute visits isn't told to change them" {
-  sky = Sky(:cold_front, 14)
-  (own, console) = (with_fixed_visits(25, sky), Observer.console.run(sky))
-  expect figures(own, [:drifted]) == "12.4" and figures(console, [:drifted]) == "4.8"
-  expect told(own, console) == "You beat the console's advice by 7.1 min. No one habit cost much."
-}
-
-test "25-minute visits that fall behind, and whose timing cost 2.8 minutes more, get a lesson" {
-  sky = Sky(:cold_front, 3)
-  (own, console) = (with_fixed_visits(25, sky), Observer.console.run(sky))
-  expect figures(own, [:usable, :turning, :calibrating, :drifted]) == "231.3 44.0 36.0 16.1"
-  expect figures(console, [:usable, :turning, :calibrating, :drifted]) == "233.0 48.0 39.0 6.3"
-  expect lesson(own, console).starts_with("Calibrate sooner")
-}
-
-test "visits of 2 hours are told to calibrate sooner" {
-  sky = Sky(:cold_front, 3)
-  own = with_fixed_visits(120, sky)
-  expect figures(own, [:usable, :drifted]) == "106.1 160.4"
-  expect lesson(own, Observer.console.run(sky)).starts_with("Calibrate sooner")
-}
-
-test "visits of 5 minutes are told to calibrate less often" {
-  sky = Sky(:first_light, 25)
-  own = with_fixed_visits(5, sky)
-  expect figures(own, [:usable, :turning, :calibrating, :drifted]) == "136.1 120.0 93.0 0.0"
-  expect lesson(own, Observer.console.run(sky)).starts_with("Calibrate less often")
-}
-
 fn at_dawn(logged: LoggedNight) -> Text {
-  told(logged.night, Observer.console.run(Sky(logged.program, logged.seed)))
+  console = Observer.console.run(Sky(logged.program, logged.seed))
+  told(logged.night, console, lesson(logged, console))
 }
 
 // Takes all the advice on discards at once, and calibrates at just these times.
@@ -208,6 +192,43 @@ fn calibrating_at(times: Str, take logged: LoggedNight) -> LoggedNight {
   }
 
   logged
+}
+
+fn visiting_for(minutes: Int, program: Program, seed: Seed) -> LoggedNight {
+  scans = with_fixed_visits(minutes, Sky(program, seed)).calibrations
+  times = scans[1..].map(made => programs.clock_time(made.start - 2))
+  calibrating_at(times.join(" "), LoggedNight(program, seed))
+}
+
+fn figures(night: Night, fates: [Fate]) -> Text {
+  fates.map(fate => wording.minutes(ledger.samples(ledger.rows_of(night), fate))).join(" ")
+}
+
+test "a trainee who beats the console with 25-minute visits isn't told to change them" {
+  (own, console) = (visiting_for(25, :cold_front, 14), Observer.console.run(Sky(:cold_front, 14)))
+  expect figures(own.night, [:drifted]) == "12.4" and figures(console, [:drifted]) == "4.8"
+  expect at_dawn(own) == "You beat the console's advice by 7.1 min. No one habit cost much."
+}
+
+test "25-minute visits that fall behind by under 2 minutes get no lesson, whatever drifted" {
+  (own, console) = (visiting_for(25, :cold_front, 3), Observer.console.run(Sky(:cold_front, 3)))
+  expect figures(own.night, [:usable, :turning, :calibrating, :drifted]) == "231.3 44.0 36.0 16.1"
+  expect figures(console, [:usable, :turning, :calibrating, :drifted]) == "233.0 48.0 39.0 6.3"
+  expect lesson(own, console) == no_lesson
+}
+
+test "visits of 2 hours are told to calibrate sooner" {
+  sky = Sky(:cold_front, 3)
+  own = visiting_for(120, :cold_front, 3)
+  expect figures(own.night, [:usable, :drifted]) == "106.1 160.4"
+  expect lesson(own, Observer.console.run(sky)).starts_with("Calibrate sooner")
+}
+
+test "visits of 5 minutes are told to calibrate less often" {
+  sky = Sky(:first_light, 25)
+  own = visiting_for(5, :first_light, 25)
+  expect figures(own.night, [:usable, :turning, :calibrating, :drifted]) == "136.1 120.0 93.0 0.0"
+  expect lesson(own, Observer.console.run(sky)).starts_with("Calibrate less often")
 }
 
 test "someone whose only mistake is to stay too long is told to calibrate sooner" {
@@ -228,63 +249,67 @@ test "a calibration that the card called for, to make up for a poor one, isn't b
 }
 
 test "leaving a healthy dish out of every calibration gets its own lesson" {
-  sky = Sky(:first_light, 25)
-  var night = Night()
-  while not night.is_over() {
-    night.advance(sky)
-    if night.stage is :reviewing(_) {
-      night.select(diagnosis.recommended(night))
-      night.toggle_dish(:a)
-      night.accept()
-      night.toggle_dish(:a)
+  var logged = LoggedNight(:first_light, 25)
+  while not logged.night.is_over() {
+    logged.advance()
+    if logged.night.stage is :reviewing(_) {
+      logged.take_advice(:trainee)
+      logged.toggle_dish(:a)
+      logged.make(:accept, :trainee)
+      logged.toggle_dish(:a)
     }
 
-    Observer.console.act(edit night)
+    logged.fly()
   }
 
-  expect lesson(night, Observer.console.run(sky)) == "Keep healthy dishes in their calibrations."
+  console = Observer.console.run(Sky(:first_light, 25))
+  expect lesson(logged, console) == "Keep healthy dishes in their calibrations."
 }
 
-type Seed = Int where 1 <= it <= 9999
 type Visit = Int where 5 <= it <= 60
 
 // How long a trainee stays on the target, and which kinds of advice they take.
 data Style { visit: Visit, mends: Bool, drops: Bool, restores: Bool }
 
 // Runs a night, and lists the kinds of advice on discards that went unheeded at some point.
-fn play(style: Style, sky: Sky) -> (Night, Set<Habit>) {
-  var night = Night(), unheeded = Set<Habit>()
-  while not night.is_over() {
-    night.advance(sky)
-    offered = advice.changes(night)
-    is_mending = style.mends and night.stage is :reviewing(_)
+fn play(style: Style, take logged: LoggedNight) -> (LoggedNight, Set<Habit>) {
+  var unheeded = Set<Habit>()
+  while not logged.night.is_over() {
+    logged.advance()
+    offered = advice.changes(logged.night)
+    is_mending = style.mends and logged.night.stage is :reviewing(_)
     for dish in offered.exclude {
-      if is_mending { night.toggle_dish(dish) }
+      if is_mending { logged.toggle_dish(dish) }
     }
 
     for channel in offered.drop {
-      if is_mending or style.drops { night.toggle_channel(channel) }
+      if is_mending or style.drops { logged.toggle_channel(channel) }
     }
 
     for dish in offered.include {
-      if style.restores { night.toggle_dish(dish) }
+      if style.restores { logged.toggle_dish(dish) }
     }
 
     for channel in offered.restore {
-      if style.restores { night.toggle_channel(channel) }
+      if style.restores { logged.toggle_channel(channel) }
     }
 
-    left = advice.changes(night)
-    if night.draft() is some(draft) and not draft.is_good_for_all() { unheeded.add(:trusting) }
+    left = advice.changes(logged.night)
+    if logged.night.draft() is some(draft) and not draft.is_good_for_all() {
+      unheeded.add(:trusting)
+    }
+
     if not left.drop.is_empty() { unheeded.add(:dozing) }
     if not (left.include.is_empty() and left.restore.is_empty()) { unheeded.add(:forgetting) }
 
-    night.accept()
-    last = night.calibrations.last() else continue
-    if night.now() == min(last.end + 2 + style.visit, last_call) { night.calibrate() }
+    logged.make(:accept, :trainee)
+    last = logged.night.calibrations.last() else continue
+    if logged.night.now() == min(last.end + 2 + style.visit, last_call) {
+      logged.make(:calibrate, :trainee)
+    }
   }
 
-  (night, unheeded)
+  (logged, unheeded)
 }
 
 test "a lesson on discards is never about advice that the trainee always took" (
@@ -294,7 +319,7 @@ test "a lesson on discards is never about advice that the trainee always took" (
 ) {
   set_time_limit(120s)
   sky = Sky(program, seed)
-  (own, unheeded) = play(style, sky)
+  (own, unheeded) = play(style, LoggedNight(program, seed))
   taught = lesson(own, Observer.console.run(sky))
   for habit in [Habit.trusting, :sidelining, :dozing, :forgetting] {
     if taught == habit.remedy { expect unheeded.has(habit) }
@@ -308,30 +333,33 @@ test "a lesson on timing goes only to someone who's told that they're behind" (
 ) {
   set_time_limit(120s)
   sky = Sky(program, seed)
-  (own, console) = (play(style, sky).0, Observer.console.run(sky))
+  (own, console) = (play(style, LoggedNight(program, seed)).0, Observer.console.run(sky))
   if lesson(own, console).starts_with("Calibrate") {
-    expect standing(ledger.rows_of(own), ledger.rows_of(console)).ends_with("min more.")
+    expect standing(ledger.rows_of(own.night), ledger.rows_of(console)).ends_with("min more.")
   }
 }
 
 // Scans when the other night did and discards as the console would, but also leaves each of these
 // dishes out of a review in turn, and brings it back just after.
-fn leaving_out(dishes: [Dish?], other: Night, sky: Sky) -> Night {
-  var night = Night()
-  while not night.is_over() {
-    night.advance(sky)
-    advised = diagnosis.recommended(night)
-    night.select(advised)
-    if night.stage is :reviewing(_) and dishes.get(night.calibrations.size) is some(some(dish)) {
-      exclude(edit night, dish)
+fn leaving_out(dishes: [Dish?], other: Night, take logged: LoggedNight) -> LoggedNight {
+  while not logged.night.is_over() {
+    logged.advance()
+    logged.take_advice(:trainee)
+    if logged.night.stage is :reviewing(_)
+        and dishes.get(logged.night.calibrations.size) is some(some(dish))
+        and logged.night.selection.has_dish(dish) {
+      for move in [moves.Move.exclude(dish), :accept, :include(dish)] {
+        logged.make(move, :trainee)
+      }
     }
 
-    night.accept()
-    night.select(advised)
-    if other.calibrations.any(made => made.start == night.now() + 2) { night.calibrate() }
+    logged.make(:accept, :trainee)
+    if other.calibrations.any(made => made.start == logged.night.now() + 2) {
+      logged.make(:calibrate, :trainee)
+    }
   }
 
-  night
+  logged
 }
 
 test "whichever dishes were left out of whichever reviews, dawn explains the loss" (
@@ -342,13 +370,13 @@ test "whichever dishes were left out of whichever reviews, dawn explains the los
   set_time_limit(120s)
   sky = Sky(program, seed)
   console = Observer.console.run(sky)
-  own = leaving_out(dishes, console, sky)
-  lost = excess_of(ledger.rows_of(own), ledger.rows_of(console), :uncalibrated)
+  own = leaving_out(dishes, console, LoggedNight(program, seed))
+  lost = excess_of(ledger.rows_of(own.night), ledger.rows_of(console), :uncalibrated)
   if lost >= 2 * 224 {
     expect lesson(own, console) == "Keep healthy dishes in their calibrations."
   }
 
-  if own.calibrations == console.calibrations { expect lesson(own, console) == no_lesson }
+  if own.night.calibrations == console.calibrations { expect lesson(own, console) == no_lesson }
 }
 
 type Stay = Int where 0 <= it <= 120

@@ -32,7 +32,7 @@ pub view Advisor() {
 
 fn farewell() -> Message {
   (own, console) = (session.rows, session.console_rows)
-  lesson = verdict.lesson(session.night, session.console_night)
+  lesson = verdict.lesson(session.logged, session.console_night)
   Message {
     tone: :good,
     headline: "Dawn, with {wording.minutes(ledger.samples(own, :usable))} min usable",

@@ -43,8 +43,9 @@ test "a trainee who's late for one calibration isn't told to bring dishes back s
   follow_advice_until_dawn(tab)
 
   // The scans fall at other times than the console's, so dish H is out for 10 minutes longer.
+  // That's put down to the timing.
   expect text(tab, "#detail")
-    == "The console's advice would have banked 2.9 min more. No one habit cost much."
+    == "The console's advice would have banked 2.9 min more. Calibrate sooner when the air is rough."
 }
 
 test "running the night again starts from a clean slate" {
