@@ -52,3 +52,10 @@ pub fn opened_without(letters: Str) -> LoggedNight {
     + dishes.map(letter => "22:03 include {letter}")
   on_first_light("{moves.join(", ")}, 22:05 end")
 }
+
+// A scan is under review in which only F–G is unsteady. F has been out for the whole visit.
+pub const with_f_and_g_unsteady = log_of(
+  "Cold front, sky 968",
+  "22:03 accept, 22:49 calibrate, 22:54 drop 7, 22:54 accept, 23:21 restore 7, 23:39 calibrate,"
+    + " 23:44 exclude F, 23:44 accept, 00:19 calibrate, 00:24 accept, 00:48 calibrate, 00:53 end",
+)

@@ -1,4 +1,4 @@
-import ./logs { banked, flown_until_dawn, opened_without }
+import ./logs { banked, flown_until_dawn, opened_without, played, with_f_and_g_unsteady }
 import ./rules/fixtures {
   accept_and_return, drop, exclude, observe_then_scan, opened, pass, satellite, shaking, still_sky,
   with_fixed_visits,
@@ -246,6 +246,13 @@ test "someone whose only mistake is to stay too long is told to calibrate sooner
 test "a calibration that the card called for, to make up for a poor one, isn't bad timing" {
   expect at_dawn(flown_until_dawn(opened_without("C D E F G H")))
     == "The console's advice would have banked 6.8 min more. No one habit cost much."
+}
+
+test "the autopilot, the console's night and dawn all keep the dish that has data waiting" {
+  logged = flown_until_dawn(played(with_f_and_g_unsteady))
+  expect logged.night.calibrations[4].selection.dishes() == [:a, :b, :c, :d, :e, :g, :h]
+  expect banked(logged.night) == "225.0"
+  expect at_dawn(logged) == "You matched the console's advice. No one habit cost much."
 }
 
 test "leaving a healthy dish out of every calibration gets its own lesson" {

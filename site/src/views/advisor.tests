@@ -17,6 +17,14 @@ test "a bad calibration shows its stakes, its reason and its remedy at once" {
   expect tab.bounding_box("Accept it anyway") == place
 }
 
+test "the card doesn't swap a dish that has data waiting for one that has none" {
+  tab = open_tab("/")
+  open_log(tab, logs.with_f_and_g_unsteady)
+  expect text(tab, "#headline, #stakes, .suggestions li")
+    == "Good calibration for 7 dishes | Accepting it banks 16.5 of 16.5 min."
+  expect not tab.is_visible("Take the advice")
+}
+
 test "the button for calling off takes just the place of the one for going on" {
   set_time_limit(120s)
   tab = at_due_alarm()
