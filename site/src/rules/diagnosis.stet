@@ -2,6 +2,7 @@
 import ./array { Channel, Dish, Pair, Selection, channels, pairs }
 import ./calibration { Calibration, wobble_limit }
 import ./instruments { Scan }
+import ./ledger
 import ./night { Night }
 
 // Some transmitters come and go, so a channel has to be quiet this long before it's trusted again.
@@ -122,4 +123,17 @@ pub proof fn advice_steadies_every_pair(night: Night, pair: Pair) {
   }
 
   array.every_pair_is_listed_once(pair)
+}
+
+// The advice never spoils a dish's Unconfirmed data if leaving out one other dish, which has none,
+// would do instead. Without that other dish, it would still be unsteady against one that's kept.
+pub proof fn advice_spares_unconfirmed_data(night: Night, dish: Dish, other: Dish) {
+  require ledger.has_unconfirmed_data(night, dish) and not ledger.has_unconfirmed_data(night, other)
+
+  spec advised = recommended(night)
+  claim if night.stage is :reviewing(scan) and not advised.has_dish(dish) {
+    any kept: Dish {
+      kept != other and advised.has_dish(kept) and shake_together(scan, dish, kept)
+    }
+  }
 }

@@ -47,6 +47,15 @@ spec fn fate_by_calibrations(night: Night, at: Int, pair: Pair) -> Fate {
   if -60 <= shift <= 60 { :usable } else { :drifted }
 }
 
+// Whether the tally has any of the dish's data under "Unconfirmed".
+pub spec fn has_unconfirmed_data(night: Night, dish: Dish) -> Bool {
+  any at in 0..night.minutes.size {
+    any pair: Pair {
+      pair.contains(dish) and any channel: Channel { fate_of(night, at, pair, channel) == :waiting }
+    }
+  }
+}
+
 spec fn count_in_minute(night: Night, at: Int, pair: Pair, fate: Fate) -> Int {
   require 0 <= at < night.minutes.size
 
