@@ -58,6 +58,9 @@ The brief leaves the rest open, and this page decides it so:
   as soon as the dishes are on the target. It raises the usual alarm, and the card gives those dishes as
   its reason. If some pair can still count and there's no room for another visit, which is from 03:48,
   the advice is the last call. A third or fewer raise no alarm.
+- Of two dishes that are unsteady against each other, the console excludes the one that's worse against
+  the rest. But it never excludes a dish that has Unconfirmed data where leaving out just one other dish,
+  which has none, would do instead. The autopilot, the console's own night and dawn all go by this.
 - The card gives its reason beside its suggestions, and its main buttons stay put.
 - A night in which the autopilot decided anything sets no record. A record is a percentage of what the
   console banked, so those that were set against its earlier timing are dropped.
@@ -213,6 +216,8 @@ rules worked out, is only tested.
 - In a review, that leaves no unsteady pair, and each dish that it excludes is unsteady against one
   that it keeps. That it picks the dish that's really at fault is only tested. In the roughest air,
   another choice can sometimes keep more dishes.
+- It never excludes a dish that has Unconfirmed data in the tally, if leaving out one other dish, which
+  has none, would steady the rest instead. That dawn looks back by the same rule is only tested.
 - The console would drop a channel exactly when that had interference in the last five minutes, or in
   the scan under review.
 - While the dishes are on the target, from three minutes after a calibration until the last call, an
@@ -275,8 +280,8 @@ sky's, whose steady air suits a timer.
 
 | Mean usable minutes, skies 1 to 50 | First light | Cold front | Crowded sky | The long night |
 |-|-:|-:|-:|-:|
-| The console | 260.6 | 229.0 | 209.2 | 161.6 |
-| Visits of 25 minutes | 253.5 | 223.6 | 209.2 | 157.3 |
+| The console | 260.6 | 228.9 | 209.2 | 161.6 |
+| Visits of 25 minutes | 253.5 | 223.8 | 209.2 | 157.4 |
 
 The debrief's two habits discard nothing, so beating them says nothing about timing alone.
 

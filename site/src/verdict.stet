@@ -149,7 +149,7 @@ fn was_avoidable(night: Night, at: Int, fate: Fate) -> Bool {
         and not diagnosis.was_noisy_before(night, at, channel)
     )
     :excluded => {
-      unstable = diagnosis.unstable_dishes(before.scan)
+      unstable = diagnosis.would_have_excluded(night, before)
       Dish.all.any(dish => not in_use.has_dish(dish) and not unstable.has(dish))
     }
     else => true
@@ -163,7 +163,7 @@ fn sidelined_losses(night: Night) -> Int {
   for index, before in night.calibrations {
     after = night.calibrations.get(index + 1)
     visit = rows[before.end..(after?.start else rows.size)]
-    dishes = sidelined(before) + (after.map(made => sidelined(made)) else [])
+    dishes = sidelined(night, before) + (after.map(made => sidelined(night, made)) else [])
     lost += pairs
       .filter(pair => dishes.any(dish => pair.contains(dish)))
       .sum(pair => ledger.samples_of_pair(visit, pair, :uncalibrated))
@@ -173,7 +173,7 @@ fn sidelined_losses(night: Night) -> Int {
 }
 
 // The dishes that the calibration left out, though the console would have kept them in.
-fn sidelined(made: Calibration) -> List<Dish> {
-  unstable = diagnosis.unstable_dishes(made.scan)
+fn sidelined(night: Night, made: Calibration) -> List<Dish> {
+  unstable = diagnosis.would_have_excluded(night, made)
   Dish.all.filter(dish => not made.selection.has_dish(dish) and not unstable.has(dish))
 }

@@ -251,7 +251,7 @@ test "a calibration that the card called for, to make up for a poor one, isn't b
 test "the autopilot, the console's night and dawn all keep the dish that has data waiting" {
   logged = flown_until_dawn(played(with_f_and_g_unsteady))
   expect logged.night.calibrations[4].selection.dishes() == [:a, :b, :c, :d, :e, :g, :h]
-  expect banked(logged.night) == "225.0"
+  expect banked(logged.night) == "230.7"
   expect at_dawn(logged) == "You matched the console's advice. No one habit cost much."
 }
 

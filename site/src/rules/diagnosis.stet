@@ -25,8 +25,9 @@ fn blame(scan: Scan, dish: Dish) -> (Int, Int) {
   (shaky_pair_count(scan, dish), own_pairs.sum(pair => Int(scan.wobbles[pair.index()])))
 }
 
-// The dishes to exclude so that every pair that's left is steady.
-pub fn unstable_dishes(scan: Scan) -> List<Dish> {
+// The dishes to exclude so that every pair that's left is steady, given those that have Unconfirmed
+// data.
+fn unstable_dishes(scan: Scan, unconfirmed: [Dish]) -> List<Dish> {
   claim every pair in pairs {
     if is_shaky(scan, pair) { result.has(pair.first) or result.has(pair.second) }
   }
@@ -36,30 +37,87 @@ pub fn unstable_dishes(scan: Scan) -> List<Dish> {
     any other: Dish { not result.has(other) and shake_together(scan, dish, other) }
   }
 
+  // Nor is one with Unconfirmed data given up where one other, with none, would do instead.
+  claim every dish in result {
+    every spare: Dish {
+      if unconfirmed.has(dish) and not unconfirmed.has(spare) {
+        any other: Dish {
+          other != spare and not result.has(other) and shake_together(scan, dish, other)
+        }
+      }
+    }
+  }
+
+  claim terminates
+
   // The steadiest dishes get the first places, so of two that shake together the worse one goes.
   ranked = Dish.all.sorted_by(dish => blame(scan, dish))
+
   var kept = List<Dish>()
-  for at, dish in ranked {
+  loop {
+    // Each turn keeps one more dish that has data to lose, or else just one more dish.
+    decreases room_left(kept, unconfirmed)
     invariant every one in kept {
       every other in kept { not shake_together(scan, one, other) }
     }
 
-    invariant every seen in ranked[..at] {
-      kept.has(seen) or kept.any(other => shake_together(scan, seen, other))
-    }
-
-    if not kept.any(other => shake_together(scan, dish, other)) { kept.push(dish) }
+    left = ranked.filter(dish => not kept.has(dish))
+    next = left.first_where(dish => not kept.any(other => shake_together(scan, dish, other)))
+      else left.first_where(dish => outranks_its_rival(scan, dish, kept, unconfirmed))
+      else break
+    spec was = kept
+    kept = kept.filter(other => not shake_together(scan, next, other)) + [next]
+    proof room_shrinks(was, kept, next, unconfirmed)
   }
 
   unstable = Dish.all.filter(dish => not kept.has(dish))
 
-  // This step names the partner, which makes the proof quick.
+  prove every dish in unstable { not outranks_its_rival(scan, dish, kept, unconfirmed) }
+
+  // These steps name the partners, which makes the proof quick.
+  prove every dish in unstable {
+    every spare: Dish {
+      if unconfirmed.has(dish) and not unconfirmed.has(spare) {
+        kept.first_where(other => other != spare and shake_together(scan, dish, other))
+            is some(other)
+          and not unstable.has(other)
+      }
+    }
+  }
+
   prove every dish in unstable {
     kept.first_where(other => shake_together(scan, dish, other)) is some(other)
       and not unstable.has(other)
   }
 
   unstable
+}
+
+spec fn room_left(kept: [Dish], unconfirmed: [Dish]) -> Int {
+  Dish.all.sum(dish => if kept.has(dish) { 0 } else if unconfirmed.has(dish) { 9 } else { 1 })
+}
+
+proof fn room_shrinks(was: [Dish], kept: [Dish], next: Dish, unconfirmed: [Dish]) {
+  require kept.has(next) and not was.has(next)
+  require every dish: Dish {
+    if was.has(dish) and not kept.has(dish) { unconfirmed.has(next) and not unconfirmed.has(dish) }
+  }
+
+  claim 0 <= room_left(kept, unconfirmed) < room_left(was, unconfirmed)
+}
+
+// Whether the dish has data to lose, and is kept out by just one dish, which has none.
+fn outranks_its_rival(scan: Scan, dish: Dish, kept: [Dish], unconfirmed: [Dish]) -> Bool {
+  unconfirmed.has(dish)
+    and Dish.all.any(
+      rival => not unconfirmed.has(rival)
+        and kept.all(other => other == rival or not shake_together(scan, dish, other))
+    )
+}
+
+// The dishes that the console would have left out of this one of the night's calibrations.
+pub fn would_have_excluded(night: Night, made: Calibration) -> List<Dish> {
+  unstable_dishes(made.scan, ledger.unconfirmed_dishes(night, made.start))
 }
 
 fn shake_together(scan: Scan, one: Dish, other: Dish) -> Bool {
@@ -97,7 +155,8 @@ pub fn recommended(night: Night) -> Selection {
 
   claim every dish: Dish {
     result.has_dish(dish) == match night.stage {
-      :reviewing(scan) => not unstable_dishes(scan).has(dish)
+      :reviewing(scan) =>
+        not unstable_dishes(scan, ledger.unconfirmed_dishes(night, night.now())).has(dish)
       else => night.selection.has_dish(dish)
     }
   }
@@ -105,7 +164,8 @@ pub fn recommended(night: Night) -> Selection {
   var selection = copy night.selection
   if night.stage is :reviewing(scan) {
     selection = Selection()
-    for dish in unstable_dishes(scan) { selection.exclude(dish) }
+    unconfirmed = ledger.unconfirmed_dishes(night, night.now())
+    for dish in unstable_dishes(scan, unconfirmed) { selection.exclude(dish) }
   }
 
   for channel in channels {

@@ -94,6 +94,40 @@ pub fn rows_of(night: Night) -> List<Row> {
   List.filled_by(night.minutes.size, at => row_at(night, at, judged))
 }
 
+// The dishes that had Unconfirmed data when the given minute began. It looks at just that visit, so
+// it's much quicker than making the rows.
+pub fn unconfirmed_dishes(night: Night, until: Int) -> List<Dish> {
+  require until <= night.minutes.size
+  claim if until == night.minutes.size {
+    every dish: Dish { result.has(dish) == has_unconfirmed_data(night, dish) }
+  }
+
+  opening = night.calibrations.last_where(made => made.end <= until) else return []
+  (good, visit) = (opening.good_dishes(), night.minutes[opening.end..until])
+  waiting = pairs.filter(
+    pair => good.has(pair.first)
+      and good.has(pair.second)
+      and visit.any(minute => collects(minute, pair))
+  )
+
+  prove every pair: Pair {
+    if until == night.minutes.size { waiting.has(pair) == is_unconfirmed(night, pair) }
+  } by {
+    array.every_pair_is_listed_once(pair)
+    only_the_last_visit_waits(night, pair)
+  }
+
+  Dish.all.filter(dish => waiting.any(pair => pair.contains(dish)))
+}
+
+fn collects(minute: Minute, pair: Pair) -> Bool {
+  kept = minute.selection.channels()
+  minute.activity == :on_target
+    and minute.selection.has_pair(pair)
+    and not kept.is_empty()
+    and not kept.any(channel => minute.reading.is_noisy(channel))
+}
+
 type Judged { made: Calibration, good: List<Dish> }
   claim every dish: Dish { @good.has(dish) == @made.is_good_for(dish) }
 

@@ -49,10 +49,12 @@ spec fn fate_by_calibrations(night: Night, at: Int, pair: Pair) -> Fate {
 
 // Whether the tally has any of the dish's data under "Unconfirmed".
 pub spec fn has_unconfirmed_data(night: Night, dish: Dish) -> Bool {
+  any pair: Pair { pair.contains(dish) and is_unconfirmed(night, pair) }
+}
+
+spec fn is_unconfirmed(night: Night, pair: Pair) -> Bool {
   any at in 0..night.minutes.size {
-    any pair: Pair {
-      pair.contains(dish) and any channel: Channel { fate_of(night, at, pair, channel) == :waiting }
-    }
+    any channel: Channel { fate_of(night, at, pair, channel) == :waiting }
   }
 }
 

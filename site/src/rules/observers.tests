@@ -56,8 +56,8 @@ test "the console banks at least 99% of what 25-minute visits do on each night, 
 
   expect advised.sum() > fixed.sum()
   if first == 1 {
-    expect means(fixed) == "253.5 223.6 209.2 157.3"
-    expect means(advised) == "260.6 229.0 209.2 161.6"
+    expect means(fixed) == "253.5 223.8 209.2 157.4"
+    expect means(advised) == "260.6 228.9 209.2 161.6"
   }
 }
 

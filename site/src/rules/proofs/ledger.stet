@@ -87,3 +87,22 @@ proof fn usable_count_never_falls(earlier: Night, later: Night, pair: Pair) {
   )
   range_list_join(0, then, now)
 }
+
+proof fn only_the_last_visit_waits(night: Night, pair: Pair) {
+  require not night.calibrations.is_empty()
+
+  spec last = night.calibrations[night.calibrations.size - 1]
+  claim is_unconfirmed(night, pair)
+    == (last.is_good_for_both(pair)
+      and night.minutes[last.end..].any(minute => collects(minute, pair)))
+
+  prove every at in 0..night.minutes.size {
+    (any channel: Channel { fate_of(night, at, pair, channel) == :waiting })
+      == (last.end <= at and last.is_good_for_both(pair) and collects(night.minutes[at], pair))
+  } by {
+    prove if night.minutes[at].activity == :on_target {
+      (fate_by_calibrations(night, at, pair) == :waiting)
+        == (last.end <= at and last.is_good_for_both(pair))
+    }
+  }
+}
