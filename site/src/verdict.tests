@@ -1,4 +1,7 @@
-import ./logs { banked, flown_until_dawn, opened_without, played, with_f_and_g_unsteady }
+import ./logs {
+  banked, consoles_moves, on_first_light, flown_until_dawn, opened_without, played,
+  with_f_and_g_unsteady,
+}
 import ./rules/fixtures {
   accept_and_return, drop, exclude, observe_then_scan, opened, pass, satellite, shaking, still_sky,
   with_fixed_visits,
@@ -253,6 +256,35 @@ test "the autopilot, the console's night and dawn all keep the dish that has dat
   expect logged.night.calibrations[4].selection.dishes() == [:a, :b, :c, :d, :e, :g, :h]
   expect banked(logged.night) == "230.7"
   expect at_dawn(logged) == "You matched the console's advice. No one habit cost much."
+}
+
+// The console's night on First light 25, with each pair's second moves in place of its first.
+fn consoles_but(changes: [(Str, Str)]) -> LoggedNight {
+  var moves_made: Text = consoles_moves
+  for (those, these) in changes {
+    expect moves_made.contains(those)
+    moves_made = moves_made.replace(those, these)
+  }
+
+  on_first_light(moves_made)
+}
+
+test "the console's own log matches it" {
+  expect banked(consoles_but([]).night) == "275.6"
+  expect at_dawn(consoles_but([])) == "You matched the console's advice. No one habit cost much."
+}
+
+test "a healthy dish that's idle isn't charged with the faulty one that's out beside it" {
+  idle = ("23:24 accept", "23:24 accept, 23:30 exclude A, 23:55 include A")
+  both = consoles_but([idle, ("22:57 restore 3", "22:42 restore 3")])
+  expect banked(both.night) == "264.2" and at_dawn(both).ends_with(Habit.dozing.remedy)
+  alone = consoles_but([idle])
+  expect banked(alone.night) == "270.3" and at_dawn(alone).ends_with(Habit.forgetting.remedy)
+}
+
+test "a quiet channel that's idle isn't charged with the noisy one that's out beside it" {
+  expect at_dawn(consoles_but([("22:40 accept", "22:40 accept, 22:43 drop 5, 22:52 restore 5")]))
+    == "The console's advice would have banked 0.8 min more. No one habit cost much."
 }
 
 test "leaving a healthy dish out of every calibration gets its own lesson" {
