@@ -507,3 +507,51 @@ test "whoever calibrates exactly when the card says is never told to change thei
 
   expect not at_dawn(logged).contains("Calibrate")
 }
+
+type Switch = dish(Dish) | channel(array.Channel)
+type Start = Int where 0 <= it < 360
+
+// A spell for which a dish or a channel is left out, whatever the console says.
+data Lapse { switch: Switch, start: Start, minutes: Stay }
+
+// Does as the console does but for the lapses, which never reach into a review. It also gives what
+// the console would have had in use in each minute.
+fn with_lapses(lapses: [Lapse], sky: Sky) -> (Night, List<array.Selection>) {
+  var night = Night(), advised: List<array.Selection> = [array.Selection()]
+  while not night.is_over() {
+    night.advance(sky)
+    night.select(advised[advised.size - 1])
+    Observer.console.act(edit night)
+    advised.push(night.selection)
+    for lapse in lapses.filter(it => it.start <= night.now() < it.start + it.minutes) {
+      match lapse.switch {
+        :dish(dish) => exclude(edit night, dish)
+        :channel(channel) => drop(edit night, channel)
+      }
+    }
+  }
+
+  (night, advised)
+}
+
+test "leaving things out costs just the samples that the console would have collected" (
+  lapses: List<Lapse>,
+  program: Program,
+  seed: Seed,
+) {
+  set_time_limit(120s)
+  sky = Sky(program, seed)
+  (own, advised) = with_lapses(lapses, sky)
+  var missed = 0
+  for at, minute in own.minutes {
+    if minute.activity != :on_target { continue }
+    for pair in advised[at].pairs() {
+      missed += advised[at].channels().count(
+        channel => not (minute.selection.has_pair(pair) and minute.selection.has_channel(channel))
+      )
+    }
+  }
+
+  costs = other_costs(own, Observer.console.run(sky))
+  expect costs.first_where(cost => cost.0 == :forgetting)?.1 == missed
+}
