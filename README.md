@@ -77,6 +77,8 @@ The brief leaves the rest open, and this page decides it so:
   and otherwise "less often".
 - Leaving a healthy dish out of a calibration is a habit too. It costs all of that dish's Uncalibrated
   data on both sides, and a dish is healthy if the console would have kept it in.
+- A healthy dish or channel that's left out on the target costs only its own data: the samples that
+  bringing it back would have collected, with whatever is rightly out still out.
 - Dawn's lesson is about mending, dropping or restoring only if the trainee lost data by not doing so.
   What a fault or a transmitter would have cost anyone isn't held against them.
 - The tally is in minutes of the whole array: one minute is all 28 pairs in all 8 channels.

@@ -1,5 +1,5 @@
 // What the trainee is told at dawn, from their night and the console's under the same sky.
-import ./rules/array { Dish, channels, pairs }
+import ./rules/array { Dish, Selection, channels, pairs }
 import ./rules/calibration { Calibration }
 import ./rules/diagnosis
 import ./rules/ledger { Fate, Row, samples_a_minute }
@@ -111,7 +111,7 @@ fn other_costs(own: Night, console: Night) -> List<(Habit, Int)> {
     (:trusting, excess[:uncalibrated]),
     (:sidelining, sidelined_losses(own) - sidelined_losses(console)),
     (:dozing, excess[:swamped]),
-    (:forgetting, excess[:excluded] + excess[:dropped]),
+    (:forgetting, forgotten_losses(own) - forgotten_losses(console)),
     (:overrunning, excess[:waiting]),
   ]
 }
@@ -144,16 +144,40 @@ fn was_avoidable(night: Night, at: Int, fate: Fate) -> Bool {
       not before.is_good_for_all() or (after is some(made) and not made.is_good_for_all())
     }
     :swamped => in_use.channels().any(channel => diagnosis.was_noisy_before(night, at, channel))
-    :dropped => channels.any(
-      channel => not in_use.has_channel(channel)
-        and not diagnosis.was_noisy_before(night, at, channel)
-    )
-    :excluded => {
-      unstable = diagnosis.would_have_excluded(night, before)
-      Dish.all.any(dish => not in_use.has_dish(dish) and not unstable.has(dish))
-    }
     else => true
   }
+}
+
+// The samples that bringing back the healthy dishes and channels would have collected. What's
+// rightly out stays out, so it adds nothing to their cost.
+fn forgotten_losses(night: Night) -> Int {
+  var lost = 0
+  for index, before in night.calibrations {
+    after = night.calibrations.get(index + 1)
+    unstable = diagnosis.would_have_excluded(night, before)
+    for at in before.end..(after?.start else night.now()) {
+      minute = night.minutes[at]
+      if minute.activity != :on_target { continue }
+      var restored = copy minute.selection
+      for dish in Dish.all {
+        if not unstable.has(dish) { restored.include(dish) }
+      }
+
+      for channel in channels {
+        if not diagnosis.was_noisy_before(night, at, channel) {
+          restored.set_channel(channel, true)
+        }
+      }
+
+      lost += samples_in_use(restored) - samples_in_use(minute.selection)
+    }
+  }
+
+  lost
+}
+
+fn samples_in_use(selection: Selection) -> Int {
+  selection.pairs().size * selection.channels().size
 }
 
 // The Uncalibrated samples of the dishes that were sidelined on either side of each visit.

@@ -120,7 +120,7 @@ test "a burst's first minute is nobody's fault, and nor are the five quiet ones 
 
   // The channel was left in for minutes 11 and 12, and left out for 25..45.
   expect avoidable_losses(night)[:swamped] == 2 * 28 * 8
-  expect avoidable_losses(night)[:dropped] == 20 * 28
+  expect forgotten_losses(night) == 20 * 28
 }
 
 test "a dish is forgotten only once a scan has shown it steady" {
@@ -134,7 +134,7 @@ test "a dish is forgotten only once a scan has shown it steady" {
 
   // The dish spoiled the first visit, was rightly out for the second, and was missed in the third.
   expect avoidable_losses(night)[:uncalibrated] == 0
-  expect avoidable_losses(night)[:excluded] == 10 * 7 * 8
+  expect forgotten_losses(night) == 10 * 7 * 8
   expect costliest(night, 0, night_of(still_sky(), [10, 10, 10])) == Habit.forgetting.remedy
 }
 
