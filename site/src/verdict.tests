@@ -287,6 +287,12 @@ test "a quiet channel that's idle isn't charged with the noisy one that's out be
     == "The console's advice would have banked 0.8 min more. No one habit cost much."
 }
 
+test "excluding a dish as it loses its lock, before any scan shows that, is no mistake" {
+  early = consoles_but([("23:19 calibrate, 23:24 exclude H", "23:09 exclude H, 23:19 calibrate")])
+  expect banked(early.night) == "275.6"
+  expect at_dawn(early) == "You matched the console's advice. No one habit cost much."
+}
+
 test "leaving a healthy dish out of every calibration gets its own lesson" {
   var logged = LoggedNight(:first_light, 25)
   while not logged.night.is_over() {
