@@ -540,7 +540,7 @@ fn with_lapses(lapses: [Lapse], sky: Sky) -> (Night, List<array.Selection>) {
   (night, advised)
 }
 
-test "leaving things out costs just the samples that the console would have collected" (
+test "leaving things out costs just the samples that the console would have collected and kept" (
   lapses: List<Lapse>,
   program: Program,
   seed: Seed,
@@ -551,7 +551,12 @@ test "leaving things out costs just the samples that the console would have coll
   var missed = 0
   for at, minute in own.minutes {
     if minute.activity != :on_target { continue }
+
+    // The data of a dish that's out is no loss if the next scan would have spoiled it anyway.
+    next = own.calibrations.first_where(made => made.start > at)?.selection else advised[at]
+    doomed = Dish.all.filter(dish => not (minute.selection.has_dish(dish) or next.has_dish(dish)))
     for pair in advised[at].pairs() {
+      if doomed.any(dish => pair.contains(dish)) { continue }
       missed += advised[at].channels().count(
         channel => not (minute.selection.has_pair(pair) and minute.selection.has_channel(channel))
       )
