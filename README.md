@@ -78,7 +78,8 @@ The brief leaves the rest open, and this page decides it so:
 - Leaving a healthy dish out of a calibration is a habit too. It costs all of that dish's Uncalibrated
   data on both sides, and a dish is healthy if the console would have kept it in.
 - A healthy dish or channel that's left out on the target costs only its own data: the samples that
-  bringing it back would have collected, with whatever is rightly out still out.
+  bringing it back would have collected, with whatever is rightly out still out. A dish is rightly out if
+  the console would have left it out at the scan before or at the scan after.
 - Dawn's lesson is about mending, dropping or restoring only if the trainee lost data by not doing so.
   What a fault or a transmitter would have cost anyone isn't held against them.
 - The tally is in minutes of the whole array: one minute is all 28 pairs in all 8 channels.
@@ -264,8 +265,9 @@ rules worked out, is only tested.
 - Finding who calibrated when the card said, and playing the night by which timing is judged, are only
   tested.
 - The rest is only tested: that the night you're compared with is the one that the console's advice
-  gives, what the other habits cost, and that the lesson names the costliest. REVIEWS.md has nights on
-  which it names the wrong habit.
+  gives, what the other habits cost, and that the lesson names the costliest. So is the rule that
+  whoever takes all the advice on discards at once gets no lesson on dishes or channels. Those tests
+  include generated timings, and generated spells for which a dish or a channel is left out.
 
 **How good the timing is** is only tested, and only on nights in which all the advice on discards is
 taken. The console forecasts drift from the turbulence monitor and the last two scans. It stays on the

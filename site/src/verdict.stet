@@ -154,7 +154,10 @@ fn forgotten_losses(night: Night) -> Int {
   var lost = 0
   for index, before in night.calibrations {
     after = night.calibrations.get(index + 1)
+
+    // A fault begins before a scan can show it, and ends before one can show that.
     unstable = diagnosis.would_have_excluded(night, before)
+      + (after.map(made => diagnosis.would_have_excluded(night, made)) else [])
     for at in before.end..(after?.start else night.now()) {
       minute = night.minutes[at]
       if minute.activity != :on_target { continue }
