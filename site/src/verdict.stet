@@ -106,7 +106,7 @@ fn timing_habit(own: [Row], console: [Row]) -> Habit {
 
 fn other_costs(own: Night, console: Night) -> List<(Habit, Int)> {
   (own_losses, console_losses) = (avoidable_losses(own), avoidable_losses(console))
-  excess = Map.of(Fate.all, fate => (fate, own_losses[fate] - console_losses[fate]))
+  excess = Map.of(blamed_fates, fate => (fate, own_losses[fate] - console_losses[fate]))
   [
     (:trusting, excess[:uncalibrated]),
     (:sidelining, sidelined_losses(own) - sidelined_losses(console)),
@@ -121,11 +121,14 @@ spec fn surplus(own: Night, console: Night, fate: Fate) -> Int {
   ledger.samples(ledger.rows_of(own), fate) - ledger.samples(ledger.rows_of(console), fate)
 }
 
-// The samples that met each fate, leaving out those that no remedy would have saved.
+// The lines of the tally that each have a habit of their own.
+const blamed_fates: List<Fate> = [:uncalibrated, :swamped, :waiting]
+
+// The samples that met each of those fates, leaving out those that no remedy would have saved.
 fn avoidable_losses(night: Night) -> Map<Fate, Int> {
-  var losses = Map.of(Fate.all, fate => (fate, 0))
+  var losses = Map.of(blamed_fates, fate => (fate, 0))
   for at, row in ledger.rows_of(night) {
-    for fate in Fate.all {
+    for fate in blamed_fates {
       if was_avoidable(night, at, fate) { losses[fate] += ledger.samples([row], fate) }
     }
   }
