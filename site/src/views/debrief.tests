@@ -1,8 +1,10 @@
 import test_tabs { css, open_tab, role, wait }
 import ../driving {
-  choose_cold_front_412, follow_advice_until, follow_advice_until_dawn, ignoring_alarms, pass, scan,
-  text,
+  choose_cold_front_412, follow_advice_until, follow_advice_until_dawn, ignoring_alarms, open_log,
+  pass, scan, text,
 }
+import ../log_file
+import ../logs
 import ../rules/sky { Sky }
 
 with test_tabs
@@ -46,6 +48,17 @@ test "a trainee who's late for one calibration isn't told to bring dishes back s
   // That's put down to the timing.
   expect text(tab, "#detail")
     == "The console's advice would have banked 2.9 min more. Calibrate sooner when the air is rough."
+}
+
+test "the page's autopilot makes up for a poor calibration, and dawn doesn't blame its timing" {
+  set_time_limit(120s)
+  tab = open_tab("/")
+  open_log(tab, log_file.write(logs.opened_without("C D E F G H")))
+  tab.click("Autopilot")
+  wait(5m)
+  expect text(tab, "#headline, #detail")
+    == "Dawn, with 268.9 min usable"
+      + " | The console's advice would have banked 6.8 min more. No one habit cost much."
 }
 
 test "running the night again starts from a clean slate" {
