@@ -5,6 +5,8 @@ import ./instruments { Scan }
 import ./ledger
 import ./night { Night }
 
+part proofs/diagnosis
+
 // Some transmitters come and go, so a channel has to be quiet this long before it's trusted again.
 pub const quiet_minutes = 5
 
@@ -72,9 +74,9 @@ fn unstable_dishes(scan: Scan, unconfirmed: [Dish]) -> List<Dish> {
 
   unstable = Dish.all.filter(dish => not kept.has(dish))
 
+  // These steps name the partners, which makes the proof quick.
   prove every dish in unstable { not outranks_its_rival(scan, dish, kept, unconfirmed) }
 
-  // These steps name the partners, which makes the proof quick.
   prove every dish in unstable {
     every spare: Dish {
       if unconfirmed.has(dish) and not unconfirmed.has(spare) {
@@ -91,19 +93,6 @@ fn unstable_dishes(scan: Scan, unconfirmed: [Dish]) -> List<Dish> {
   }
 
   unstable
-}
-
-spec fn room_left(kept: [Dish], unconfirmed: [Dish]) -> Int {
-  Dish.all.sum(dish => if kept.has(dish) { 0 } else if unconfirmed.has(dish) { 9 } else { 1 })
-}
-
-proof fn room_shrinks(was: [Dish], kept: [Dish], next: Dish, unconfirmed: [Dish]) {
-  require kept.has(next) and not was.has(next)
-  require every dish: Dish {
-    if was.has(dish) and not kept.has(dish) { unconfirmed.has(next) and not unconfirmed.has(dish) }
-  }
-
-  claim 0 <= room_left(kept, unconfirmed) < room_left(was, unconfirmed)
 }
 
 // Whether the dish has data to lose, and is kept out by just one dish, which has none.

@@ -182,6 +182,8 @@ pub proof fn a_settled_fate_is_final(
   // A later calibration never comes between a minute and the neighbors that it already has.
   prove later.calibrations.last_where(made => made.end <= at)
     == earlier.calibrations.last_where(made => made.end <= at)
+
+  // That goes for the one after it too, if there is one.
   prove if earlier.calibrations.first_where(made => made.start > at) is some(after) {
     later.calibrations.first_where(made => made.start > at) == after
   }

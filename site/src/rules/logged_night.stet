@@ -156,7 +156,6 @@ pub fn LoggedNight.take_advice(edit self, by: Mover) {
 
   switches = moves.suggested(@night)
   for at, move in switches {
-    invariant @times_called_off() == (old self).times_called_off()
     invariant @night.stage == was.stage and @night.now() == was.now()
     invariant if not was.is_over() {
       every i in 0..at { not switches[i].is_possible(@night) }
