@@ -210,8 +210,6 @@ rules worked out, is only tested.
 - It makes no calibration, so it banks nothing and spoils nothing. Unconfirmed data still needs a
   later calibration, and near dawn there may be no time left for one.
 - It doesn't make a night practice, unless that's an opened log. The autopilot never does it.
-- It's only tested that a night with nothing called off gives the same figures and advice as it did
-  before there was calling off.
 
 **The advice**
 
@@ -229,9 +227,10 @@ rules worked out, is only tested.
   good calibration behind them. The alarm for any other calibration that's due is only tested.
 - The time that it recommends for a calibration is never in the past, during the turn back to the
   target, or too late to finish by dawn. If some pair in use has a good calibration behind it, that
-  time is the last call, or else leaves room for another visit to the target. If more than a third have
-  none, it's as soon as the dishes are on the target, unless that rule makes it the last call. Otherwise
-  it isn't proved to be a good time.
+  time is the last call, or else leaves room for another visit to the target. It isn't proved to be a
+  good time.
+- If more than a third of the pairs in use have no good calibration behind them, that time is as soon as
+  the dishes are on the target, or the last call if some pair can count and no other visit would fit.
 - The dishes that it finds to be uncalibrated are exactly those in use for which the last calibration
   wasn't good.
 
@@ -262,19 +261,17 @@ rules worked out, is only tested.
   else gets some lesson.
 - A lesson on timing is "sooner" exactly when the extra Drifted is at least the extra Turning and
   Calibrating.
-- Finding who calibrated when the card said, and playing the night by which timing is judged, are only
-  tested.
-- The rest is only tested: that the night you're compared with is the one that the console's advice
-  gives, what the other habits cost, and that the lesson names the costliest. So is the rule that
-  whoever takes all the advice on discards at once gets no lesson on dishes or channels. Those tests
-  include generated timings, and generated spells for which a dish or a channel is left out.
+- The rest is only tested: finding who calibrated when the card said, playing the night by which timing
+  is judged, that the night you're compared with is the one that the console's advice gives, what the
+  other habits cost, and that the lesson names the costliest. So is the rule that whoever takes all the
+  advice on discards at once gets no lesson on dishes or channels. Those tests include generated
+  timings, and generated spells for which a dish or a channel is left out.
 
 **How good the timing is** is only tested, and only on nights in which all the advice on discards is
 taken. The console forecasts drift from the turbulence monitor and the last two scans. It stays on the
 target for as long as that raises the data banked per minute, counting the time that a calibration takes.
-The forecast counts only the pairs that have a good calibration behind them, which are at least two thirds
-of those in use. It's given the night's measurements and never the sky, and a test checks that two nights
-get the same advice until their measurements differ.
+It counts only the pairs that have a good calibration behind them. It's given the night's measurements and
+never the sky, and a test checks that two nights get the same advice until their measurements differ.
 
 Tests compare it with observers who discard just as the console does, but stay a fixed time on the
 target. On skies 1 to 50 of each night, it beats visits of 5 minutes and of 2 hours on all 200. Against
@@ -308,6 +305,7 @@ code that they're about, and the tally's rules are in rules/ledger_claims.stet.
 
 Every move goes through rules/logged_night.stet, whether it comes from the trainee, the autopilot or a
 file. Going back and opening a log both play the night again from dusk, and log_file.stet has the text.
+Dawn plays it again too, in rules/timing.stet, to judge the trainee's timing apart from their discards.
 
 The page uses Stet's look, icons, dialogs, tabs, tooltips, shortcuts, file button and data table. It
 leaves out:

@@ -1,5 +1,7 @@
 # Reviews
 
+Bugs 1 to 5 below have been fixed, and README.md has the rules as they are now.
+
 ## 2027-01-09, at b41604a
 
 Three bugs, all in what the console advises or teaches. None was found in the tally, the log or
