@@ -1,5 +1,5 @@
 import test_tabs { BrowserTab, css, open_tab, wait }
-import ./driving { at_bad_review, at_due_alarm, ignoring_alarms, pass, text }
+import ./driving { at_bad_review, at_due_alarm, best, ignoring_alarms, log_lines, pass, scan, text }
 import ./rules/diagnosis
 import ./rules/fixtures
 import ./wording
@@ -45,6 +45,25 @@ test "a night in which the autopilot only mended a calibration sets no record" {
   pass(285)
   tab.click("Another night")
   expect tab.count(css(".program")) == 4 and tab.count(css(".best")) == 0
+}
+
+test "a minute of Autopilot stops a record, though it made no move" {
+  set_time_limit(120s)
+  (start, record) = each(("Autopilot", ""), ("Begin the night", "Best: 25% of the console"))
+  tab = open_tab("/")
+  tab.click("Stop for alarms")
+  tab.click(start)
+  pass(1)
+  if tab.is_checked("Autopilot") { tab.click("Autopilot") }
+  expect text(tab, "#clock") == "22:01"
+  pass(2)
+  tab.click("Accept the calibration")
+  pass(352)
+  scan(tab)
+  tab.click(css("#order"))
+  expect log_lines(tab).map(line => line.cut_text(" | Drifted").0)
+    == ["22:03 | Accept | 0.0", "03:55 | Calibrate", "04:00 | Accept | 70.9"]
+  expect text(tab, "#practice, #usable") == "70.9" and best(tab) == record
 }
 
 test "the browser asks before a reload ends the night" {

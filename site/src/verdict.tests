@@ -293,6 +293,30 @@ test "excluding a dish as it loses its lock, before any scan shows that, is no m
   expect at_dawn(early) == "You matched the console's advice. No one habit cost much."
 }
 
+test "a healthy dish that missed just the opening calibration gets its lesson" {
+  own = consoles_but([
+    ("22:03 accept", "22:03 exclude H, 22:03 accept, 22:03 include H"),
+    ("22:35 calibrate, 22:40 accept, ", ""),
+  ])
+  expect banked(own.night) == "273.0"
+  expect at_dawn(own)
+    == "The console's advice would have banked 2.6 min more. Keep healthy dishes in their calibrations."
+}
+
+test "calling off the last calibration too late for another is taught as not ending with one" {
+  own = consoles_but([("03:55 calibrate, 04:00 accept", "03:52 calibrate, 03:54 cancel")])
+  expect figures(own.night, [:usable, :waiting]) == "224.6 52.0"
+  expect at_dawn(own)
+    == "The console's advice would have banked 51.0 min more. End the night with a calibration."
+}
+
+test "one order that's called off late in its scan is taught as calibrating too often" {
+  own = consoles_but([("01:31 calibrate", "01:00 calibrate, 01:04 cancel, 01:31 calibrate")])
+  expect banked(own.night) == "269.6"
+  expect at_dawn(own)
+    == "The console's advice would have banked 6.0 min more. Calibrate less often while the air is calm."
+}
+
 test "leaving a healthy dish out of every calibration gets its own lesson" {
   var logged = LoggedNight(:first_light, 25)
   while not logged.night.is_over() {

@@ -1,5 +1,7 @@
 import test_tabs { BrowserTab, css, open_tab }
-import ../driving { at_due_alarm, at_first_review, ignoring_alarms, open_log, pass, scan, text }
+import ../driving {
+  at_due_alarm, at_first_review, ignoring_alarms, log_lines, open_log, pass, scan, text,
+}
 import ../logs
 
 with test_tabs
@@ -23,6 +25,29 @@ test "the card doesn't swap a dish that has data waiting for one that has none" 
   expect text(tab, "#headline, #stakes, .suggestions li")
     == "Good calibration for 7 dishes | Accepting it banks 16.5 of 16.5 min."
   expect not tab.is_visible("Take the advice")
+}
+
+test "the card lists what to discard first, and the log lists dishes before channels" {
+  tab = open_tab("/")
+  moves = "22:03 accept, 22:10 exclude B, 22:10 drop 1, 22:35 calibrate, 22:40 end"
+  open_log(tab, logs.log_of("First light, sky 25", moves))
+  expect tab.texts(css(".suggestions li")) == [
+    "Drop channel 3: it's noisy.",
+    "Bring back dish B: it's steady enough.",
+    "Restore channel 1: it's quiet.",
+  ]
+
+  if each(true, false) {
+    tab.click("Take the advice")
+    expect log_lines(tab)[4..]
+      == ["22:40 | Bring back dish B", "22:40 | Restore channel 1", "22:40 | Drop channel 3"]
+  } else {
+    tab.click("Accept it anyway")
+    expect log_lines(tab)[4..] == [
+      "22:40 | Accept | 0.0 | Uncalibrated, 20.1"
+        + " | Bring back dish B, Restore channel 1, Drop channel 3",
+    ]
+  }
 }
 
 test "the button for calling off takes just the place of the one for going on" {
@@ -76,6 +101,52 @@ test "a calibration that was good for few dishes stops the clock for another, un
   tab.click("Keep going")
   pass(2)
   expect text(tab, "#clock, #headline") == "01:05 | Time to calibrate"
+}
+
+// The card's headline, its reason, its suggestions and its cautions, from the top down.
+fn card(tab: BrowserTab) -> List<Text> {
+  tab.texts(css("#headline, #detail, .suggestions li, .caution"))
+}
+
+test "an uncalibrated dish is a caution at a third of the pairs, and the reason beyond that" {
+  tab = open_tab("/")
+  moves = "22:03 exclude F, 22:03 exclude G, 22:03 exclude H, 22:03 accept, 22:03 include F"
+  open_log(tab, logs.log_of("First light, sky 25", "{moves}, 22:05 end"))
+  about_f = "The last calibration wasn't good for dish F, so its data can't count until one is."
+  expect card(tab) == [
+    "Calibrate at 22:45, in 40 min",
+    "Stay longer and you collect more, but pairs that drift past 60° are lost.",
+    about_f,
+  ]
+
+  tab.click("Dish E")
+  expect card(tab) == ["Time to calibrate", about_f]
+}
+
+fn card_after_a_bad_calibration(ending: Str) -> List<Text> {
+  tab = open_tab("/")
+  moves = "22:03 accept, 22:35 calibrate, 22:40 accept, {ending}"
+  open_log(tab, logs.log_of("First light, sky 25", moves))
+  card(tab)
+}
+
+test "whatever its headline, the card says just once that no pair can count" {
+  no_pair = "No pair in use has a good calibration behind it, so none of this data can count."
+  drop_3 = "Drop channel 3: it's noisy."
+  expect card_after_a_bad_calibration("22:41 end") == [
+    "Interference in the band",
+    "One noisy channel drowns the other seven for as long as it's left in.",
+    drop_3,
+    no_pair,
+  ]
+  expect card_after_a_bad_calibration("22:41 drop 3, 22:41 end")
+    == ["Calibrate at 22:42, in 1 min", no_pair]
+  expect card_after_a_bad_calibration("22:42 end") == ["Time to calibrate", no_pair, drop_3]
+  expect card_after_a_bad_calibration("03:55 end") == [
+    "Last call: calibrate now",
+    "A minute later, dawn would cut the scan short, and the data since the last one would be lost.",
+    no_pair,
+  ]
 }
 
 test "the card says when the plan gives up the longest pairs, and only then" {

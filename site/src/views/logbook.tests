@@ -1,5 +1,8 @@
 import test_tabs { BrowserTab, css, open_tab, role }
-import ../driving { at_bad_review, at_unmended_acceptance, go_back, pass, save_log, scan, text }
+import ../driving {
+  at_bad_review, at_unmended_acceptance, go_back, log_lines, open_log, pass, save_log, scan, text,
+}
+import ../logs
 
 with test_tabs
 
@@ -20,6 +23,19 @@ test "each calibration is listed with what it banked, newest first" {
   // Of 48 minutes on the target, the satellite swamped 19.
   expect line_of(tab, "22:58") == ["22:58", "8", "29.0", "nothing"]
   expect line_of(tab, "22:03") == ["22:03", "8", "0.0", "nothing"]
+}
+
+test "the card, both sheets and the tally agree on what an acceptance banks" {
+  tab = open_tab("/")
+  moves = "22:03 accept, 22:15 calibrate, 22:18 cancel, 22:22 exclude D, 22:26 include D,"
+    + " 22:28 calibrate, 22:33 exclude A, 22:33 end"
+  open_log(tab, logs.log_of("First light, sky 25", moves))
+  expect text(tab, "#stakes") == "Accepting it banks 12.6 of 17.0 min."
+  tab.click("Accept the calibration")
+  expect log_lines(tab).last() == "22:33 | Accept | 12.6 | Uncalibrated, 4.4 | Bring back dish A"
+  tab.click(role(:tab, "Calibrations"))
+  expect line_of(tab, "22:33") == ["22:33", "7", "12.6", "dish A"]
+  expect text(tab, "#usable") == "12.6"
 }
 
 test "each pair is listed with its own minutes" {
