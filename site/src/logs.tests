@@ -24,9 +24,7 @@ pub fn flown_until_dawn(take logged: LoggedNight) -> LoggedNight {
   logged
 }
 
-pub fn banked(night: Night) -> Text {
-  wording.minutes(ledger.samples(ledger.rows_of(night), :usable))
-}
+pub fn banked(night: Night) -> Text { wording.minutes(ledger.usable_in(night)) }
 
 // The console's own moves on First light, sky 25, which bank 275.6 minutes.
 pub const consoles_moves: Text =

@@ -28,6 +28,7 @@ pub live seed = @logged.seed
 pub live sky = Sky(@program, @seed)
 pub live night = @logged.night
 pub live rows = ledger.rows_of(@night)
+pub live usable = ledger.usable(@rows)
 
 // The sky never changes under a night that has begun.
 tested claim every at, minute in @night.minutes { minute.reading == @sky.reading(at) }
@@ -39,7 +40,7 @@ pub live previous_calibration = @outlook.calibrations.get(@outlook.calibrations.
 
 // The same sky, as the console would have run it. Nothing reads this before dawn.
 pub live console_night = Observer.console.run(@sky)
-pub live console_rows = ledger.rows_of(@console_night)
+pub live console_usable = ledger.usable_in(@console_night)
 
 fn accepted(take night: Night) -> Night {
   night.accept()
@@ -110,7 +111,7 @@ task keep_records {
 
   finished = @logged
   if finished.standing == :fresh {
-    records.enter(finished, verdict.percent_of_console(@rows, @console_rows))
+    records.enter(finished, verdict.percent_of_console(@usable, @console_usable))
   }
 }
 

@@ -8,22 +8,20 @@ import ./rules/night { Night }
 import ./rules/timing
 import ./wording
 
-// The trainee's usable data as a percentage of the console's, rounded down.
-pub fn percent_of_console(own: [Row], console: [Row]) -> Int {
-  100 * ledger.samples(own, :usable) / max(ledger.samples(console, :usable), 1)
-}
+// The trainee's usable samples as a percentage of the console's, rounded down.
+pub fn percent_of_console(own: Int, console: Int) -> Int { 100 * own / max(console, 1) }
 
 fn excess_of(own: [Row], console: [Row], fate: Fate) -> Int {
   ledger.samples(own, fate) - ledger.samples(console, fate)
 }
 
 // By how many samples the trainee is ahead. A gap that would show as 0.0 minutes is a match.
-fn lead(own: [Row], console: [Row]) -> Int {
-  gap = excess_of(own, console, :usable)
+fn lead(own: Int, console: Int) -> Int {
+  gap = own - console
   if 20 * gap.abs() < samples_a_minute { 0 } else { gap }
 }
 
-pub fn standing(own: [Row], console: [Row]) -> Text {
+pub fn standing(own: Int, console: Int) -> Text {
   ahead = lead(own, console)
   if ahead == 0 { return "You matched the console's advice." }
   if ahead > 0 {
@@ -91,7 +89,7 @@ fn costliest(own: Night, lost_to_timing: Int, console: Night) -> Str {
   // Someone who kept up with the console paid a fair price for their timing.
   on_timing = (
     timing_habit(rows, console_rows),
-    if lead(rows, console_rows) < 0 { lost_to_timing } else { 0 },
+    if lead(ledger.usable(rows), ledger.usable(console_rows)) < 0 { lost_to_timing } else { 0 },
   )
   costs = [on_timing] + other_costs(own, console)
   (worst, excess) = costs.max_by(cost => cost.1) else panic("there are habits")

@@ -26,8 +26,8 @@ fn night_of(sky: Sky, visits: [Int]) -> Night {
 }
 
 test "the standing says who is ahead, and by how much" {
-  bold = ledger.rows_of(night_of(still_sky(), [27]))
-  fussy = ledger.rows_of(night_of(still_sky(), [10, 10]))
+  bold = ledger.usable_in(night_of(still_sky(), [27]))
+  fussy = ledger.usable_in(night_of(still_sky(), [10, 10]))
   expect standing(bold, fussy) == "You beat the console's advice by 7.0 min."
   expect standing(fussy, bold) == "The console's advice would have banked 7.0 min more."
   expect percent_of_console(bold, fussy) == 135 and percent_of_console(fussy, bold) == 74
@@ -64,7 +64,7 @@ fn thin_night_of(visits: [Int]) -> Night {
 }
 
 fn told(own: Night, console: Night, taught: Str) -> Text {
-  "{standing(ledger.rows_of(own), ledger.rows_of(console))} {taught}"
+  "{standing(ledger.usable_in(own), ledger.usable_in(console))} {taught}"
 }
 
 test "someone who's behind by too little to show has matched, and gets no lesson on timing" {
@@ -404,7 +404,7 @@ test "a lesson on timing goes only to someone who's told that they're behind" (
   sky = Sky(program, seed)
   (own, console) = (play(style, LoggedNight(program, seed)).0, Observer.console.run(sky))
   if lesson(own, console).starts_with("Calibrate") {
-    expect standing(ledger.rows_of(own.night), ledger.rows_of(console)).ends_with("min more.")
+    expect standing(ledger.usable_in(own.night), ledger.usable_in(console)).ends_with("min more.")
   }
 }
 

@@ -56,6 +56,11 @@ pub fn samples(rows: [Row], fate: Fate) -> Int {
   pairs.sum(pair => samples_of_pair(rows, pair, fate))
 }
 
+pub fn usable(rows: [Row]) -> Int { samples(rows, :usable) }
+
+// This makes the night's rows, so a caller that has them already should use `usable`.
+pub fn usable_in(night: Night) -> Int { usable(rows_of(night)) }
+
 // The lines of the tally. Together they account for every minute in the ledger.
 pub fn tally(rows: [Row]) -> List<(Fate, Int)> {
   claim result.size == 9

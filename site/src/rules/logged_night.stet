@@ -222,9 +222,7 @@ pub fn LoggedNight.go_back(edit self, index: Int) {
 
   proof played_in_part(@sky, @entries, @night.now(), index, @entries[index].at)
   again.advance_to(@entries[index].at)
-  if @night.is_over() and @first_try is none {
-    @first_try = ledger.samples(ledger.rows_of(@night), :usable)
-  }
+  if @night.is_over() and @first_try is none { @first_try = ledger.usable_in(@night) }
 
   self = LoggedNight { ..again, standing: :practice, first_try: @first_try }
 }

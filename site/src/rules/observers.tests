@@ -2,9 +2,7 @@ import ./fixtures { with_fixed_visits }
 import ./ledger
 import ./programs { Program }
 
-fn usable(observer: Observer, sky: Sky) -> Int {
-  ledger.samples(ledger.rows_of(observer.run(sky)), :usable)
-}
+fn usable(observer: Observer, sky: Sky) -> Int { ledger.usable_in(observer.run(sky)) }
 
 // Neither habit discards anything, so this says nothing about the console's timing by itself.
 test "the console's advice beats both habits, and keeps over a third of the night" {
@@ -31,7 +29,7 @@ test "the habits calibrate when they say" {
 }
 
 fn usable_with_fixed_visits(minutes: Int, sky: Sky) -> Int {
-  ledger.samples(ledger.rows_of(with_fixed_visits(minutes, sky)), :usable)
+  ledger.usable_in(with_fixed_visits(minutes, sky))
 }
 
 test "with the same discarding, the console's timing beats visits of 5 minutes or of 2 hours" {

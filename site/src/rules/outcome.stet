@@ -18,7 +18,7 @@ pub fn of_accepting(review: Night) -> Outcome {
   rows = ledger.rows_of(accepted)
   visit = rows[(review.calibrations.last()?.end else 0)..]
   Outcome {
-    banked: ledger.samples(visit, :usable),
+    banked: ledger.usable(visit),
     largest_loss: largest_loss(visit),
     untaken: moves.suggested(review),
   }

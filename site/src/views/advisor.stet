@@ -31,20 +31,18 @@ pub view Advisor() {
 }
 
 fn farewell() -> Message {
-  (own, console) = (session.rows, session.console_rows)
   lesson = verdict.lesson(session.logged, session.console_night)
   Message {
     tone: :good,
-    headline: "Dawn, with {wording.minutes(ledger.samples(own, :usable))} min usable",
-    detail: "{verdict.standing(own, console)} {lesson}",
+    headline: "Dawn, with {wording.minutes(session.usable)} min usable",
+    detail: "{verdict.standing(session.usable, session.console_usable)} {lesson}",
   }
 }
 
 // What accepting the scan would do for the data that has been waiting for it.
 view Stakes() {
   live waiting = ledger.samples(session.rows, :waiting)
-  live gain =
-    ledger.samples(ledger.rows_of(session.outlook), :usable) - ledger.samples(session.rows, :usable)
+  live gain = ledger.usable_in(session.outlook) - session.usable
 
   if @waiting > 0 {
     <p id="stakes">

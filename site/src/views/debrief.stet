@@ -17,14 +17,14 @@ pub view Results() {
       <p class="note">"under the same sky"</p>
     </header>
     <dl class="ranking">
-      <Rank title="You" usable={ledger.samples(session.rows, :usable)} is_own={true}/>
+      <Rank title="You" usable={session.usable} is_own={true}/>
       if session.logged.first_try is some(usable) {
         <Rank title="Your first try" usable={usable} is_own={false}/>
       }
       for observer in Observer.all {
         <Rank
           title={observer.title}
-          usable={ledger.samples(ledger.rows_of(observer.run(session.sky)), :usable)}
+          usable={ledger.usable_in(observer.run(session.sky))}
           is_own={false}
         />
       }

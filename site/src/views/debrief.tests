@@ -114,9 +114,7 @@ test "on another night, everyone is ranked under that night's sky" {
   tab.click("Autopilot")
   wait(5m)
   sky = Sky(:cold_front, 412)
-  banked = Observer.all.map(
-    observer => wording.minutes(ledger.samples(ledger.rows_of(observer.run(sky)), :usable))
-  )
+  banked = Observer.all.map(observer => wording.minutes(ledger.usable_in(observer.run(sky))))
   expect tab.texts(css(".ranking dd")) == [banked[0]] + banked
   expect text(tab, "#detail").starts_with("You matched the console's advice.")
 }

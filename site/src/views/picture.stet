@@ -2,7 +2,6 @@
 import browser
 import ../imaging/synthesis { side }
 import ../imaging/targets
-import ../rules/ledger
 import ../rules/night { Night }
 import ../session
 
@@ -46,14 +45,12 @@ pub view Picture(night: Night, label: Str) {
 }
 
 pub view TargetPanel() {
-  live has_data = ledger.samples(session.rows, :usable) > 0
-
   <section class="panel" aria-label="The target">
     <div class="frame"><Picture night={session.night} label="Your picture of the target"/></div>
     <div class="caption">
       <header><h2>"The target"</h2></header>
       <p class="note">
-        if @has_data {
+        if session.usable > 0 {
           "Made from your usable data alone. More pairs and more hours clear the streaks."
         } else {
           "Nothing to see yet. A picture forms once two good calibrations have data between them."

@@ -8,7 +8,6 @@ const night_samples = night_minutes * samples_a_minute
 
 pub view Tally() {
   live totals = ledger.tally(session.rows)
-  live usable = ledger.samples(session.rows, :usable)
 
   <section class="panel" aria-label="Tally">
     <header>
@@ -16,7 +15,8 @@ pub view Tally() {
       <p class="note">"in minutes of the whole array"</p>
     </header>
     <p class="score">
-      <strong id="usable">{wording.minutes(@usable)}</strong> " min usable, of {night_minutes}"
+      <strong id="usable">{wording.minutes(session.usable)}</strong>
+      " min usable, of {night_minutes}"
     </p>
     <div class="bar" aria-hidden="true">
       for (fate, samples) in @totals key fate {
