@@ -2,28 +2,15 @@ import ./logs {
   banked, consoles_moves, on_first_light, flown_until_dawn, opened_without, played,
   with_f_and_g_unsteady,
 }
-import ./rules/fixtures {
-  accept_and_return, drop, exclude, observe_then_scan, opened, pass, satellite, shaking, still_sky,
-  with_fixed_visits,
-}
+import ./rules/fixtures { night_of, still_sky, with_fixed_visits }
+import ./rules/array { Dish }
 import ./rules/advice
 import ./rules/logged_night { LoggedNight }
 import ./rules/night { Night, last_call }
 import ./rules/observers { Observer }
 import ./rules/programs { Program, Seed }
-import ./rules/sky { Fault, Sky }
+import ./rules/sky { Sky }
 import ./rules/moves
-
-// A night with visits of these lengths to the target, and nothing discarded.
-fn night_of(sky: Sky, visits: [Int]) -> Night {
-  var night = opened(sky)
-  for minutes in visits {
-    observe_then_scan(edit night, sky, minutes)
-    accept_and_return(edit night, sky)
-  }
-
-  night
-}
 
 test "the standing says who is ahead, and by how much" {
   bold = ledger.usable_in(night_of(still_sky(), [27]))
@@ -33,156 +20,14 @@ test "the standing says who is ahead, and by how much" {
   expect percent_of_console(bold, fussy) == 135 and percent_of_console(fussy, bold) == 74
 }
 
-// The lesson for a night in which there was nothing to discard.
-fn lesson_on_timing(own: Night, console: Night) -> Str {
-  costliest(own, timing_cost(own, console), console)
-}
-
-test "the lesson is about the largest loss that the console avoided" {
-  clean = night_of(still_sky(), [27])
-  jammed = night_of(still_sky(bursts: [satellite(0, 6, 15)]), [10, 10])
-  spoiled = night_of(still_sky(faults: [shaking(:a, 0, 99)]), [27])
-  expect lesson_on_timing(night_of(still_sky(), [10, 10]), clean) == Habit.fussing.remedy
-  expect costliest(jammed, 7 * 224, clean) == Habit.dozing.remedy
-  expect costliest(spoiled, 0, clean) == Habit.trusting.remedy
-  expect lesson_on_timing(clean, clean) == "No one habit cost much."
-}
-
-// With one pair in one channel, each minute on the target is one sample.
-fn thin_night_of(visits: [Int]) -> Night {
-  var night = opened(still_sky())
-  for dish in Dish.all[2..] { exclude(edit night, dish) }
-
-  for channel in channels[1..] { drop(edit night, channel) }
-
-  for minutes in visits {
-    observe_then_scan(edit night, still_sky(), minutes)
-    accept_and_return(edit night, still_sky())
-  }
-
-  night
-}
-
-fn told(own: Night, console: Night, taught: Str) -> Text {
-  "{standing(ledger.usable_in(own), ledger.usable_in(console))} {taught}"
-}
-
-test "someone who's behind by too little to show has matched, and gets no lesson on timing" {
-  (fussy, level, ahead) = (thin_night_of([10, 10]), thin_night_of([31]), thin_night_of([32]))
-  expect told(fussy, level, costliest(fussy, 7 * 224, level))
-    == "You matched the console's advice. No one habit cost much."
-  expect told(fussy, ahead, costliest(fussy, 7 * 224, ahead))
-    == "The console's advice would have banked 0.1 min more. {Habit.fussing.remedy}"
-}
-
-// Dish A's seven pairs drift too far in the visit that holds minute 6.
-fn slipping_sky() -> Sky {
-  still_sky(faults: [Fault { dish: :a, start: 6, end: 7, jitter: 0.0, slip: 99.0 }])
-}
-
-test "drift that bought as much time on the target is no reason to calibrate sooner" {
-  // One calibration fewer saves 7 minutes, and a quarter of the first visit drifts.
-  (visit, taught) = each((35, no_lesson), (36, Habit.lingering.remedy))
-  console = night_of(still_sky(), [14, visit - 14 - 7])
-  expect lesson_on_timing(night_of(slipping_sky(), [visit]), console) == taught
-}
-
-test "only the extra that's left Unconfirmed is taken off what the timing cost" {
-  closed = night_of(still_sky(), [27])
-  var unclosed = night_of(still_sky(), [10])
-  pass(edit unclosed, still_sky(), 12)
-  expect timing_cost(unclosed, closed) == (27 - 10 - 12) * 224
-  expect timing_cost(closed, unclosed) == (10 - 27) * 224
-}
-
-test "the lesson is to calibrate sooner once the extra drift is as much as the extra turns and scans" {
-  // One calibration more costs 7 minutes, and so does a quarter of 28.
-  console = night_of(still_sky(), [45])
-  expect lesson_on_timing(night_of(slipping_sky(), [28, 10]), console) == Habit.lingering.remedy
-  expect lesson_on_timing(night_of(slipping_sky(), [27, 11]), console) == Habit.fussing.remedy
-}
-
-test "it's the whole cost of the timing that competes with another habit" {
-  // The timing costs 7 + 5 minutes, and a burst's first minute is nobody's fault.
-  (swamped, taught) = each((11, Habit.fussing), (13, :dozing))
-  sky = still_sky(slipping_sky().faults, [satellite(0, 33, 34 + swamped)])
-  console = night_of(still_sky(), [47])
-  lost_to_timing = timing_cost(night_of(slipping_sky(), [20, 20]), console)
-  expect costliest(night_of(sky, [20, 20]), lost_to_timing, console) == taught.remedy
-}
-
-test "a burst's first minute is nobody's fault, and nor are the five quiet ones after it" {
-  sky = still_sky(bursts: [satellite(4, 10, 20)])
-  var night = opened(sky)
-  pass(edit night, sky, 8)
-  drop(edit night, 4)
-  pass(edit night, sky, 32)
-
-  // The channel was left in for minutes 11 and 12, and left out for 25..45.
-  expect avoidable_losses(night)[:swamped] == 2 * 28 * 8
-  expect forgotten_losses(night) == 20 * 28
-}
-
-test "a dish is forgotten only once a scan has shown it steady" {
-  sky = still_sky(faults: [shaking(:c, 10, 30)])
-  var night = opened(sky)
-  for _ in 0..3 {
-    observe_then_scan(edit night, sky, 10)
-    exclude(edit night, :c)
-    accept_and_return(edit night, sky)
-  }
-
-  // The dish spoiled the first visit, was rightly out for the second, and was missed in the third.
-  expect avoidable_losses(night)[:uncalibrated] == 0
-  expect forgotten_losses(night) == 10 * 7 * 8
-  expect costliest(night, 0, night_of(still_sky(), [10, 10, 10])) == Habit.forgetting.remedy
-}
-
-test "a bad calibration is blamed for the visits on both sides of it" {
-  night = night_of(still_sky(faults: [shaking(:c, 17, 20)]), [10, 6, 9])
-  expect avoidable_losses(night)[:uncalibrated] == 16 * 28 * 8
-}
-
-// Visits of 10, 6 and 9 minutes, with every dish in use but these left out of the second scan.
-fn night_without(dishes: [Dish], sky: Sky) -> Night {
-  var night = opened(sky)
-  observe_then_scan(edit night, sky, 10)
-  for dish in dishes { exclude(edit night, dish) }
-
-  night.accept()
-  night.select(array.Selection())
-  pass(edit night, sky, 2)
-  observe_then_scan(edit night, sky, 6)
-  accept_and_return(edit night, sky)
-  pass(edit night, sky, 9)
-  night
-}
-
-test "a dish that's left out of a calibration is blamed on both sides, unless it was unsteady" {
-  faulty = still_sky(faults: [shaking(:c, 17, 20)])
-  expect sidelined_losses(night_without([:c], still_sky())) == 16 * 7 * 8
-  expect sidelined_losses(night_without([:c, :f], still_sky())) == 16 * 13 * 8
-  expect sidelined_losses(night_without([:c], faulty)) == 0
-  expect sidelined_losses(night_without([:c, :f], faulty)) == 16 * 7 * 8
-}
-
-test "a sidelined dish competes with the other habits, and counts after the last scan too" {
-  (swamped, taught) = each((3, Habit.sidelining), (5, :dozing))
-  sky = still_sky(bursts: [satellite(0, 36, 37 + swamped)])
-  expect costliest(night_without([:c], sky), 0, night_without([], still_sky())) == taught.remedy
-
-  var night = opened(sky)
-  observe_then_scan(edit night, sky, 0)
-  night.toggle_dish(:c)
-  accept_and_return(edit night, sky)
-  night.toggle_dish(:c)
-  pass(edit night, sky, 9)
-  expect sidelined_losses(night) == 9 * 7 * 8
+test "a gap that's too small to show is a match" {
+  expect standing(20, 31) == "You matched the console's advice."
+  expect standing(20, 32) == "The console's advice would have banked 0.1 min more."
 }
 
 fn at_dawn(logged: LoggedNight) -> Text {
   console = Observer.console.run(Sky(logged.program, logged.seed))
-  told(logged.night, console, lesson(logged, console))
+  "{standing(ledger.usable_in(logged.night), ledger.usable_in(console))} {lesson(logged, console)}"
 }
 
 // Takes all the advice on discards at once, and calibrates at just these times.
@@ -238,12 +83,12 @@ test "someone whose only mistake is to stay too long is told to calibrate sooner
   rough = calibrating_at("23:25 00:52 02:19 03:46 03:55", LoggedNight(:long_night, 54))
   expect banked(rough.night) == "37.9"
   expect at_dawn(rough)
-    == "The console's advice would have banked 112.2 min more. {Habit.lingering.remedy}"
+    == "The console's advice would have banked 112.2 min more. {remedy(:staying_too_long)}"
 
   calm = calibrating_at("23:05 00:12 01:19 02:26 03:33 03:55", LoggedNight(:first_light, 25))
   expect banked(calm.night) == "256.4"
   expect at_dawn(calm)
-    == "The console's advice would have banked 19.3 min more. {Habit.lingering.remedy}"
+    == "The console's advice would have banked 19.3 min more. {remedy(:staying_too_long)}"
 }
 
 test "a calibration that the card called for, to make up for a poor one, isn't bad timing" {
@@ -277,9 +122,9 @@ test "the console's own log matches it" {
 test "a healthy dish that's idle isn't charged with the faulty one that's out beside it" {
   idle = ("23:24 accept", "23:24 accept, 23:30 exclude A, 23:55 include A")
   both = consoles_but([idle, ("22:57 restore 3", "22:42 restore 3")])
-  expect banked(both.night) == "264.2" and at_dawn(both).ends_with(Habit.dozing.remedy)
+  expect banked(both.night) == "264.2" and at_dawn(both).ends_with(remedy(:keeping_noisy_channels))
   alone = consoles_but([idle])
-  expect banked(alone.night) == "270.3" and at_dawn(alone).ends_with(Habit.forgetting.remedy)
+  expect banked(alone.night) == "270.3" and at_dawn(alone).ends_with(remedy(:leaving_idle))
 }
 
 test "a quiet channel that's idle isn't charged with the noisy one that's out beside it" {
@@ -365,11 +210,11 @@ fn play(style: Style, take logged: LoggedNight) -> (LoggedNight, Set<Habit>) {
 
     left = advice.changes(logged.night)
     if logged.night.draft() is some(draft) and not draft.is_good_for_all() {
-      unheeded.add(:trusting)
+      unheeded.add(:accepting_bad_scans)
     }
 
-    if not left.drop.is_empty() { unheeded.add(:dozing) }
-    if not (left.include.is_empty() and left.restore.is_empty()) { unheeded.add(:forgetting) }
+    if not left.drop.is_empty() { unheeded.add(:keeping_noisy_channels) }
+    if not (left.include.is_empty() and left.restore.is_empty()) { unheeded.add(:leaving_idle) }
 
     logged.make(:accept, :trainee)
     last = logged.night.calibrations.last() else continue
@@ -390,8 +235,13 @@ test "a lesson on discards is never about advice that the trainee always took" (
   sky = Sky(program, seed)
   (own, unheeded) = play(style, LoggedNight(program, seed))
   taught = lesson(own, Observer.console.run(sky))
-  for habit in [Habit.trusting, :sidelining, :dozing, :forgetting] {
-    if taught == habit.remedy { expect unheeded.has(habit) }
+  for habit in [
+    Habit.accepting_bad_scans,
+    :leaving_out_of_scans,
+    :keeping_noisy_channels,
+    :leaving_idle,
+  ] {
+    if taught == remedy(habit) { expect unheeded.has(habit) }
   }
 }
 
@@ -429,6 +279,10 @@ fn leaving_out(dishes: [Dish?], other: Night, take logged: LoggedNight) -> Logge
   }
 
   logged
+}
+
+fn excess_of(own: [ledger.Row], console: [ledger.Row], fate: Fate) -> Int {
+  ledger.samples(own, fate) - ledger.samples(console, fate)
 }
 
 test "whichever dishes were left out of whichever reviews, dawn explains the loss" (
@@ -493,11 +347,11 @@ test "for someone who takes all the advice on discards, timing and the last visi
   taught = if max(timing, unconfirmed) < 2 * 224 {
     no_lesson
   } else if unconfirmed > timing {
-    Habit.overrunning.remedy
+    remedy(:ending_unconfirmed)
   } else if excess_of(rows, console, :drifted) >= overhead {
-    Habit.lingering.remedy
+    remedy(:staying_too_long)
   } else {
-    Habit.fussing.remedy
+    remedy(:calibrating_too_often)
   }
 
   expect at_dawn(own).ends_with(taught)
@@ -536,57 +390,4 @@ test "whoever calibrates exactly when the card says is never told to change thei
   }
 
   expect not at_dawn(logged).contains("Calibrate")
-}
-
-type Switch = dish(Dish) | channel(array.Channel)
-type Start = Int where 0 <= it < 360
-
-// A spell for which a dish or a channel is left out, whatever the console says.
-data Lapse { switch: Switch, start: Start, minutes: Stay }
-
-// Does as the console does but for the lapses, which never reach into a review. It also gives what
-// the console would have had in use in each minute.
-fn with_lapses(lapses: [Lapse], sky: Sky) -> (Night, List<array.Selection>) {
-  var night = Night(), advised: List<array.Selection> = [array.Selection()]
-  while not night.is_over() {
-    night.advance(sky)
-    night.select(advised[advised.size - 1])
-    Observer.console.act(edit night)
-    advised.push(night.selection)
-    for lapse in lapses.filter(it => it.start <= night.now() < it.start + it.minutes) {
-      match lapse.switch {
-        :dish(dish) => exclude(edit night, dish)
-        :channel(channel) => drop(edit night, channel)
-      }
-    }
-  }
-
-  (night, advised)
-}
-
-test "leaving things out costs just the samples that the console would have collected and kept" (
-  lapses: List<Lapse>,
-  program: Program,
-  seed: Seed,
-) {
-  set_time_limit(120s)
-  sky = Sky(program, seed)
-  (own, advised) = with_lapses(lapses, sky)
-  var missed = 0
-  for at, minute in own.minutes {
-    if minute.activity != :on_target { continue }
-
-    // The data of a dish that's out is no loss if the next scan would have spoiled it anyway.
-    next = own.calibrations.first_where(made => made.start > at)?.selection else advised[at]
-    doomed = Dish.all.filter(dish => not (minute.selection.has_dish(dish) or next.has_dish(dish)))
-    for pair in advised[at].pairs() {
-      if doomed.any(dish => pair.contains(dish)) { continue }
-      missed += advised[at].channels().count(
-        channel => not (minute.selection.has_pair(pair) and minute.selection.has_channel(channel))
-      )
-    }
-  }
-
-  costs = other_costs(own, Observer.console.run(sky))
-  expect costs.first_where(cost => cost.0 == :forgetting)?.1 == missed
 }

@@ -62,6 +62,17 @@ pub fn drop(edit night: Night, channel: Channel) {
   night.select(selection)
 }
 
+// A night with visits of these lengths to the target, and nothing discarded.
+pub fn night_of(sky: Sky, visits: [Int]) -> Night {
+  var night = opened(sky)
+  for minutes in visits {
+    observe_then_scan(edit night, sky, minutes)
+    accept_and_return(edit night, sky)
+  }
+
+  night
+}
+
 // Discards just as the console does, but stays on the target for the same time at every visit.
 pub fn with_fixed_visits(minutes: Int, sky: Sky) -> Night {
   var night = Night()
