@@ -1,3 +1,4 @@
+import ../logs { on_first_light }
 import ./fixtures {
   accept_and_return, drop, exclude, night_of, observe_then_scan, opened, pass, satellite, shaking,
   still_sky,
@@ -6,9 +7,18 @@ import ./observers { Observer }
 import ./programs { Program, Seed }
 import ./sky { Fault, Sky }
 
+// Nights under a scripted sky have no log to play again, so they're given the cost of their timing.
+fn worst_of(own: Night, lost_to_timing: Int, console: Night) -> Habit? {
+  worst_habit(Account(own), Account(console), lost_to_timing)
+}
+
+fn behind_by(timed: Night, console: Night) -> Int {
+  shortfall(ledger.rows_of(timed), ledger.rows_of(console))
+}
+
 // The lesson for a night in which there was nothing to discard.
 fn lesson_on_timing(own: Night, console: Night) -> Habit? {
-  worst_of(own, timing_cost(own, console), console)
+  worst_of(own, behind_by(own, console), console)
 }
 
 test "the lesson is about the largest loss that the console avoided" {
@@ -21,25 +31,26 @@ test "the lesson is about the largest loss that the console avoided" {
   expect lesson_on_timing(clean, clean) is none
 }
 
-// With one pair in one channel, each minute on the target is one sample.
-fn thin_night_of(visits: [Int]) -> Night {
+// Twenty whole minutes, and some more of one pair in one channel, each of which is one sample.
+fn night_of_20_minutes_and(samples: Int) -> Night {
   var night = opened(still_sky())
+  pass(edit night, still_sky(), 20)
   for dish in Dish.all[2..] { exclude(edit night, dish) }
 
   for channel in channels[1..] { drop(edit night, channel) }
 
-  for minutes in visits {
-    observe_then_scan(edit night, still_sky(), minutes)
-    accept_and_return(edit night, still_sky())
-  }
-
+  observe_then_scan(edit night, still_sky(), samples)
+  night.select(Selection())
+  night.accept()
   night
 }
 
-test "someone who's behind by too little to show has matched, and gets no lesson on timing" {
-  (fussy, level, ahead) = (thin_night_of([10, 10]), thin_night_of([31]), thin_night_of([32]))
-  expect worst_of(fussy, 7 * 224, level) is none
-  expect worst_of(fussy, 7 * 224, ahead) == :calibrating_too_often
+test "someone who's behind by too little to show has matched, and their timing costs nothing" {
+  (gap, charged) = each((11, 0), (12, 12))
+  own = on_first_light("22:03 accept, 22:25 calibrate, 22:30 accept, 22:30 end")
+  console = night_of_20_minutes_and(gap)
+  expect ledger.usable_in(console) - ledger.usable_in(own.night) == gap
+  expect timing_cost(own, Account(own.night), Account(console)) == charged
 }
 
 // Dish A's seven pairs drift too far in the visit that holds minute 6.
@@ -58,8 +69,8 @@ test "only the extra that's left Unconfirmed is taken off what the timing cost" 
   closed = night_of(still_sky(), [27])
   var unclosed = night_of(still_sky(), [10])
   pass(edit unclosed, still_sky(), 12)
-  expect timing_cost(unclosed, closed) == (27 - 10 - 12) * 224
-  expect timing_cost(closed, unclosed) == (10 - 27) * 224
+  expect behind_by(unclosed, closed) == (27 - 10 - 12) * 224
+  expect behind_by(closed, unclosed) == (10 - 27) * 224
 }
 
 test "the lesson is to calibrate sooner once the extra drift is as much as the extra turns and scans" {
@@ -74,7 +85,7 @@ test "it's the whole cost of the timing that competes with another habit" {
   (swamped, taught) = each((11, Habit.calibrating_too_often), (13, :keeping_noisy_channels))
   sky = still_sky(slipping_sky().faults, [satellite(0, 33, 34 + swamped)])
   console = night_of(still_sky(), [47])
-  lost_to_timing = timing_cost(night_of(slipping_sky(), [20, 20]), console)
+  lost_to_timing = behind_by(night_of(slipping_sky(), [20, 20]), console)
   expect worst_of(night_of(sky, [20, 20]), lost_to_timing, console) == taught
 }
 
@@ -86,11 +97,11 @@ test "a burst's first minute is nobody's fault, and nor are the five quiet ones 
   pass(edit night, sky, 32)
 
   // The channel was left in for minutes 11 and 12, and left out for 25..45.
-  expect avoidable_losses(night)[:swamped] == 2 * 28 * 8
-  expect forgotten_losses(night) == 20 * 28
+  expect Account(night).lost_to_known_noise() == 2 * 28 * 8
+  expect Account(night).lost_to_idleness() == 20 * 28
 }
 
-test "a dish is forgotten only once a scan has shown it steady" {
+test "a dish is idle only once a scan has shown it steady" {
   sky = still_sky(faults: [shaking(:c, 10, 30)])
   var night = opened(sky)
   for _ in 0..3 {
@@ -100,14 +111,14 @@ test "a dish is forgotten only once a scan has shown it steady" {
   }
 
   // The dish spoiled the first visit, was rightly out for the second, and was missed in the third.
-  expect avoidable_losses(night)[:uncalibrated] == 0
-  expect forgotten_losses(night) == 10 * 7 * 8
+  expect Account(night).lost_to_bad_scans() == 0
+  expect Account(night).lost_to_idleness() == 10 * 7 * 8
   expect worst_of(night, 0, night_of(still_sky(), [10, 10, 10])) == :leaving_idle
 }
 
 test "a bad calibration is blamed for the visits on both sides of it" {
   night = night_of(still_sky(faults: [shaking(:c, 17, 20)]), [10, 6, 9])
-  expect avoidable_losses(night)[:uncalibrated] == 16 * 28 * 8
+  expect Account(night).lost_to_bad_scans() == 16 * 28 * 8
 }
 
 // Visits of 10, 6 and 9 minutes, with every dish in use but these left out of the second scan.
@@ -117,7 +128,7 @@ fn night_without(dishes: [Dish], sky: Sky) -> Night {
   for dish in dishes { exclude(edit night, dish) }
 
   night.accept()
-  night.select(array.Selection())
+  night.select(Selection())
   pass(edit night, sky, 2)
   observe_then_scan(edit night, sky, 6)
   accept_and_return(edit night, sky)
@@ -127,13 +138,13 @@ fn night_without(dishes: [Dish], sky: Sky) -> Night {
 
 test "a dish that's left out of a calibration is blamed on both sides, unless it was unsteady" {
   faulty = still_sky(faults: [shaking(:c, 17, 20)])
-  expect sidelined_losses(night_without([:c], still_sky())) == 16 * 7 * 8
-  expect sidelined_losses(night_without([:c, :f], still_sky())) == 16 * 13 * 8
-  expect sidelined_losses(night_without([:c], faulty)) == 0
-  expect sidelined_losses(night_without([:c, :f], faulty)) == 16 * 7 * 8
+  expect Account(night_without([:c], still_sky())).lost_to_missed_scans() == 16 * 7 * 8
+  expect Account(night_without([:c, :f], still_sky())).lost_to_missed_scans() == 16 * 13 * 8
+  expect Account(night_without([:c], faulty)).lost_to_missed_scans() == 0
+  expect Account(night_without([:c, :f], faulty)).lost_to_missed_scans() == 16 * 7 * 8
 }
 
-test "a sidelined dish competes with the other habits, and counts after the last scan too" {
+test "a dish that missed a scan competes with the other habits, and counts after the last scan too" {
   (swamped, taught) = each((3, Habit.leaving_out_of_scans), (5, :keeping_noisy_channels))
   sky = still_sky(bursts: [satellite(0, 36, 37 + swamped)])
   expect worst_of(night_without([:c], sky), 0, night_without([], still_sky())) == taught
@@ -144,7 +155,7 @@ test "a sidelined dish competes with the other habits, and counts after the last
   accept_and_return(edit night, sky)
   night.toggle_dish(:c)
   pass(edit night, sky, 9)
-  expect sidelined_losses(night) == 9 * 7 * 8
+  expect Account(night).lost_to_missed_scans() == 9 * 7 * 8
 }
 
 type Minutes = Int where 0 <= it <= 120
@@ -156,8 +167,8 @@ data Lapse { switch: Switch, start: Start, minutes: Minutes }
 
 // Does as the console does but for the lapses, which never reach into a review. It also gives what
 // the console would have had in use in each minute.
-fn with_lapses(lapses: [Lapse], sky: Sky) -> (Night, List<array.Selection>) {
-  var night = Night(), advised: List<array.Selection> = [array.Selection()]
+fn with_lapses(lapses: [Lapse], sky: Sky) -> (Night, List<Selection>) {
+  var night = Night(), advised: List<Selection> = [Selection()]
   while not night.is_over() {
     night.advance(sky)
     night.select(advised[advised.size - 1])
@@ -197,6 +208,6 @@ test "leaving things out costs just the samples that the console would have coll
     }
   }
 
-  costs = other_costs(own, Observer.console.run(sky))
-  expect costs.first_where(cost => cost.0 == :leaving_idle)?.1 == missed
+  console = Observer.console.run(sky)
+  expect cost(:leaving_idle, Account(own), Account(console), 0) == missed
 }
