@@ -1,7 +1,7 @@
 import test_tabs { BrowserTab, css, open_tab, role, wait }
 import ./driving {
   at_bad_review, at_due_alarm, at_first_review, best, go_back, ignoring_alarms, log_lines,
-  on_target, open_log, pass, save_log, scan, tally, text,
+  on_target, open_log, save_log, scan, tally_figures, text, wait_minutes,
 }
 import ./rules/fixtures { until_dawn }
 
@@ -19,7 +19,7 @@ test "the clock stops for a review, and then the dishes turn to the target" {
   expect text(tab, "#clock, #headline") == "22:03 | Good calibration for 8 dishes"
   tab.click("Accept the calibration")
   expect text(tab, "#activity") == "Turning to the target" and tab.is_disabled("Calibrate now")
-  pass(2)
+  wait_minutes(2)
   expect text(tab, "#clock, #activity") == "22:05 | On the target"
 }
 
@@ -27,7 +27,7 @@ test "a calibration takes seven minutes from the target" {
   tab = on_target()
   scan(tab)
   tab.click("Accept the calibration")
-  pass(2)
+  wait_minutes(2)
   expect text(tab, "#clock, #activity") == "22:12 | On the target"
 }
 
@@ -56,9 +56,9 @@ test "the clock stops for interference, and again when a calibration is due" {
   expect text(tab, "#clock") == "22:35"
   tab.click("Keep going")
   expect tab.is_disabled("Keep going")
-  pass(21)
+  wait_minutes(21)
   expect text(tab, ".suggestions li") == ""
-  pass(1)
+  wait_minutes(1)
   expect text(tab, "#clock, .suggestions li") == "22:57 | Restore channel 3: it's quiet."
 }
 
@@ -73,20 +73,20 @@ test "the console names the unstable dish, and excluding it mends the calibratio
 test "after a bad calibration is accepted, the console asks for another at once" {
   tab = at_bad_review()
   tab.click("Accept it anyway")
-  pass(2)
+  wait_minutes(2)
   expect text(tab, "#headline") == "Time to calibrate"
   expect text(tab, "#detail").starts_with("No pair in use has a good calibration")
 }
 
 test "the last call stops the clock even for someone who has waved the rest off" {
   tab = ignoring_alarms()
-  pass(60)
+  wait_minutes(60)
   tab.click("Stop for alarms")
   tab.click("Keep going")
   wait(10m)
   expect text(tab, "#clock, #headline") == "03:55 | Last call: calibrate now"
   tab.click("Keep going")
-  pass(1)
+  wait_minutes(1)
   expect text(tab, "#headline") == "No time for another calibration"
   expect tab.is_disabled("Calibrate now")
 }
@@ -103,7 +103,7 @@ test "the page fits a phone, a tablet and a small laptop" {
 test "an alarm that was waved off stops the clock again the next time" {
   tab = at_due_alarm()
   tab.click("Keep going")
-  pass(2)
+  wait_minutes(2)
   scan(tab)
   tab.click("Accept the calibration")
   wait(5m)
@@ -113,7 +113,7 @@ test "an alarm that was waved off stops the clock again the next time" {
 // The clock is paused at 22:20, on the target.
 fn before_the_slip() -> BrowserTab {
   tab = ignoring_alarms()
-  pass(15)
+  wait_minutes(15)
   tab.click("Pause")
   tab
 }
@@ -124,7 +124,7 @@ test "a calibration that's called off at once costs nothing, and the next one ba
   tab.click("Calibrate now")
   expect not tab.is_visible("Keep going")
   each(tab.click("Call it off"), tab.press("x"))
-  expect tally(tab, ["waiting", "turning", "calibrating"]) == ["15.0", "2.0", "3.0"]
+  expect tally_figures(tab, ["waiting", "turning", "calibrating"]) == ["15.0", "2.0", "3.0"]
   expect text(tab, "#practice, #activity, #headline")
     == "On the target | Calibrate at 22:36, in 16 min"
   expect save_log(tab).lines() == [
@@ -136,9 +136,9 @@ test "a calibration that's called off at once costs nothing, and the next one ba
     "22:20 end",
   ]
 
-  pass(14)
+  wait_minutes(14)
   tab.click("Channel 3")
-  pass(1)
+  wait_minutes(1)
   scan(tab)
   tab.click("Accept the calibration")
   expect log_lines(tab)[1..] == [
@@ -156,13 +156,13 @@ test "calling off later costs the minutes there and back, and resumes a paused c
   (minutes, figures) = each((1, "19.0 4.0 3.0"), (2, "17.0 6.0 3.0"), (4, "15.0 6.0 5.0"))
   tab = before_the_slip()
   tab.press("n")
-  pass(minutes)
+  wait_minutes(minutes)
   tab.click("Pause")
   tab.click("Call it off")
   expect text(tab, "#activity") == "Turning to the target" and tab.is_disabled("Keep going")
-  pass(6 - minutes)
+  wait_minutes(6 - minutes)
   expect text(tab, "#clock, #activity") == "22:26 | On the target"
-  expect tally(tab, ["waiting", "turning", "calibrating"]).join(" ") == figures
+  expect tally_figures(tab, ["waiting", "turning", "calibrating"]).join(" ") == figures
 }
 
 // If the clock is paused, it has to stay so.
@@ -187,7 +187,7 @@ test "at any other time calling off isn't offered, and its key does nothing" {
     ("n", 335, "04:00"),
   ] {
     tab.press(key)
-    pass(minutes)
+    wait_minutes(minutes)
     tab.press("p")
     expect text(tab, "#clock") == clock
     expect_nothing_to_call_off(tab)
@@ -205,7 +205,7 @@ test "calling off a calibration that's due brings its alarm back" {
 
   // Once the dishes have moved, it waits until they're back.
   tab.click("Calibrate now")
-  pass(3)
+  wait_minutes(3)
   tab.click("Call it off")
   expect text(tab, "#clock, #headline") == "22:38 | Calibrate at 22:40, in 2 min"
   wait(1m)
@@ -216,16 +216,16 @@ test "an alarm that was waved off stays so, if the clock hasn't moved since the 
   tab = at_due_alarm()
   for key in ["k", "n", "x"] { tab.press(key) }
 
-  pass(2)
+  wait_minutes(2)
   expect text(tab, "#clock, #activity") == "22:37 | On the target"
 }
 
 test "the trainee can call off the autopilot's order, and it orders again" {
   tab = at_due_alarm()
   tab.click("Autopilot")
-  pass(1)
+  wait_minutes(1)
   tab.click("Call it off")
-  pass(2)
+  wait_minutes(2)
   expect log_lines(tab)[2..]
     == ["22:35 | Calibrate Autopilot", "22:36 | Call off", "22:37 | Calibrate Autopilot"]
 }
@@ -248,7 +248,7 @@ test "a log with a calibration called off opens, and can be gone back into" {
 test "calling off doesn't stop a record" {
   set_time_limit(120s)
   tab = ignoring_alarms()
-  pass(350)
+  wait_minutes(350)
   tab.click("Calibrate now")
   tab.click("Call it off")
   scan(tab)

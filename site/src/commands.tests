@@ -1,12 +1,12 @@
 import test_tabs { BrowserTab, css, open_tab, role, wait }
-import ./driving { at_bad_review, ignoring_alarms, on_target, open_log, pass, text }
+import ./driving { at_bad_review, ignoring_alarms, on_target, open_log, text, wait_minutes }
 
 with test_tabs
 
 test "a night can be run from the keyboard" {
   tab = open_tab("/")
   tab.press("n")
-  pass(3)
+  wait_minutes(3)
   tab.press("c")
   tab.press("5")
   expect text(tab, "main [aria-pressed=false]") == "C | 5"
@@ -33,7 +33,7 @@ test "every dish and channel has a button and a key, which switch it alone" {
 test "holding a key down doesn't accept a scan unseen" {
   tab = on_target()
   tab.key_down("n")
-  pass(5)
+  wait_minutes(5)
   tab.key_repeat("n")
   expect tab.is_visible("Accept the calibration")
 }
@@ -53,7 +53,7 @@ test "the help stops the clock, and the keys do nothing behind it" {
 test "at dawn the keys leave the results alone" {
   set_time_limit(120s)
   tab = ignoring_alarms()
-  pass(355)
+  wait_minutes(355)
   for key in ["n", "a", "t"] { tab.press(key) }
 
   expect text(tab, "#activity") == "Dawn" and text(tab, ".antenna.excluded") == ""
@@ -84,7 +84,7 @@ test "on each screen, the keyboard finds every tooltip that the pointer does" {
   tab = at_bad_review()
   if each(false, true) {
     tab.press("n")
-    pass(285)
+    wait_minutes(285)
     expect text(tab, "#activity") == "Dawn"
   }
 

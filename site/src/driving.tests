@@ -5,12 +5,12 @@ import test_tabs { BrowserTab, css, open_tab, role, wait }
 pub fn text(tab: BrowserTab, selector: Str) -> Text { tab.texts(css(selector)).join(" | ") }
 
 // Waits for as long as these minutes take at normal speed, and a moment more.
-pub fn pass(minutes: Int) { wait(500ms * minutes + 20ms) }
+pub fn wait_minutes(minutes: Int) { wait(500ms * minutes + 20ms) }
 
 pub fn at_first_review() -> BrowserTab {
   tab = open_tab("/")
   tab.click("Begin the night")
-  pass(3)
+  wait_minutes(3)
   tab
 }
 
@@ -18,7 +18,7 @@ pub fn at_first_review() -> BrowserTab {
 pub fn on_target() -> BrowserTab {
   tab = at_first_review()
   tab.click("Accept the calibration")
-  pass(2)
+  wait_minutes(2)
   tab
 }
 
@@ -33,7 +33,7 @@ pub fn at_due_alarm() -> BrowserTab {
 
 pub fn scan(tab: BrowserTab) {
   tab.click("Calibrate now")
-  pass(5)
+  wait_minutes(5)
 }
 
 // Stays on the target whatever the console says.
@@ -46,10 +46,10 @@ pub fn ignoring_alarms() -> BrowserTab {
 // The scan of minutes 72..75, which finds dish H unstable, is under review.
 pub fn at_bad_review() -> BrowserTab {
   tab = ignoring_alarms()
-  pass(48)
+  wait_minutes(48)
   scan(tab)
   tab.click("Accept the calibration")
-  pass(12)
+  wait_minutes(12)
   scan(tab)
   tab
 }
@@ -57,7 +57,7 @@ pub fn at_bad_review() -> BrowserTab {
 // The scan of 22:40 has just been accepted, with the satellite's channel still in it.
 pub fn at_unmended_acceptance() -> BrowserTab {
   tab = ignoring_alarms()
-  pass(30)
+  wait_minutes(30)
   scan(tab)
   tab.click("Accept it anyway")
   tab.click("Pause")
@@ -98,7 +98,7 @@ pub fn open_log(tab: BrowserTab, log: Str) {
 }
 
 // The tally's figures for these fates.
-pub fn tally(tab: BrowserTab, fates: [Str]) -> List<Text> {
+pub fn tally_figures(tab: BrowserTab, fates: [Str]) -> List<Text> {
   fates.map(fate => text(tab, ".sidebar dl [data-fate={fate}] dd"))
 }
 

@@ -1,5 +1,7 @@
 import test_tabs { BrowserTab, css, open_tab, wait }
-import ./driving { at_bad_review, at_due_alarm, best, ignoring_alarms, log_lines, pass, scan, text }
+import ./driving {
+  at_bad_review, at_due_alarm, best, ignoring_alarms, log_lines, scan, text, wait_minutes,
+}
 import ./rules/diagnosis
 import ./rules/fixtures
 import ./wording
@@ -21,14 +23,14 @@ test "the autopilot runs a whole night as the console would, and sets no record"
 test "the autopilot takes over from an alarm" {
   tab = at_due_alarm()
   tab.click("Autopilot")
-  pass(1)
+  wait_minutes(1)
   expect text(tab, "#activity") == "Turning to the calibrator"
 }
 
 test "an autopilot that's switched off or paused in a review leaves it open" {
   tab = at_bad_review()
   tab.click("Autopilot")
-  pass(2)
+  wait_minutes(2)
   tab.click(each("Autopilot", "Pause"))
   wait(1m)
   expect text(tab, "#clock, #headline") == "23:15 | Good calibration for 7 dishes"
@@ -38,11 +40,11 @@ test "a night in which the autopilot only mended a calibration sets no record" {
   set_time_limit(120s)
   tab = at_bad_review()
   tab.click("Autopilot")
-  pass(2)
+  wait_minutes(2)
   tab.click("Autopilot")
   expect text(tab, "#headline") == "Good calibration for 7 dishes"
   tab.click("Accept the calibration")
-  pass(285)
+  wait_minutes(285)
   tab.click("Another night")
   expect tab.count(css(".program")) == 4 and tab.count(css(".best")) == 0
 }
@@ -53,12 +55,12 @@ test "a minute of Autopilot stops a record, though it made no move" {
   tab = open_tab("/")
   tab.click("Stop for alarms")
   tab.click(start)
-  pass(1)
+  wait_minutes(1)
   if tab.is_checked("Autopilot") { tab.click("Autopilot") }
   expect text(tab, "#clock") == "22:01"
-  pass(2)
+  wait_minutes(2)
   tab.click("Accept the calibration")
-  pass(352)
+  wait_minutes(352)
   scan(tab)
   tab.click(css("#order"))
   expect log_lines(tab).map(line => line.cut_text(" | Drifted").0)
@@ -82,7 +84,7 @@ test "the browser asks before the page is left at any stage of a night, but not 
   taken = each(0..=steps.size)
   for (key, minutes) in steps[..taken] {
     if key != "" { tab.press(key) }
-    pass(minutes)
+    wait_minutes(minutes)
   }
 
   each(tab.reload(), tab.visit("/?again"))
@@ -92,7 +94,7 @@ test "the browser asks before the page is left at any stage of a night, but not 
 test "at dawn, and after starting over, nothing is asked before leaving" {
   set_time_limit(120s)
   tab = ignoring_alarms()
-  pass(355)
+  wait_minutes(355)
   expect text(tab, "#activity") == "Dawn"
   if each(false, true) { tab.click("Run this night again") }
   tab.reload()
@@ -132,7 +134,7 @@ type Moves = List<Move> where it.size <= 10
 fn make(move: Move, tab: BrowserTab, edit own: Night, own_sky: Sky) {
   match move {
     :wait(minutes) => {
-      pass(minutes)
+      wait_minutes(minutes)
       fixtures.pass(edit own, own_sky, minutes)
     }
     :order => {

@@ -1,34 +1,30 @@
 import ./diagnosis
 import ./fixtures { Presses, press }
 
-fn pass(edit logged: LoggedNight, minutes: Int) {
-  for _ in 0..minutes { logged.advance() }
-}
-
 fn by_hand(at: Int, move: Move) -> Entry { Entry { at, move, by: :trainee } }
 
 test "each move is logged with its minute, and a press that changes nothing isn't" {
   var logged = LoggedNight(:first_light, 25)
   logged.toggle_dish(:c)
   logged.make(:accept, :trainee)
-  pass(edit logged, 3)
+  logged.advance_to(3)
   logged.make(:calibrate, :trainee)
   logged.toggle_dish(:c)
   logged.take_advice(:trainee)
   logged.make(:accept, :trainee)
   logged.make(:accept, :trainee)
-  pass(edit logged, 357)
+  logged.advance_to(360)
   logged.toggle_channel(0)
   expect logged.entries == [by_hand(0, :exclude(:c)), by_hand(3, :include(:c)), by_hand(3, :accept)]
 }
 
 test "taking the advice is a move for each switch, in the order of the dishes and then the channels" {
   var logged = LoggedNight(:first_light, 25)
-  pass(edit logged, 3)
+  logged.advance_to(3)
   logged.make(:accept, :trainee)
-  pass(edit logged, 67)
+  logged.advance_to(70)
   logged.make(:calibrate, :trainee)
-  pass(edit logged, 5)
+  logged.advance_to(75)
   for channel in [6, 1] { logged.toggle_channel(channel) }
 
   for dish in [Dish.g, :b] { logged.toggle_dish(dish) }
@@ -81,7 +77,7 @@ test "going back to any line gives the night as it stood just before that move" 
 
 test "the first try is the first dawn, however many follow it" {
   var logged = LoggedNight(:first_light, 25)
-  pass(edit logged, 3)
+  logged.advance_to(3)
   logged.make(:accept, :trainee)
   logged.go_back(0)
   expect logged.first_try is none
@@ -89,11 +85,11 @@ test "the first try is the first dawn, however many follow it" {
   // Each try banks its one visit to the target.
   for visit in [10, 20, 5] {
     logged.make(:accept, :trainee)
-    pass(edit logged, 2 + visit)
+    logged.advance_to(5 + visit)
     logged.make(:calibrate, :trainee)
-    pass(edit logged, 5)
+    logged.advance_to(5 + visit + 5)
     logged.make(:accept, :trainee)
-    pass(edit logged, 360)
+    logged.advance_to(360)
     logged.go_back(0)
     expect logged.first_try == 10 * ledger.samples_a_minute
   }

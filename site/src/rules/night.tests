@@ -1,9 +1,9 @@
-fn pass(edit night: Night, minutes: Int) {
-  sky = Sky(:first_light, 1)
-  for _ in 0..minutes { night.advance(sky) }
-}
+import ./fixtures { pass }
 
-fn log_of(night: Night) -> Text {
+const first_sky = Sky(:first_light, 1)
+
+// A letter for each minute so far.
+fn activities(night: Night) -> Text {
   night.minutes
     .map(minute => Text(match minute.activity {
       :on_target => "T"
@@ -15,25 +15,25 @@ fn log_of(night: Night) -> Text {
 
 fn observing_at(minute: Int) -> Night {
   var night = Night()
-  pass(edit night, 3)
+  pass(edit night, first_sky, 3)
   night.accept()
-  pass(edit night, minute - 3)
+  pass(edit night, first_sky, minute - 3)
   night
 }
 
 test "a calibration costs two turns and a scan" {
   var night = observing_at(9)
   night.calibrate()
-  pass(edit night, 5)
+  pass(edit night, first_sky, 5)
   night.accept()
-  pass(edit night, 4)
-  expect log_of(night) == "ccc--TTTT--ccc--TT"
+  pass(edit night, first_sky, 4)
+  expect activities(night) == "ccc--TTTT--ccc--TT"
   expect night.calibrations.map(made => (made.start, made.end)) == [(0, 3), (11, 14)]
 }
 
 test "the clock stands still in a review, and accepting twice makes one calibration" {
   var night = Night()
-  pass(edit night, 50)
+  pass(edit night, first_sky, 50)
   expect night.now() == 3 and night.calibrations.is_empty()
   night.accept()
   night.accept()
@@ -44,26 +44,26 @@ test "an order to calibrate doesn't restart or cut short a turn" {
   var night = observing_at(6)
   for _ in 0..5 {
     night.calibrate()
-    pass(edit night, 1)
+    pass(edit night, first_sky, 1)
   }
 
   night.accept()
   for _ in 0..2 {
     night.calibrate()
-    pass(edit night, 1)
+    pass(edit night, first_sky, 1)
   }
 
-  expect log_of(night) == "ccc--T--ccc--" and night.stage == :observing
+  expect activities(night) == "ccc--T--ccc--" and night.stage == :observing
 }
 
 test "the way back from a calibration that's called off is as long as the way out" {
-  (minutes, log) = each((0, "TTT"), (1, "--TT"), (2, "----T"), (3, "--c--T"), (4, "--cc--T"))
+  (minutes, after) = each((0, "TTT"), (1, "--TT"), (2, "----T"), (3, "--c--T"), (4, "--cc--T"))
   var night = observing_at(6)
   night.calibrate()
-  pass(edit night, minutes)
+  pass(edit night, first_sky, minutes)
   night.call_off()
-  pass(edit night, 3)
-  expect log_of(night) == "ccc--T{log}" and night.calibrations.size == 1
+  pass(edit night, first_sky, 3)
+  expect activities(night) == "ccc--T{after}" and night.calibrations.size == 1
 }
 
 test "only an order can be called off, and only until its scan is finished" {
@@ -72,7 +72,7 @@ test "only an order can be called off, and only until its scan is finished" {
     if night.now() is 9 | 355 { night.calibrate() }
     if night.can_call_off() { offered.push(night.now()) }
     night.accept()
-    pass(edit night, 1)
+    pass(edit night, first_sky, 1)
   }
 
   expect offered == [9, 10, 11, 12, 13, 355, 356, 357, 358, 359] and not night.can_call_off()
@@ -81,28 +81,28 @@ test "only an order can be called off, and only until its scan is finished" {
 test "the scan after one that was called off starts afresh" {
   var night = observing_at(6)
   night.calibrate()
-  pass(edit night, 4)
+  pass(edit night, first_sky, 4)
   night.call_off()
-  pass(edit night, 2)
+  pass(edit night, first_sky, 2)
   night.calibrate()
-  pass(edit night, 9)
+  pass(edit night, first_sky, 9)
   night.accept()
-  expect log_of(night) == "ccc--T--cc----ccc"
+  expect activities(night) == "ccc--T--cc----ccc"
   expect night.calibrations.map(made => (made.start, made.end)) == [(0, 3), (14, 17)]
 }
 
 test "dawn may find the dishes turning back" {
   var night = observing_at(355)
   night.calibrate()
-  pass(edit night, 4)
+  pass(edit night, first_sky, 4)
   night.call_off()
-  pass(edit night, 9)
-  expect night.is_over() and log_of(night).ends_with("T--cc-") and night.calibrations.size == 1
+  pass(edit night, first_sky, 9)
+  expect night.is_over() and activities(night).ends_with("T--cc-") and night.calibrations.size == 1
 }
 
 test "a scan is solved with what's selected when it's accepted" {
   var night = Night(), selection = Selection()
-  pass(edit night, 3)
+  pass(edit night, first_sky, 3)
   selection.exclude(:d)
   night.select(selection)
   night.accept()
@@ -113,7 +113,7 @@ test "a scan is solved with what's selected when it's accepted" {
 test "the last call leaves just time for a scan and its review" {
   var night = observing_at(355)
   night.calibrate()
-  pass(edit night, 20)
+  pass(edit night, first_sky, 20)
   expect night.now() == 360 and not night.is_over()
   night.accept()
   expect night.is_over() and night.calibrations.size == 2
@@ -129,7 +129,7 @@ test "a switch turns one thing off and on again, until dawn" {
   night.toggle_dish(:c)
   night.toggle_channel(7)
   expect night.selection == Selection()
-  pass(edit night, 1)
+  pass(edit night, first_sky, 1)
   night.toggle_dish(:c)
   night.toggle_channel(7)
   expect night.selection == Selection()

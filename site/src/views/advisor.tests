@@ -1,6 +1,6 @@
 import test_tabs { BrowserTab, css, open_tab }
 import ../driving {
-  at_due_alarm, at_first_review, ignoring_alarms, log_lines, open_log, pass, scan, text,
+  at_due_alarm, at_first_review, ignoring_alarms, log_lines, open_log, scan, text, wait_minutes,
 }
 import ../logs
 
@@ -8,7 +8,7 @@ with test_tabs
 
 test "a bad calibration shows its stakes, its reason and its remedy at once" {
   tab = ignoring_alarms()
-  pass(30)
+  wait_minutes(30)
   expect text(tab, "#clock") == "22:35"
   place = tab.bounding_box("Calibrate now")
   scan(tab)
@@ -61,10 +61,10 @@ test "the button for calling off takes just the place of the one for going on" {
 
 test "interference on the target shows its reason beside its remedy" {
   tab = ignoring_alarms()
-  pass(20)
+  wait_minutes(20)
   scan(tab)
   tab.click("Accept the calibration")
-  pass(4)
+  wait_minutes(4)
   expect text(tab, "#headline, #detail, .suggestions li")
     == "Interference in the band"
       + " | One noisy channel drowns the other seven for as long as it's left in."
@@ -78,7 +78,7 @@ test "the card names a dish that's brought back with no calibration behind it" {
   tab.click("Dish A")
   warning = "The last calibration wasn't good for dish A, so its data can't count until one is."
   expect tab.is_visible(warning)
-  pass(12)
+  wait_minutes(12)
   expect text(tab, "#clock, #activity") == "22:15 | On the target"
   expect text(tab, "[data-fate=waiting] dd, [data-fate=uncalibrated] dd") == "7.5 | 2.5"
   expect tab.is_visible(warning) and not tab.is_visible("Take the advice")
@@ -94,12 +94,12 @@ test "a calibration that was good for few dishes stops the clock for another, un
   tab = open_tab("/")
   open_log(tab, logs.after_a_poor_calibration)
   tab.click("Resume")
-  pass(2)
+  wait_minutes(2)
   expect text(tab, "#clock, #headline, #detail, .caution")
     == "01:03 | Time to calibrate | The last calibration wasn't good for dishes A, D, E, F and H,"
       + " so their data can't count until one is."
   tab.click("Keep going")
-  pass(2)
+  wait_minutes(2)
   expect text(tab, "#clock, #headline") == "01:05 | Time to calibrate"
 }
 
@@ -156,12 +156,12 @@ test "the card says when the plan gives up the longest pairs, and only then" {
   scan(tab)
   expect text(tab, ".caution") == ""
   tab.click("Accept the calibration")
-  pass(2)
+  wait_minutes(2)
   expect text(tab, ".caution")
     == "The plan expects to give up the longest pairs, since leaving sooner would bank less."
 
   // The air calms down, and the plan no longer needs to.
-  pass(10)
+  wait_minutes(10)
   expect text(tab, "#clock, #activity, .caution") == "22:52 | On the target"
 }
 
@@ -188,7 +188,7 @@ test "on any screen, the buttons stay put and nothing is cut off, however much t
   for (keys, minutes) in steps {
     for key in keys.words() { tab.press(key) }
 
-    pass(minutes)
+    wait_minutes(minutes)
     expect_whole_card(tab, (first.x, first.y), height)
   }
 

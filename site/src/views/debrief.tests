@@ -1,7 +1,7 @@
 import test_tabs { css, open_tab, role, wait }
 import ../driving {
   choose_cold_front_412, follow_advice_until, follow_advice_until_dawn, ignoring_alarms, open_log,
-  pass, scan, text,
+  scan, text, wait_minutes,
 }
 import ../log_file
 import ../logs
@@ -22,10 +22,10 @@ test "a trainee who does all that the console says ends level with it" {
 test "a trainee who calibrates once more and then sleeps is told what that cost" {
   set_time_limit(120s)
   tab = ignoring_alarms()
-  pass(10)
+  wait_minutes(10)
   scan(tab)
   tab.click("Accept the calibration")
-  pass(340)
+  wait_minutes(340)
   [own, console, ..] = tab.texts(css(".ranking dd")) else panic("no ranking")
   behind = (console.to_float() else panic("not a number")) - 10.0
   expect own == "10.0"
@@ -41,7 +41,7 @@ test "a trainee who's late for one calibration isn't told to bring dishes back s
   tab = open_tab("/")
   follow_advice_until(tab, "00:38")
   tab.click("Keep going")
-  pass(10)
+  wait_minutes(10)
   follow_advice_until_dawn(tab)
 
   // The scans fall at other times than the console's, so dish H is out for 10 minutes longer.
@@ -65,9 +65,9 @@ test "running the night again starts from a clean slate" {
   set_time_limit(120s)
   tab = ignoring_alarms()
   tab.click("Dish A")
-  pass(355)
+  wait_minutes(355)
   tab.click("Run this night again")
-  pass(5)
+  wait_minutes(5)
   expect text(tab, "#clock, #pairs-in-use, #scan-time")
     == "22:00 | 28 of 28 pairs in use | No scan yet"
   expect tab.texts(css(".sidebar dd")).all(figure => figure == "0.0")
@@ -76,7 +76,7 @@ test "running the night again starts from a clean slate" {
 test "a double click on the last calibration doesn't throw the results away" {
   set_time_limit(120s)
   tab = ignoring_alarms()
-  pass(350)
+  wait_minutes(350)
   scan(tab)
   tab.click("Accept the calibration")
   tab.click(css(".orders .lead"))
@@ -87,7 +87,7 @@ test "a double click on the last calibration doesn't throw the results away" {
 test "a trainee who calibrates only at dusk and dawn ties with that habit" {
   set_time_limit(120s)
   tab = ignoring_alarms()
-  pass(350)
+  wait_minutes(350)
   scan(tab)
   tab.click("Accept the calibration")
   [own, _, clockwork, dusk_and_dawn] = tab.texts(css(".ranking dd")) else panic("no ranking")
@@ -101,7 +101,7 @@ test "a trainee who calibrates only at dusk and dawn ties with that habit" {
 test "with nothing banked, the trainee's picture is blank and the console's isn't" {
   set_time_limit(120s)
   tab = ignoring_alarms()
-  pass(355)
+  wait_minutes(355)
   (own, console) = (role(:img, "Your picture"), role(:img, "The console's picture"))
   middle = tab.bounding_box(own).width / 2.0
   expect tab.color_at(own, middle, middle).r < 10 and tab.color_at(console, middle, middle).r > 200

@@ -1,7 +1,7 @@
 import test_tabs { BrowserTab, css, open_tab, role, wait }
 import ../driving {
   at_bad_review, at_due_alarm, at_unmended_acceptance, best, choose_cold_front_412, go_back,
-  ignoring_alarms, log_lines, on_target, open_log, pass, scan, tally, text,
+  ignoring_alarms, log_lines, on_target, open_log, scan, tally_figures, text, wait_minutes,
 }
 
 with test_tabs
@@ -23,7 +23,7 @@ test "each switch has a line, and a press that changes nothing has none" {
   tab = on_target()
   for key in ["t", "k", "p", "5", "c", "n", "n"] { tab.press(key) }
 
-  pass(5)
+  wait_minutes(5)
   tab.click("Take the advice")
   expect log_lines(tab)[1..] == [
     "22:05 | Drop channel 5", "22:05 | Exclude dish C", "22:05 | Calibrate",
@@ -51,7 +51,7 @@ test "going back to an acceptance reopens its review, to be mended as practice" 
   expect text(tab, "#practice") == ""
   go_back(tab, "22:40 Accept")
   expect text(tab, "#practice, #clock, #headline") == "Practice | 22:40 | This calibration is bad"
-  expect tally(tab, ["waiting", "uncalibrated"]) == ["28.0", "0.0"]
+  expect tally_figures(tab, ["waiting", "uncalibrated"]) == ["28.0", "0.0"]
   expect log_lines(tab) == ["22:03 | Accept | 0.0", "22:35 | Calibrate"]
   tab.click("Take the advice")
   tab.click("Accept the calibration")
@@ -67,7 +67,7 @@ test "the clock and the keys wait while it asks, and declining changes nothing" 
   tab.press("a")
   wait(1m)
   each(tab.click("Cancel"), tab.press("escape"))
-  pass(1)
+  wait_minutes(1)
   expect text(tab, "#clock, #practice") == "22:06" and log_lines(tab).size == 1
 }
 
@@ -76,7 +76,7 @@ test "going back pauses the night, turns the autopilot off, and brings back the 
   tab = at_due_alarm()
   tab.click("Keep going")
   tab.click("Autopilot")
-  pass(1)
+  wait_minutes(1)
   go_back(tab, "22:35 Calibrate")
   wait(1m)
   expect text(tab, "#clock, #headline") == "22:35 | Time to calibrate"
@@ -92,14 +92,14 @@ test "going back to a switch that was made before the night began leaves it to b
   go_back(tab, "22:00 Exclude dish C")
   expect text(tab, "#practice, #pairs-in-use") == "Practice | 28 of 28 pairs in use"
   tab.click("Begin the night")
-  pass(1)
+  wait_minutes(1)
   expect text(tab, "#clock") == "22:01"
 }
 
 // From the review of 22:03.
 fn calibrate_only_at_dusk_and_dawn(tab: BrowserTab) {
   tab.click(css("#order"))
-  pass(352)
+  wait_minutes(352)
   scan(tab)
   tab.click(css("#order"))
 }
@@ -107,7 +107,7 @@ fn calibrate_only_at_dusk_and_dawn(tab: BrowserTab) {
 test "practice is compared with the first try and sets no record, until it's run again" {
   set_time_limit(240s)
   tab = ignoring_alarms()
-  pass(355)
+  wait_minutes(355)
   expect text(tab, "#usable") == "0.0" and best(tab) == "Best: 0% of the console"
   expect not tab.is_visible("Your first try")
 
@@ -119,7 +119,7 @@ test "practice is compared with the first try and sets no record, until it's run
   tab.click("Run this night again")
   expect log_lines(tab).is_empty()
   tab.click("Begin the night")
-  pass(3)
+  wait_minutes(3)
   calibrate_only_at_dusk_and_dawn(tab)
   expect text(tab, "#practice, #usable") == "70.9" and not tab.is_visible("Your first try")
   expect best(tab) == "Best: 25% of the console"

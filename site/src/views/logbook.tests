@@ -1,6 +1,7 @@
 import test_tabs { BrowserTab, css, open_tab, role }
 import ../driving {
-  at_bad_review, at_unmended_acceptance, go_back, log_lines, open_log, pass, save_log, scan, text,
+  at_bad_review, at_unmended_acceptance, go_back, log_lines, open_log, save_log, scan, text,
+  wait_minutes,
 }
 import ../logs
 
@@ -42,7 +43,7 @@ test "each pair is listed with its own minutes" {
   tab = at_bad_review()
   tab.click("Dish H")
   tab.click("Accept the calibration")
-  pass(6)
+  wait_minutes(6)
   tab.click(role(:tab, "By pair"))
   expect line_of(tab, "A–B") == ["A–B", "199", "39.0", "0.0", "0.0", "0.0"]
   expect line_of(tab, "A–H") == ["A–H", "561", "29.0", "0.0", "10.0", "4.0"]
@@ -53,7 +54,7 @@ test "a pair that drifted has those minutes listed, and a pair that didn't has n
   tab = at_bad_review()
   tab.click("Dish H")
   tab.click("Accept the calibration")
-  pass(82)
+  wait_minutes(82)
   scan(tab)
   tab.click("Accept the calibration")
   tab.click(role(:tab, "By pair"))
@@ -73,7 +74,7 @@ test "the log can be saved once the night has begun" {
   tab = open_tab("/")
   expect tab.is_disabled("Save the log")
   tab.click("Begin the night")
-  pass(2)
+  wait_minutes(2)
   expect save_log(tab) == "Dishes log 1\nFirst light, sky 25\n22:02 end\n"
 }
 

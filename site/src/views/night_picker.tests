@@ -1,7 +1,7 @@
 import test_tabs { css, open_tab, role, wait }
 import ../driving {
   best, choose_cold_front_412, choose_file, go_back, ignoring_alarms, log_lines, on_target,
-  open_log, pass, save_log, scan, tally, text,
+  open_log, save_log, scan, tally_figures, text, wait_minutes,
 }
 import ../rules/fixtures { half_a_night, until_dawn, until_the_last_review }
 
@@ -15,7 +15,7 @@ test "choosing a night ends the one that's running, after a warning" {
   tab.click(css("[data-program=cold_front]"))
   tab.type("Sky number", "412")
   tab.click("Go to this night")
-  pass(4)
+  wait_minutes(4)
   expect text(tab, "#clock, #night-name, #pairs-in-use")
     == "22:00 | Cold front, sky 412 | 28 of 28 pairs in use"
   tab.click("Choose a night")
@@ -29,7 +29,7 @@ test "the night waits behind the dialog, and canceling changes nothing" {
   tab.click("Roll")
   wait(1m)
   tab.click("Cancel")
-  pass(1)
+  wait_minutes(1)
   expect text(tab, "#clock, #night-name") == "22:06 | First light, sky 25"
 }
 
@@ -46,19 +46,19 @@ test "the best result outlasts a worse night and a reload" {
   set_time_limit(120s)
   tab = ignoring_alarms()
   expect best(tab) == ""
-  pass(20)
+  wait_minutes(20)
   scan(tab)
   tab.click("Accept the calibration")
-  pass(330)
+  wait_minutes(330)
   console = tab.texts(css(".ranking dd"))[1].to_float() else panic("not a number")
   record = "Best: {(100.0 * 20.0 / console).floor()}% of the console"
   expect best(tab) == record
 
   tab.click("Run this night again")
   tab.click("Begin the night")
-  pass(3)
+  wait_minutes(3)
   tab.click("Accept the calibration")
-  pass(357)
+  wait_minutes(357)
   expect text(tab, "#activity") == "Dawn" and tab.is_visible("Another night")
   tab.reload()
   expect best(tab) == record
@@ -68,12 +68,12 @@ test "a record goes to its own program, even if the autopilot flew the night bef
   set_time_limit(120s)
   tab = ignoring_alarms()
   tab.click("Autopilot")
-  pass(3)
+  wait_minutes(3)
   choose_cold_front_412(tab)
   tab.click("Begin the night")
-  pass(3)
+  wait_minutes(3)
   tab.click("Accept the calibration")
-  pass(357)
+  wait_minutes(357)
   tab.click("Another night")
   expect tab.count(css(".best")) == 1
   expect text(tab, "[data-program=cold_front] .best") == "Best: 0% of the console"
@@ -92,12 +92,12 @@ test "a record against the console's old timing is dropped, and a new one takes 
   choose_cold_front_412(tab)
   tab.click("Stop for alarms")
   tab.click("Begin the night")
-  pass(3)
+  wait_minutes(3)
   tab.click("Accept the calibration")
-  pass(22)
+  wait_minutes(22)
   scan(tab)
   tab.click("Accept the calibration")
-  pass(330)
+  wait_minutes(330)
   [own, console, ..] = tab.texts(css(".ranking dd")) else panic("no ranking")
   percent = (100.0 * 20.0 / (console.to_float() else panic("not a number"))).floor()
   tab.reload()
@@ -116,7 +116,7 @@ test "an opened log stands paused at its end, to be read and gone back into" {
   expect text(tab, "#practice, #clock, #activity, #night-name")
     == "00:30 | On the target · clock stopped | First light, sky 25"
   expect text(tab, "main [aria-pressed=false]") == "H" and not tab.is_checked("Autopilot")
-  expect tally(tab, ["usable", "turning", "calibrating", "uncalibrated"])
+  expect tally_figures(tab, ["usable", "turning", "calibrating", "uncalibrated"])
     == ["88.2", "14.0", "12.0", "8.8"]
   expect text(tab, "#headline") == "Calibrate at 01:24, in 54 min"
   expect log_lines(tab).filter(line => line.contains("Accept"))[1..] == [
@@ -128,13 +128,13 @@ test "an opened log stands paused at its end, to be read and gone back into" {
 
   go_back(tab, "23:19 Calibrate")
   expect text(tab, "main [aria-pressed=false]") == ""
-  expect tally(tab, ["usable", "waiting"]) == ["28.9", "35.1"]
+  expect tally_figures(tab, ["usable", "waiting"]) == ["28.9", "35.1"]
 }
 
 test "moves in one minute happen in the order written" {
   tab = open_tab("/")
   open_log(tab, half_a_night.replace("exclude H\n23:24 accept", "accept\n23:24 exclude H"))
-  expect tally(tab, ["usable", "uncalibrated"]) == ["28.9", "68.1"]
+  expect tally_figures(tab, ["usable", "uncalibrated"]) == ["28.9", "68.1"]
   expect log_lines(tab)[6] == "23:24 | Accept | 0.0 | Uncalibrated, 35.1 | Exclude dish H"
 }
 
@@ -144,7 +144,7 @@ test "playing on from an opened log makes it practice" {
   tab.press("t")
   expect text(tab, "#practice") == ""
   tab.click(each("Resume", "Dish A", "Calibrate now", "Autopilot"))
-  pass(1)
+  wait_minutes(1)
   expect text(tab, "#practice") == "Practice" and save_log(tab).lines()[2] == "practice"
 }
 
@@ -172,7 +172,7 @@ test "a refusal names its line in the dialog, and leaves the night that was runn
   expect text(tab, "dialog [role=alert]").contains("Line 3: This can't be read")
   tab.click("Cancel")
   expect save_log(tab) == before
-  pass(1)
+  wait_minutes(1)
   expect text(tab, "#clock") == "22:06"
 }
 
@@ -189,14 +189,14 @@ test "a log opens on the last review or at dawn, and sets no record either way" 
   tab = open_tab("/")
   if each(false, true) {
     open_log(tab, until_the_last_review)
-    expect text(tab, "#clock") == "04:00" and tally(tab, ["waiting"]) == ["331.0"]
+    expect text(tab, "#clock") == "04:00" and tally_figures(tab, ["waiting"]) == ["331.0"]
     tab.click(css("#order"))
   } else {
     open_log(tab, until_dawn)
   }
 
   expect text(tab, "#headline") == "Dawn, with 70.9 min usable"
-  expect tally(tab, ["drifted"]) == ["260.1"] and tab.count(css(".ranking dd")) == 4
+  expect tally_figures(tab, ["drifted"]) == ["260.1"] and tab.count(css(".ranking dd")) == 4
   expect best(tab) == ""
 }
 

@@ -1,6 +1,6 @@
 import test_tabs { css }
 import ../driving {
-  at_bad_review, at_first_review, choose_cold_front_412, ignoring_alarms, pass, scan, text,
+  at_bad_review, at_first_review, choose_cold_front_412, ignoring_alarms, scan, text, wait_minutes,
 }
 import ../rules/array { pairs }
 import ../rules/sky { Sky }
@@ -31,7 +31,7 @@ test "after another night is chosen, the scans are of its sky" {
   tab = at_bad_review()
   choose_cold_front_412(tab)
   tab.click("Begin the night")
-  pass(3)
+  wait_minutes(3)
   measured = Sky(:cold_front, 412).scan(0, 3)
   for index, pair in pairs {
     expect text(tab, ".wobble[data-pair='{pair.name()}']") == "{measured.wobbles[index]}"
@@ -46,7 +46,7 @@ test "an excluded dish's pairs are struck out in both halves" {
 
 test "just the pairs that drifted past 60° are marked" {
   tab = ignoring_alarms()
-  pass(90)
+  wait_minutes(90)
   scan(tab)
   drifts = tab.texts(css(".drift")).filter_map(cell => cell.to_int())
   expect drifts.any(drift => 25 < drift <= 60) and drifts.any(drift => drift > 60)
@@ -55,7 +55,7 @@ test "just the pairs that drifted past 60° are marked" {
 
 test "a drift of exactly 60° isn't marked, and one of 61° is" {
   tab = ignoring_alarms()
-  pass(119)
+  wait_minutes(119)
   scan(tab)
   expect tab.texts(css(".drift:not(.over)")).has("60") and tab.texts(css(".drift.over")).has("61")
 }

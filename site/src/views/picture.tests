@@ -1,5 +1,5 @@
 import test_tabs
-import ../driving { ignoring_alarms, open_log, pass, scan }
+import ../driving { ignoring_alarms, open_log, scan, wait_minutes }
 import ../rules/fixtures { half_a_night, until_dawn }
 
 with test_tabs
@@ -7,7 +7,7 @@ with test_tabs
 test "the picture is blank until data is banked, and then has the galaxy's core in it" {
   tab = ignoring_alarms()
   picture = test_tabs.role(:img, "Your picture of the target")
-  pass(20)
+  wait_minutes(20)
   scan(tab)
   middle = tab.bounding_box(picture).width / 2.0
   expect tab.color_at(picture, middle, middle).r < 10

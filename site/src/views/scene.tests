@@ -1,5 +1,5 @@
 import test_tabs { css }
-import ../driving { at_bad_review, at_first_review, pass, text }
+import ../driving { at_bad_review, at_first_review, text, wait_minutes }
 
 with test_tabs
 
@@ -8,7 +8,7 @@ test "the dishes swing from the calibrator to the target" {
   head = css(".antenna:nth-of-type(8) .head")
   expect (tab.attribute(head, "style") else "").contains("rotate(36deg)")
   tab.click("Accept the calibration")
-  pass(2)
+  wait_minutes(2)
   expect (tab.attribute(head, "style") else "").contains("rotate(-36deg)")
 }
 

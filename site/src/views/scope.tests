@@ -1,12 +1,12 @@
 import test_tabs { BrowserTab, css }
-import ../driving { at_bad_review, on_target, pass, text }
+import ../driving { at_bad_review, on_target, text, wait_minutes }
 import ../rules/sky { Sky }
 
 with test_tabs
 
 test "on the target, the estimate is the sum of the turbulence since the scan" {
   tab = on_target()
-  pass(10)
+  wait_minutes(10)
   sky = Sky(:first_light, 25)
   tenths = List.filled_by(12, minute => Int(sky.reading(3 + minute).turbulence)).sum()
   expect text(tab, "#drift") == "Worst drift, estimated: {(tenths + 5) / 10}°"

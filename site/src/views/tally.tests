@@ -1,11 +1,10 @@
 import math
 import test_tabs { BrowserTab, css }
-import ../driving { at_bad_review, ignoring_alarms, on_target, pass, scan, text }
+import ../driving { at_bad_review, ignoring_alarms, on_target, scan, text, wait_minutes }
 
 with test_tabs
 
-// The lines of the tally that aren't zero.
-fn tally(tab: BrowserTab) -> List<Text> {
+fn nonzero_lines(tab: BrowserTab) -> List<Text> {
   figures = tab.texts(css(".sidebar dd"))
   var lines = List<Text>()
   for index, title in tab.texts(css(".sidebar dt")) {
@@ -17,12 +16,12 @@ fn tally(tab: BrowserTab) -> List<Text> {
 
 test "time on the target is banked by the calibration after it, and turning isn't" {
   tab = on_target()
-  pass(10)
+  wait_minutes(10)
   scan(tab)
-  expect tally(tab) == ["Unconfirmed 10.0", "Turning 4.0", "Calibrating 6.0"]
+  expect nonzero_lines(tab) == ["Unconfirmed 10.0", "Turning 4.0", "Calibrating 6.0"]
   expect text(tab, "#usable, #stakes") == "Accepting it banks 10.0 of 10.0 min. | 0.0"
   tab.click("Accept the calibration")
-  expect tally(tab) == ["Usable 10.0", "Turning 4.0", "Calibrating 6.0"]
+  expect nonzero_lines(tab) == ["Usable 10.0", "Turning 4.0", "Calibrating 6.0"]
   expect text(tab, "#usable") == "10.0"
 }
 
@@ -30,21 +29,22 @@ test "a dish is a quarter of the pairs, and a channel an eighth of what's left" 
   tab = on_target()
   tab.click("Dish B")
   tab.click("Channel 8")
-  pass(8)
+  wait_minutes(8)
   tab.click("Dish B")
   scan(tab)
   expect text(tab, "#stakes") == "Accepting it banks 5.3 of 5.3 min."
   tab.click("Accept the calibration")
 
   // Of 8 minutes, 2 go with the dish, and 0.75 of the other 6 with the channel.
-  expect tally(tab)
+  expect nonzero_lines(tab)
     == ["Usable 5.3", "Turning 4.0", "Calibrating 6.0", "Dishes out 2.0", "Channels out 0.8"]
 }
 
 test "interference that's left in costs whole minutes" {
   tab = ignoring_alarms()
-  pass(32)
-  expect tally(tab) == ["Unconfirmed 28.0", "Turning 2.0", "Calibrating 3.0", "Interference 4.0"]
+  wait_minutes(32)
+  expect nonzero_lines(tab)
+    == ["Unconfirmed 28.0", "Turning 2.0", "Calibrating 3.0", "Interference 4.0"]
 }
 
 test "a review says what accepting would bank, as the selection changes" {
@@ -58,7 +58,7 @@ test "a review says what accepting would bank, as the selection changes" {
 
 test "the bar gives each fate its share of the whole night" {
   tab = on_target()
-  pass(9)
+  wait_minutes(9)
   width = tab.bounding_box(css(".bar")).width
   for (fate, minutes) in [("waiting", 9.0), ("turning", 2.0), ("calibrating", 3.0)] {
     expect tab.bounding_box(css(".bar [data-fate={fate}]")).width
@@ -71,15 +71,15 @@ test "with something in all nine lines, they add up to the time on the clock" {
   tab.click("Dish H")
   tab.click("Channel 1")
   tab.click("Accept the calibration")
-  pass(162)
+  wait_minutes(162)
   scan(tab)
   tab.click("Accept the calibration")
-  pass(18)
+  wait_minutes(18)
 
   // The four visits took 48, 10, 160 and 16 minutes. The satellite swamped 19 of the first, and
   // dish H spoiled a quarter of the second. Of the 21 pairs that were left for the third, 9
   // drifted.
-  expect tally(tab) == [
+  expect nonzero_lines(tab) == [
     "Usable 96.5", "Unconfirmed 10.5", "Turning 14.0", "Calibrating 12.0", "Dishes out 44.0",
     "Channels out 16.5", "Interference 19.0", "Uncalibrated 2.5", "Drifted 45.0",
   ]

@@ -1,5 +1,5 @@
 import test_tabs { BrowserTab, css }
-import ../driving { at_bad_review, at_first_review, on_target, pass, scan, text }
+import ../driving { at_bad_review, at_first_review, on_target, scan, text, wait_minutes }
 import ../rules/instruments
 
 with test_tabs
@@ -11,9 +11,9 @@ fn drawn(tab: BrowserTab, dish: Str, fate: Str) -> Text {
 
 test "excluding dish C grays its whole lane, and one stripe of every other lane" {
   tab = on_target()
-  pass(4)
+  wait_minutes(4)
   tab.click("Dish C")
-  pass(6)
+  wait_minutes(6)
   tab.click("Dish C")
   scan(tab)
   tab.click("Accept the calibration")
