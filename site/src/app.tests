@@ -3,7 +3,7 @@ import ./driving {
   at_bad_review, at_due_alarm, at_first_review, best, go_back, ignoring_alarms, log_lines,
   on_target, open_log, save_log, scan, tally_figures, text, wait_minutes,
 }
-import ./rules/fixtures { until_dawn }
+import ./logs { until_dawn }
 
 with test_tabs
 

@@ -1,5 +1,6 @@
 import test_tabs { BrowserTab, css, open_tab, role, wait }
 import ./driving { at_bad_review, ignoring_alarms, on_target, open_log, text, wait_minutes }
+import ./logs
 
 with test_tabs
 
@@ -122,8 +123,8 @@ test "the keyboard reaches the last line of a long log, goes back to it, and sav
   set_time_limit(120s)
   tab = open_tab("/")
   tab.resize(each(1280, 360), 800)
-  switches = "22:00 drop 1\n22:00 restore 1\n".repeat(15)
-  open_log(tab, "Dishes log 1\nFirst light, sky 25\n{switches}22:03 accept\n22:10 end")
+  switches = "22:00 drop 1, 22:00 restore 1, ".repeat(15)
+  open_log(tab, logs.log_of("{switches}22:03 accept, 22:10 end"))
   tab_to(tab, role(:tab, "Timeline"))
   tab.press("end")
   tab_to(tab, "Go back to before 22:03 Accept")

@@ -1,4 +1,5 @@
-import ./rules/fixtures { Presses, half_a_night, press, until_dawn, until_the_last_review }
+import ./logs { half_a_night, log_of, until_dawn, until_the_last_review }
+import ./rules/fixtures { Presses, press }
 
 test "every kind of move is written with its time, and the autopilot's with its mark" {
   var logged = LoggedNight(:long_night, 9999)
@@ -147,23 +148,21 @@ test "a move that couldn't be made, or would change nothing, is refused" {
     == "4: The last call for a calibration is at 03:55."
 }
 
-fn with_moves(moves: [Str]) -> Text {
-  refusal_of("Dishes log 1\nFirst light, sky 25\n{moves.join("\n")}\n22:30 end")
-}
+fn with_moves(moves: Str) -> Text { refusal_of(log_of("{moves}, 22:30 end")) }
 
 test "a calibration can be called off only between its order and the end of its scan" {
-  expect with_moves(["22:01 cancel"]) == "3: The night's opening scan can't be called off."
-  expect with_moves(["22:03 accept", "22:20 cancel"])
+  expect with_moves("22:01 cancel") == "3: The night's opening scan can't be called off."
+  expect with_moves("22:03 accept, 22:20 cancel")
     == "4: There's no calibration to call off at 22:20."
-  expect with_moves(["22:03 accept", "22:20 calibrate", "22:25 cancel"])
+  expect with_moves("22:03 accept, 22:20 calibrate, 22:25 cancel")
     == "5: A finished scan has to be accepted."
-  expect with_moves(["22:03 accept", "22:20 calibrate", "22:20 cancel", "22:20 cancel"])
+  expect with_moves("22:03 accept, 22:20 calibrate, 22:20 cancel, 22:20 cancel")
     == "6: There's no calibration to call off at 22:20."
-  expect with_moves(["22:03 accept", "22:20 calibrate", "22:24 cancel"]) == "opened"
+  expect with_moves("22:03 accept, 22:20 calibrate, 22:24 cancel") == "opened"
 }
 
 test "the autopilot's mark is taken on trust, even on a move that it never makes" {
-  expect with_moves(["22:03 accept", "22:20 calibrate auto", "22:20 cancel auto"]) == "opened"
+  expect with_moves("22:03 accept, 22:20 calibrate auto, 22:20 cancel auto") == "opened"
 }
 
 test "a log has to end, and nothing may follow that" {

@@ -5,15 +5,16 @@ import ./rules/logged_night { LoggedNight }
 import ./rules/night { Night }
 import ./wording
 
-pub fn log_of(night: Str, moves: Str) -> Text {
+// The whole file for these moves.
+pub fn log_of(moves: Str, night: Str = "First light, sky 25") -> Text {
   "Dishes log 1\n{night}\n{moves.replace(", ", "\n")}\n"
 }
 
-pub fn played(log: Str) -> LoggedNight {
+pub fn replayed(log: Str) -> LoggedNight {
   log_file.replay(log) catch refusal { panic("line {refusal.line}: {refusal.reason}") }
 }
 
-pub fn on_first_light(moves: Str) -> LoggedNight { played(log_of("First light, sky 25", moves)) }
+pub fn on_first_light(moves: Str) -> LoggedNight { replayed(log_of(moves)) }
 
 pub fn flown_until_dawn(take logged: LoggedNight) -> LoggedNight {
   while not logged.night.is_over() {
@@ -33,12 +34,33 @@ pub const consoles_moves: Text =
     + " 01:31 calibrate, 01:36 accept, 02:18 calibrate, 02:23 accept, 02:57 calibrate, 03:02 accept,"
     + " 03:55 calibrate, 04:00 accept, 04:00 end"
 
+// The console's night on First light 25, with each pair's second moves in place of its first.
+pub fn consoles_but(changes: [(Str, Str)]) -> LoggedNight {
+  var moves_made: Text = consoles_moves
+  for (those, these) in changes {
+    expect moves_made.contains(those)
+    moves_made = moves_made.replace(those, these)
+  }
+
+  on_first_light(moves_made)
+}
+
+// A night that was played well as far as 00:30.
+pub const half_a_night = log_of(
+  "22:03 accept, 22:34 drop 3, 22:35 calibrate, 22:40 accept, 22:57 restore 3, 23:19 calibrate,"
+    + " 23:24 exclude H, 23:24 accept, 00:10 calibrate, 00:15 accept, 00:30 end"
+)
+
+// A night with just two calibrations, as far as its last review and then to its end.
+pub const until_the_last_review = log_of("22:03 accept, 03:55 calibrate, 04:00 end")
+pub const until_dawn = log_of("22:03 accept, 03:55 calibrate, 04:00 accept, 04:00 end")
+
 // The dishes are just back from a calibration that was good for only two of the seven in use.
 pub const after_a_poor_calibration = log_of(
-  "Cold front, sky 25",
   "22:03 accept, 22:50 calibrate, 22:55 accept, 22:58 drop 1, 23:21 restore 1, 23:38 calibrate,"
     + " 23:43 accept, 00:15 calibrate, 00:20 accept, 00:38 calibrate, 00:41 drop 5,"
     + " 00:43 exclude G, 00:43 accept, 00:56 calibrate, 01:01 accept, 01:03 end",
+  night: "Cold front, sky 25",
 )
 
 // First light at 22:05, with these dishes left out of the opening calibration and then brought
@@ -53,7 +75,7 @@ pub fn opened_without(letters: Str) -> LoggedNight {
 
 // A scan is under review in which only F–G is unsteady. F has been out for the whole visit.
 pub const with_f_and_g_unsteady = log_of(
-  "Cold front, sky 968",
   "22:03 accept, 22:49 calibrate, 22:54 drop 7, 22:54 accept, 23:21 restore 7, 23:39 calibrate,"
     + " 23:44 exclude F, 23:44 accept, 00:19 calibrate, 00:24 accept, 00:48 calibrate, 00:53 end",
+  night: "Cold front, sky 968",
 )

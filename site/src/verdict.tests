@@ -1,6 +1,5 @@
 import ./logs {
-  banked, consoles_moves, on_first_light, flown_until_dawn, opened_without, played,
-  with_f_and_g_unsteady,
+  banked, consoles_but, flown_until_dawn, opened_without, replayed, with_f_and_g_unsteady,
 }
 import ./rules/fixtures { night_of, still_sky, with_fixed_visits }
 import ./rules/array { Dish }
@@ -97,21 +96,10 @@ test "a calibration that the card called for, to make up for a poor one, isn't b
 }
 
 test "the autopilot, the console's night and dawn all keep the dish that has data waiting" {
-  logged = flown_until_dawn(played(with_f_and_g_unsteady))
+  logged = flown_until_dawn(replayed(with_f_and_g_unsteady))
   expect logged.night.calibrations[4].selection.dishes() == [:a, :b, :c, :d, :e, :g, :h]
   expect banked(logged.night) == "230.7"
   expect at_dawn(logged) == "You matched the console's advice. No one habit cost much."
-}
-
-// The console's night on First light 25, with each pair's second moves in place of its first.
-fn consoles_but(changes: [(Str, Str)]) -> LoggedNight {
-  var moves_made: Text = consoles_moves
-  for (those, these) in changes {
-    expect moves_made.contains(those)
-    moves_made = moves_made.replace(those, these)
-  }
-
-  on_first_light(moves_made)
 }
 
 test "the console's own log matches it" {

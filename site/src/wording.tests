@@ -1,6 +1,6 @@
 import ./logs {
   after_a_poor_calibration, banked, consoles_moves, flown_until_dawn, on_first_light,
-  opened_without, played,
+  opened_without, replayed,
 }
 import ./rules/array { Dish, Pair, Selection, pairs }
 import ./rules/fixtures { pass, shaking, still_sky }
@@ -49,7 +49,7 @@ test "several dishes with no calibration behind them share a sentence" {
 }
 
 test "with 1 pair of 21 able to count, it's time to calibrate" {
-  logged = played(after_a_poor_calibration)
+  logged = replayed(after_a_poor_calibration)
   expect card(logged.night) == "Time to calibrate {not_good_for("A, D, E, F and H")}"
   expect banked(flown_until_dawn(logged).night) == "232.0"
 }

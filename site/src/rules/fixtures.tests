@@ -121,33 +121,3 @@ pub fn press(edit logged: LoggedNight, pressed: Press) {
     :channel(channel) => logged.toggle_channel(channel)
   }
 }
-
-// A night that was played well as far as 00:30.
-pub const half_a_night = """
-  Dishes log 1
-  First light, sky 25
-  22:03 accept
-  22:34 drop 3
-  22:35 calibrate
-  22:40 accept
-  22:57 restore 3
-  23:19 calibrate
-  23:24 exclude H
-  23:24 accept
-  00:10 calibrate
-  00:15 accept
-  00:30 end
-
-  """
-
-// A night with just two calibrations, as far as the last review.
-pub const until_the_last_review = """
-  Dishes log 1
-  First light, sky 25
-  22:03 accept
-  03:55 calibrate
-  04:00 end
-
-  """
-
-pub const until_dawn: Text = until_the_last_review.replace("04:00 end", "04:00 accept\n04:00 end")

@@ -1,30 +1,26 @@
-import ../logs { consoles_moves, flown_until_dawn, on_first_light, opened_without }
+import ../logs { consoles_but, flown_until_dawn, opened_without }
 import ./diagnosis
 import ./fixtures { Presses, press }
 import ./programs { Program, Seed }
 import ./array
 
-// Whether the timing is as advised in the console's night, with these moves in place of those.
-fn is_as_advised_with(those: Str, these: Str) -> Bool {
-  expect consoles_moves.contains(those)
-  was_as_advised(on_first_light(consoles_moves.replace(those, these)))
-}
-
 test "a calibration that's a minute early, a minute late or missed isn't as advised" {
   last = "03:55 calibrate, 04:00 accept"
-  expect is_as_advised_with(last, last)
-  expect not is_as_advised_with(last, "03:54 calibrate, 03:59 accept")
-  expect not is_as_advised_with(", {last}", "")
-  expect not is_as_advised_with("02:57 calibrate, 03:02 accept", "02:58 calibrate, 03:03 accept")
+  expect was_as_advised(consoles_but([]))
+  expect not was_as_advised(consoles_but([(last, "03:54 calibrate, 03:59 accept")]))
+  expect not was_as_advised(consoles_but([(", {last}", "")]))
+  expect not was_as_advised(consoles_but([
+    ("02:57 calibrate, 03:02 accept", "02:58 calibrate, 03:03 accept"),
+  ]))
 }
 
 test "calling off is as advised only if it changes nothing" {
   due = "01:31 calibrate"
-  expect is_as_advised_with(due, "01:00 calibrate, 01:00 cancel, {due}")
-  expect is_as_advised_with(due, "{due}, 01:31 cancel, {due}")
-  expect not is_as_advised_with(due, "01:00 calibrate, 01:01 cancel, {due}")
-  expect not is_as_advised_with("04:00 accept", "03:55 cancel")
-  expect not is_as_advised_with("04:00 accept", "03:58 cancel")
+  expect was_as_advised(consoles_but([(due, "01:00 calibrate, 01:00 cancel, {due}")]))
+  expect was_as_advised(consoles_but([(due, "{due}, 01:31 cancel, {due}")]))
+  expect not was_as_advised(consoles_but([(due, "01:00 calibrate, 01:01 cancel, {due}")]))
+  expect not was_as_advised(consoles_but([("04:00 accept", "03:55 cancel")]))
+  expect not was_as_advised(consoles_but([("04:00 accept", "03:58 cancel")]))
 }
 
 test "an order is judged by the card as it stood, whatever is switched later in that minute" {

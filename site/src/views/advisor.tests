@@ -30,7 +30,7 @@ test "the card doesn't swap a dish that has data waiting for one that has none" 
 test "the card lists what to discard first, and the log lists dishes before channels" {
   tab = open_tab("/")
   moves = "22:03 accept, 22:10 exclude B, 22:10 drop 1, 22:35 calibrate, 22:40 end"
-  open_log(tab, logs.log_of("First light, sky 25", moves))
+  open_log(tab, logs.log_of(moves))
   expect tab.texts(css(".suggestions li")) == [
     "Drop channel 3: it's noisy.",
     "Bring back dish B: it's steady enough.",
@@ -111,7 +111,7 @@ fn card(tab: BrowserTab) -> List<Text> {
 test "an uncalibrated dish is a caution at a third of the pairs, and the reason beyond that" {
   tab = open_tab("/")
   moves = "22:03 exclude F, 22:03 exclude G, 22:03 exclude H, 22:03 accept, 22:03 include F"
-  open_log(tab, logs.log_of("First light, sky 25", "{moves}, 22:05 end"))
+  open_log(tab, logs.log_of("{moves}, 22:05 end"))
   about_f = "The last calibration wasn't good for dish F, so its data can't count until one is."
   expect card(tab) == [
     "Calibrate at 22:45, in 40 min",
@@ -126,7 +126,7 @@ test "an uncalibrated dish is a caution at a third of the pairs, and the reason 
 fn card_after_a_bad_calibration(ending: Str) -> List<Text> {
   tab = open_tab("/")
   moves = "22:03 accept, 22:35 calibrate, 22:40 accept, {ending}"
-  open_log(tab, logs.log_of("First light, sky 25", moves))
+  open_log(tab, logs.log_of(moves))
   card(tab)
 }
 

@@ -3,6 +3,7 @@ import ../driving {
   at_bad_review, at_due_alarm, at_unmended_acceptance, best, choose_cold_front_412, go_back,
   ignoring_alarms, log_lines, on_target, open_log, scan, tally_figures, text, wait_minutes,
 }
+import ../logs
 
 with test_tabs
 
@@ -147,7 +148,7 @@ test "on a phone, the mark of practice doesn't make the card move as the clock's
 test "on a laptop, the mark of practice leaves the top bar in one row" {
   tab = open_tab("/")
   tab.resize(1260, 800)
-  open_log(tab, "Dishes log 1\nThe long night, sky 9999\npractice\n22:01 end")
+  open_log(tab, logs.log_of("practice, 22:01 end", night: "The long night, sky 9999"))
   (clock, help) = (tab.bounding_box(css("#clock")), tab.bounding_box("How it works"))
   expect tab.is_visible("Practice") and help.y < clock.y + clock.height
 }

@@ -30,7 +30,7 @@ test "the card, both sheets and the tally agree on what an acceptance banks" {
   tab = open_tab("/")
   moves = "22:03 accept, 22:15 calibrate, 22:18 cancel, 22:22 exclude D, 22:26 include D,"
     + " 22:28 calibrate, 22:33 exclude A, 22:33 end"
-  open_log(tab, logs.log_of("First light, sky 25", moves))
+  open_log(tab, logs.log_of(moves))
   expect text(tab, "#stakes") == "Accepting it banks 12.6 of 17.0 min."
   tab.click("Accept the calibration")
   expect log_lines(tab).last() == "22:33 | Accept | 12.6 | Uncalibrated, 4.4 | Bring back dish A"

@@ -3,7 +3,7 @@ import ../driving {
   best, choose_cold_front_412, choose_file, go_back, ignoring_alarms, log_lines, on_target,
   open_log, save_log, scan, tally_figures, text, wait_minutes,
 }
-import ../rules/fixtures { half_a_night, until_dawn, until_the_last_review }
+import ../logs { half_a_night, until_dawn, until_the_last_review }
 
 with test_tabs
 

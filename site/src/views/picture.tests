@@ -1,6 +1,6 @@
 import test_tabs
 import ../driving { ignoring_alarms, open_log, scan, wait_minutes }
-import ../rules/fixtures { half_a_night, until_dawn }
+import ../logs { half_a_night, until_dawn }
 
 with test_tabs
 
