@@ -1,5 +1,5 @@
 import ./logs { half_a_night, log_of, until_dawn, until_the_last_review }
-import ./rules/fixtures { Presses, press }
+import ./rules/presses { Presses, press }
 
 test "every kind of move is written with its time, and the autopilot's with its mark" {
   var logged = LoggedNight(:long_night, 9999)

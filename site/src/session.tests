@@ -2,8 +2,8 @@ import test_tabs { BrowserTab, css, open_tab, wait }
 import ./driving {
   at_bad_review, at_due_alarm, best, ignoring_alarms, log_lines, scan, text, wait_minutes,
 }
-import ./rules/diagnosis
 import ./rules/fixtures
+import ./rules/presses { Press, parts_of_visit, press_unlogged }
 import ./wording
 
 with test_tabs
@@ -117,61 +117,36 @@ test "nothing that's pressed at random breaks the page" {
   tab.run_random_steps(150)
 }
 
-type Minutes = Int where 1 <= it <= 40
+type FewPresses = List<Press> where it.size <= 10
 
-type Move =
-  | wait(Minutes)
-  | order
-  | visit(Minutes)
-  | slip(fixtures.Delay)
-  | advice
-  | dish(Dish)
-  | channel(Channel)
-
-type Moves = List<Move> where it.size <= 10
-
-// Makes the move on the page, and on a night of our own by the proved rules alone.
-fn make(move: Move, tab: BrowserTab, edit own: Night, own_sky: Sky) {
-  match move {
-    :wait(minutes) => {
-      wait_minutes(minutes)
-      fixtures.pass(edit own, own_sky, minutes)
-    }
-    :order => {
-      tab.press("n")
-      if own.stage is :reviewing(_) { own.accept() } else { own.calibrate() }
-    }
-    :visit(minutes) => for part in [Move.wait(minutes), :order, :wait(5), :order] {
-      make(part, tab, edit own, own_sky)
-    }
+fn press_on_page(tab: BrowserTab, pressed: Press) {
+  match pressed {
+    :wait(minutes) => if minutes > 0 { wait_minutes(minutes) }
+    :order => tab.press("n")
+    :visit(minutes) => for part in parts_of_visit(minutes) { press_on_page(tab, part) }
     :slip(minutes) => {
-      make(:order, tab, edit own, own_sky)
-      if minutes > 0 { make(:wait(minutes), tab, edit own, own_sky) }
+      for part in [Press.order, :wait(minutes)] { press_on_page(tab, part) }
+
       tab.press("x")
-      own.call_off()
     }
-    :advice => {
-      tab.press("t")
-      own.select(diagnosis.recommended(own))
-    }
-    :dish(dish) => {
-      tab.click("Dish {dish.letter}")
-      own.toggle_dish(dish)
-    }
-    :channel(channel) => {
-      tab.click("Channel {channel + 1}")
-      own.toggle_channel(channel)
-    }
+    :advice => tab.press("t")
+    :dish(dish) => tab.click("Dish {dish.letter}")
+    :channel(channel) => tab.click("Channel {channel + 1}")
+    :autopilot => panic("the page has no button for one move of the autopilot")
   }
 }
 
-test "after any moves, the page shows the clock and the tally that the rules give" (moves: Moves) {
+test "after any moves, the page shows the clock and the tally that the rules give" (
+  presses: FewPresses,
+) {
   set_time_limit(120s)
   tab = ignoring_alarms()
   own_sky = Sky(:first_light, 25)
   var own = fixtures.opened(own_sky)
-  for move in moves {
-    make(move, tab, edit own, own_sky)
+  for drawn in presses {
+    pressed = if drawn == :autopilot { Press.advice } else { drawn.within(40) }
+    press_on_page(tab, pressed)
+    press_unlogged(edit own, own_sky, pressed)
     expect text(tab, "#clock") == programs.clock_time(own.now())
     expect tab.texts(css(".sidebar dd"))
       == ledger.tally(ledger.rows_of(own)).map(line => wording.minutes(line.1))

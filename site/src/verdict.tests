@@ -7,6 +7,7 @@ import ./rules/advice
 import ./rules/logged_night { LoggedNight }
 import ./rules/night { Night, last_call }
 import ./rules/observers { Observer }
+import ./rules/presses { Delay, Press, press }
 import ./rules/programs { Program, Seed }
 import ./rules/sky { Sky }
 import ./rules/moves
@@ -293,7 +294,7 @@ test "whichever dishes were left out of whichever reviews, dawn explains the los
 type Stay = Int where 0 <= it <= 120
 
 // A visit to the target, and the order that ends it, which may be called off some minutes later.
-data Plan { stay: Stay, calls_off: fixtures.Delay? }
+data Plan { stay: Stay, calls_off: Delay? }
 
 // Takes all the advice on discards at once, and keeps to the plans in turn, round and round.
 fn keeping_to(plans: [Plan], heeds_last_call: Bool, take logged: LoggedNight) -> LoggedNight {
@@ -345,12 +346,22 @@ test "for someone who takes all the advice on discards, timing and the last visi
   expect at_dawn(own).ends_with(taught)
 }
 
-// What a trainee may do besides, at the first review or some minutes after their last mischief.
-type Mischief = dish(Dish) | channel(array.Channel) | advice | instant_slip
 type Pause = Int where 0 <= it <= 40
 
+// What a trainee does besides, some minutes after the first review or their last mischief.
+data Mischief { pause: Pause, presses: [Press; 4] }
+
+// An order is given only to be called off before the clock moves.
+fn press_without_changing_the_timing(edit logged: LoggedNight, pressed: Press) {
+  match pressed {
+    :dish(_) | :channel(_) | :advice => press(edit logged, pressed)
+    :slip(_) => if logged.night.can_calibrate() { press(edit logged, :slip(0)) }
+    :wait(_) | :order | :visit(_) | :autopilot => {}
+  }
+}
+
 test "whoever calibrates exactly when the card says is never told to change their timing" (
-  mischiefs: List<(Pause, Mischief)>,
+  mischiefs: List<Mischief>,
   mends: Bool,
   program: Program,
   seed: Seed,
@@ -360,15 +371,10 @@ test "whoever calibrates exactly when the card says is never told to change thei
   while not logged.night.is_over() {
     logged.advance()
     if mends and logged.night.stage is :reviewing(_) { logged.take_advice(:trainee) }
-    while mischiefs.get(next) is some((pause, mischief)) and last + pause == logged.night.now() {
-      match mischief {
-        :dish(dish) => logged.toggle_dish(dish)
-        :channel(channel) => logged.toggle_channel(channel)
-        :advice => logged.take_advice(:trainee)
-        :instant_slip => if logged.night.can_calibrate() { fixtures.press(edit logged, :slip(0)) }
-      }
+    while mischiefs.get(next) is some(mischief) and last + mischief.pause == logged.night.now() {
+      for pressed in mischief.presses { press_without_changing_the_timing(edit logged, pressed) }
 
-      (next, last) = (next + 1, last + pause)
+      (next, last) = (next + 1, logged.night.now())
     }
 
     logged.make(:accept, :trainee)

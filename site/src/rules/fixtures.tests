@@ -1,7 +1,6 @@
 // Nights for the tests, in which a fault happens just when a test says so.
 import ./array { Channel, Dish }
 import ./diagnosis
-import ./logged_night { LoggedNight }
 import ./night { Night, last_call, turn_minutes }
 import ./sky { Burst, Fault, Sky }
 
@@ -88,36 +87,4 @@ pub fn with_fixed_visits(minutes: Int, sky: Sky) -> Night {
   }
 
   night
-}
-
-// What a trainee can do at the controls, whether or not it changes anything.
-pub type Wait = Int where 1 <= it <= 150
-pub type Delay = Int where 0 <= it <= 5
-
-pub type Press =
-  | wait(Wait)
-  | order
-  | slip(Delay)
-  | advice
-  | autopilot
-  | dish(Dish)
-  | channel(Channel)
-
-pub type Presses = List<Press> where it.size <= 40
-
-pub fn press(edit logged: LoggedNight, pressed: Press) {
-  match pressed {
-    :wait(minutes) => for _ in 0..minutes { logged.advance() }
-    :order => logged.make(if logged.night.can_calibrate() { :calibrate } else { :accept }, :trainee)
-    :slip(minutes) => {
-      logged.make(:calibrate, :trainee)
-      for _ in 0..minutes { logged.advance() }
-
-      logged.make(:call_off, :trainee)
-    }
-    :advice => logged.take_advice(:trainee)
-    :autopilot => logged.fly()
-    :dish(dish) => logged.toggle_dish(dish)
-    :channel(channel) => logged.toggle_channel(channel)
-  }
 }

@@ -159,11 +159,10 @@ test "a dish that missed a scan competes with the other habits, and counts after
 }
 
 type Minutes = Int where 0 <= it <= 120
-type Switch = dish(Dish) | channel(array.Channel)
 type Start = Int where 0 <= it < 360
 
-// A spell for which a dish or a channel is left out, whatever the console says.
-data Lapse { switch: Switch, start: Start, minutes: Minutes }
+// A spell for which a dish, a channel or both are left out, whatever the console says.
+data Lapse { dish: Dish?, channel: array.Channel?, start: Start, minutes: Minutes }
 
 // Does as the console does but for the lapses, which never reach into a review. It also gives what
 // the console would have had in use in each minute.
@@ -175,10 +174,8 @@ fn with_lapses(lapses: [Lapse], sky: Sky) -> (Night, List<Selection>) {
     Observer.console.act(edit night)
     advised.push(night.selection)
     for lapse in lapses.filter(it => it.start <= night.now() < it.start + it.minutes) {
-      match lapse.switch {
-        :dish(dish) => exclude(edit night, dish)
-        :channel(channel) => drop(edit night, channel)
-      }
+      if lapse.dish is some(dish) { exclude(edit night, dish) }
+      if lapse.channel is some(channel) { drop(edit night, channel) }
     }
   }
 

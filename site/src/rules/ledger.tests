@@ -1,8 +1,9 @@
-import ./array { Channel, Selection }
+import ./array { Selection }
 import ./fixtures {
-  Delay, accept_and_return, drop, exclude, observe_then_scan, opened, pass, satellite, shaking,
-  slip, still_sky,
+  accept_and_return, drop, exclude, observe_then_scan, opened, pass, satellite, shaking, slip,
+  still_sky,
 }
+import ./presses { Press, press_unlogged }
 import ./programs { Program }
 import ./sky { Fault, Sky }
 
@@ -85,40 +86,6 @@ test "a scan that's called off banks nothing and spoils nothing, whatever it wou
   expect [Fate.usable, :turning, :calibrating].map(fate => count(night, fate) / 224) == [16, 8, 8]
 }
 
-type Minutes = Int where 0 <= it <= 30
-
-type Step =
-  | wait(Minutes)
-  | cycle(Minutes)
-  | calibrate
-  | slip(Delay)
-  | accept
-  | exclude(Dish)
-  | drop(Channel)
-  | restore
-
-fn play(program: Program, seed: Int, steps: [Step]) -> Night {
-  sky = Sky(program, seed)
-  var night = opened(sky)
-  for step in steps {
-    match step {
-      :wait(minutes) => pass(edit night, sky, minutes)
-      :cycle(minutes) => {
-        observe_then_scan(edit night, sky, minutes)
-        accept_and_return(edit night, sky)
-      }
-      :calibrate => night.calibrate()
-      :slip(minutes) => slip(edit night, sky, minutes)
-      :accept => night.accept()
-      :exclude(dish) => exclude(edit night, dish)
-      :drop(channel) => drop(edit night, channel)
-      :restore => night.select(Selection())
-    }
-  }
-
-  night
-}
-
 // Goes from each calibration to the next, and counts the samples one at a time.
 fn usable_by_hand(night: Night) -> Int {
   var usable = 0
@@ -146,10 +113,15 @@ fn usable_by_hand(night: Night) -> Int {
 test "any night's tally adds up, and agrees with a count by hand" (
   program: Program,
   seed: u8,
-  steps: List<Step>,
+  steps: List<Press>,
 ) {
   set_time_limit(120s)
-  night = play(program, seed, steps)
+  sky = Sky(program, seed)
+  var night = opened(sky)
+
+  // Short stays leave room for many calibrations.
+  for step in steps { press_unlogged(edit night, sky, step.within(30)) }
+
   rows = rows_of(night)
   expect samples(rows, :usable) == usable_by_hand(night)
   expect Fate.all.sum(fate => samples(rows, fate)) == night.now() * 224

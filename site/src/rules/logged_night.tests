@@ -1,5 +1,6 @@
 import ./diagnosis
-import ./fixtures { Presses, press }
+import ./presses { Presses, press }
+import ./fixtures
 
 fn by_hand(at: Int, move: Move) -> Entry { Entry { at, move, by: :trainee } }
 

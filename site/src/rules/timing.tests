@@ -1,6 +1,6 @@
 import ../logs { consoles_but, flown_until_dawn, opened_without }
 import ./diagnosis
-import ./fixtures { Presses, press }
+import ./presses { Presses, press }
 import ./programs { Program, Seed }
 import ./array
 
