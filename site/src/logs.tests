@@ -16,13 +16,31 @@ pub fn replayed(log: Str) -> LoggedNight {
 
 pub fn on_first_light(moves: Str) -> LoggedNight { replayed(log_of(moves)) }
 
-pub fn flown_until_dawn(take logged: LoggedNight) -> LoggedNight {
+// Plays on until dawn, and lets the trainee act after each minute.
+pub fn play_until_dawn(take logged: LoggedNight, act: fn(edit LoggedNight)) -> LoggedNight {
   while not logged.night.is_over() {
-    logged.fly()
     logged.advance()
+    act(edit logged)
   }
 
   logged
+}
+
+// The same, for a trainee who first takes all the advice on discards, and accepts any scan.
+pub fn play_with_advised_discards(
+  take logged: LoggedNight,
+  act: fn(edit LoggedNight),
+) -> LoggedNight {
+  play_until_dawn(logged, (edit own) => {
+    own.take_advice(:trainee)
+    own.make(:accept, :trainee)
+    act(edit own)
+  })
+}
+
+pub fn flown_until_dawn(take logged: LoggedNight) -> LoggedNight {
+  logged.fly()
+  play_until_dawn(logged, (edit own) => own.fly())
 }
 
 pub fn banked(night: Night) -> Text { wording.minutes(ledger.usable_in(night)) }

@@ -1,16 +1,16 @@
 import ./logs {
-  banked, consoles_but, flown_until_dawn, opened_without, replayed, with_f_and_g_unsteady,
+  banked, consoles_but, flown_until_dawn, opened_without, play_until_dawn,
+  play_with_advised_discards, replayed, with_f_and_g_unsteady,
 }
 import ./rules/fixtures { night_of, still_sky, with_fixed_visits }
 import ./rules/array { Dish }
-import ./rules/advice
 import ./rules/logged_night { LoggedNight }
 import ./rules/night { Night, last_call }
 import ./rules/observers { Observer }
 import ./rules/presses { Delay, Press, press }
 import ./rules/programs { Program, Seed }
 import ./rules/sky { Sky }
-import ./rules/moves
+import ./rules/moves { Move }
 
 test "the standing says who is ahead, and by how much" {
   bold = ledger.usable_in(night_of(still_sky(), [27]))
@@ -32,14 +32,9 @@ fn at_dawn(logged: LoggedNight) -> Text {
 
 // Takes all the advice on discards at once, and calibrates at just these times.
 fn calibrating_at(times: Str, take logged: LoggedNight) -> LoggedNight {
-  while not logged.night.is_over() {
-    logged.advance()
-    logged.take_advice(:trainee)
-    logged.make(:accept, :trainee)
-    if times.contains(programs.clock_time(logged.night.now())) { logged.make(:calibrate, :trainee) }
-  }
-
-  logged
+  play_with_advised_discards(logged, (edit own) => {
+    if times.contains(programs.clock_time(own.night.now())) { own.make(:calibrate, :trainee) }
+  })
 }
 
 fn visiting_for(minutes: Int, program: Program, seed: Seed) -> LoggedNight {
@@ -151,19 +146,18 @@ test "one order that's called off late in its scan is taught as calibrating too 
     == "The console's advice would have banked 6.0 min more. Calibrate less often while the air is calm."
 }
 
-test "leaving a healthy dish out of every calibration gets its own lesson" {
-  var logged = LoggedNight(:first_light, 25)
-  while not logged.night.is_over() {
-    logged.advance()
-    if logged.night.stage is :reviewing(_) {
-      logged.take_advice(:trainee)
-      logged.toggle_dish(:a)
-      logged.make(:accept, :trainee)
-      logged.toggle_dish(:a)
-    }
+// If a scan is under review, accepts it without the dish, and brings the dish straight back.
+fn accept_without(edit logged: LoggedNight, dish: Dish) {
+  if logged.night.stage is not :reviewing(_) or not logged.night.selection.has_dish(dish) { return }
+  for move in [Move.exclude(dish), :accept, :include(dish)] { logged.make(move, :trainee) }
+}
 
-    logged.fly()
-  }
+test "leaving a healthy dish out of every calibration gets its own lesson" {
+  logged = play_until_dawn(LoggedNight(:first_light, 25), (edit own) => {
+    own.take_advice(:trainee)
+    accept_without(edit own, :a)
+    own.fly()
+  })
 
   console = Observer.console.run(Sky(:first_light, 25))
   expect lesson(logged, console) == "Keep healthy dishes in their calibrations."
@@ -174,45 +168,40 @@ type Visit = Int where 5 <= it <= 60
 // How long a trainee stays on the target, and which kinds of advice they take.
 data Style { visit: Visit, mends: Bool, drops: Bool, restores: Bool }
 
+fn Style.takes(self, switch: Move, night: Night) -> Bool {
+  is_mending = @mends and night.stage is :reviewing(_)
+  match switch {
+    :exclude(_) => is_mending
+    :drop(_) => is_mending or @drops
+    else => @restores
+  }
+}
+
 // Runs a night, and lists the kinds of advice on discards that went unheeded at some point.
 fn play(style: Style, take logged: LoggedNight) -> (LoggedNight, Set<Habit>) {
   var unheeded = Set<Habit>()
-  while not logged.night.is_over() {
-    logged.advance()
-    offered = advice.changes(logged.night)
-    is_mending = style.mends and logged.night.stage is :reviewing(_)
-    for dish in offered.exclude {
-      if is_mending { logged.toggle_dish(dish) }
+  finished = play_until_dawn(logged, (edit own) => {
+    for switch in moves.suggested(own.night) {
+      if style.takes(switch, own.night) { own.make(switch, :trainee) }
     }
 
-    for channel in offered.drop {
-      if is_mending or style.drops { logged.toggle_channel(channel) }
-    }
-
-    for dish in offered.include {
-      if style.restores { logged.toggle_dish(dish) }
-    }
-
-    for channel in offered.restore {
-      if style.restores { logged.toggle_channel(channel) }
-    }
-
-    left = advice.changes(logged.night)
-    if logged.night.draft() is some(draft) and not draft.is_good_for_all() {
+    if own.night.draft() is some(draft) and not draft.is_good_for_all() {
       unheeded.add(:accepting_bad_scans)
     }
 
-    if not left.drop.is_empty() { unheeded.add(:keeping_noisy_channels) }
-    if not (left.include.is_empty() and left.restore.is_empty()) { unheeded.add(:leaving_idle) }
-
-    logged.make(:accept, :trainee)
-    last = logged.night.calibrations.last() else continue
-    if logged.night.now() == min(last.end + 2 + style.visit, last_call) {
-      logged.make(:calibrate, :trainee)
+    for left in moves.suggested(own.night) {
+      if left is :drop(_) { unheeded.add(:keeping_noisy_channels) }
+      if left is :include(_) | :restore(_) { unheeded.add(:leaving_idle) }
     }
-  }
 
-  (logged, unheeded)
+    own.make(:accept, :trainee)
+    last = own.night.calibrations.last() else return
+    if own.night.now() == min(last.end + 2 + style.visit, last_call) {
+      own.make(:calibrate, :trainee)
+    }
+  })
+
+  (finished, unheeded)
 }
 
 test "a lesson on discards is never about advice that the trainee always took" (
@@ -250,24 +239,17 @@ test "a lesson on timing goes only to someone who's told that they're behind" (
 // Scans when the other night did and discards as the console would, but also leaves each of these
 // dishes out of a review in turn, and brings it back just after.
 fn leaving_out(dishes: [Dish?], other: Night, take logged: LoggedNight) -> LoggedNight {
-  while not logged.night.is_over() {
-    logged.advance()
-    logged.take_advice(:trainee)
-    if logged.night.stage is :reviewing(_)
-        and dishes.get(logged.night.calibrations.size) is some(some(dish))
-        and logged.night.selection.has_dish(dish) {
-      for move in [moves.Move.exclude(dish), :accept, :include(dish)] {
-        logged.make(move, :trainee)
-      }
+  play_until_dawn(logged, (edit own) => {
+    own.take_advice(:trainee)
+    if dishes.get(own.night.calibrations.size) is some(some(dish)) {
+      accept_without(edit own, dish)
     }
 
-    logged.make(:accept, :trainee)
-    if other.calibrations.any(made => made.start == logged.night.now() + 2) {
-      logged.make(:calibrate, :trainee)
+    own.make(:accept, :trainee)
+    if other.calibrations.any(made => made.start == own.night.now() + 2) {
+      own.make(:calibrate, :trainee)
     }
-  }
-
-  logged
+  })
 }
 
 fn excess_of(own: [ledger.Row], console: [ledger.Row], fate: Fate) -> Int {
@@ -299,25 +281,20 @@ data Plan { stay: Stay, calls_off: Delay? }
 // Takes all the advice on discards at once, and keeps to the plans in turn, round and round.
 fn keeping_to(plans: [Plan], heeds_last_call: Bool, take logged: LoggedNight) -> LoggedNight {
   var turn = 0, stayed = 0, call_off_at: Int? = none
-  while not logged.night.is_over() {
-    logged.advance()
-    logged.take_advice(:trainee)
-    logged.make(:accept, :trainee)
-    now = logged.night.now()
-    if logged.night.stage == :observing and not plans.is_empty() {
+  play_with_advised_discards(logged, (edit own) => {
+    now = own.night.now()
+    if own.night.stage == :observing and not plans.is_empty() {
       plan = plans[turn % plans.size]
       stayed += 1
       if stayed > plan.stay {
-        logged.make(:calibrate, :trainee)
+        own.make(:calibrate, :trainee)
         (turn, stayed, call_off_at) = (turn + 1, 0, plan.calls_off.map(delay => now + delay))
       }
     }
 
-    if call_off_at == now { logged.make(:call_off, :trainee) }
-    if heeds_last_call and now == last_call { logged.make(:calibrate, :trainee) }
-  }
-
-  logged
+    if call_off_at == now { own.make(:call_off, :trainee) }
+    if heeds_last_call and now == last_call { own.make(:calibrate, :trainee) }
+  })
 }
 
 test "for someone who takes all the advice on discards, timing and the last visit explain the gap" (
@@ -367,21 +344,20 @@ test "whoever calibrates exactly when the card says is never told to change thei
   seed: Seed,
 ) {
   set_time_limit(120s)
-  var logged = LoggedNight(program, seed), next = 0, last = 3
-  while not logged.night.is_over() {
-    logged.advance()
-    if mends and logged.night.stage is :reviewing(_) { logged.take_advice(:trainee) }
-    while mischiefs.get(next) is some(mischief) and last + mischief.pause == logged.night.now() {
-      for pressed in mischief.presses { press_without_changing_the_timing(edit logged, pressed) }
+  var next = 0, last = 3
+  logged = play_until_dawn(LoggedNight(program, seed), (edit own) => {
+    if mends and own.night.stage is :reviewing(_) { own.take_advice(:trainee) }
+    while mischiefs.get(next) is some(mischief) and last + mischief.pause == own.night.now() {
+      for pressed in mischief.presses { press_without_changing_the_timing(edit own, pressed) }
 
-      (next, last) = (next + 1, logged.night.now())
+      (next, last) = (next + 1, own.night.now())
     }
 
-    logged.make(:accept, :trainee)
-    if wording.message(logged.night).headline is "Time to calibrate" | "Last call: calibrate now" {
-      logged.make(:calibrate, :trainee)
+    own.make(:accept, :trainee)
+    if wording.message(own.night).headline is "Time to calibrate" | "Last call: calibrate now" {
+      own.make(:calibrate, :trainee)
     }
-  }
+  })
 
   expect not at_dawn(logged).contains("Calibrate")
 }

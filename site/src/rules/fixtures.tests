@@ -72,19 +72,26 @@ pub fn night_of(sky: Sky, visits: [Int]) -> Night {
   night
 }
 
-// Discards just as the console does, but stays on the target for the same time at every visit.
-pub fn with_fixed_visits(minutes: Int, sky: Sky) -> Night {
+// A whole night, with no log, whose observer acts after each minute.
+pub fn run_until_dawn(sky: Sky, act: fn(edit Night)) -> Night {
   var night = Night()
   while not night.is_over() {
     night.advance(sky)
+    act(edit night)
+  }
+
+  night
+}
+
+// Discards just as the console does, but stays on the target for the same time at every visit.
+pub fn with_fixed_visits(minutes: Int, sky: Sky) -> Night {
+  run_until_dawn(sky, (edit night) => {
     night.select(diagnosis.recommended(night))
     night.accept()
-    last = night.calibrations.last() else continue
+    last = night.calibrations.last() else return
     due = last.end + turn_minutes + minutes
 
     // If there'd be no time for another visit, this one runs on to the last call.
     if night.now() == (if due + 7 >= last_call { last_call } else { due }) { night.calibrate() }
-  }
-
-  night
+  })
 }

@@ -1,7 +1,7 @@
 import ../logs { on_first_light }
 import ./fixtures {
-  accept_and_return, drop, exclude, night_of, observe_then_scan, opened, pass, satellite, shaking,
-  still_sky,
+  accept_and_return, drop, exclude, night_of, observe_then_scan, opened, pass, run_until_dawn,
+  satellite, shaking, still_sky,
 }
 import ./observers { Observer }
 import ./programs { Program, Seed }
@@ -167,9 +167,8 @@ data Lapse { dish: Dish?, channel: array.Channel?, start: Start, minutes: Minute
 // Does as the console does but for the lapses, which never reach into a review. It also gives what
 // the console would have had in use in each minute.
 fn with_lapses(lapses: [Lapse], sky: Sky) -> (Night, List<Selection>) {
-  var night = Night(), advised: List<Selection> = [Selection()]
-  while not night.is_over() {
-    night.advance(sky)
+  var advised: List<Selection> = [Selection()]
+  own = run_until_dawn(sky, (edit night) => {
     night.select(advised[advised.size - 1])
     Observer.console.act(edit night)
     advised.push(night.selection)
@@ -177,9 +176,9 @@ fn with_lapses(lapses: [Lapse], sky: Sky) -> (Night, List<Selection>) {
       if lapse.dish is some(dish) { exclude(edit night, dish) }
       if lapse.channel is some(channel) { drop(edit night, channel) }
     }
-  }
+  })
 
-  (night, advised)
+  (own, advised)
 }
 
 test "leaving things out costs just the samples that the console would have collected and kept" (

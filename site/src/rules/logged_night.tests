@@ -1,3 +1,4 @@
+import ../logs { flown_until_dawn }
 import ./diagnosis
 import ./presses { Presses, press }
 import ./fixtures
@@ -39,12 +40,7 @@ test "taking the advice is a move for each switch, in the order of the dishes an
 
 test "the autopilot's moves are its own, and give the console's night" {
   (program, seed) = (each(Program.all), each(1..=5))
-  var logged = LoggedNight(program, seed)
-  while not logged.night.is_over() {
-    logged.advance()
-    logged.fly()
-  }
-
+  logged = flown_until_dawn(LoggedNight(program, seed))
   expect logged.night == Observer.console.run(Sky(program, seed))
   expect logged.entries.all(entry => entry.by == :autopilot)
 }
