@@ -102,7 +102,7 @@ fn plan(night: Night) -> Message {
   }
 
   if night.stage == :observing and due == night.now() { return call_to_calibrate(night) }
-  if not advice.changes(night).drop.is_empty() {
+  if not advice.channels_to_drop(night).is_empty() {
     return Message {
       tone: :urgent,
       headline: "Interference in the band",
@@ -175,19 +175,21 @@ fn drift_caution(night: Night) -> Text? {
   "The plan expects to give up the longest pairs{why}."
 }
 
-// A line for each change that the console recommends, with its evidence.
+// A line for each switch that the console suggests. Unlike the log, the card puts what's losing
+// data before what could come back.
 pub fn suggestions(night: Night) -> List<Text> {
-  changes = advice.changes(night)
-  var lines = List<Text>()
-  if night.stage is :reviewing(scan) {
-    for dish in changes.exclude {
-      shaky = diagnosis.shaky_pair_count(scan, dish)
-      lines.push("Exclude dish {dish.letter}: it's unsteady in {shaky} of its 7 pairs.")
-    }
-  }
+  moves.suggested(night)
+    .sorted_by(switch => switch is :include(_) | :restore(_))
+    .map(switch => "{move(switch)}: {evidence(switch, night)}.")
+}
 
-  lines
-    + changes.drop.map(channel => "Drop channel {channel_name(channel)}: it's noisy.")
-    + changes.include.map(dish => "Bring back dish {dish.letter}: it's steady enough.")
-    + changes.restore.map(channel => "Restore channel {channel_name(channel)}: it's quiet.")
+fn evidence(switch: Move, night: Night) -> Text {
+  match switch {
+    :exclude(dish) if night.stage is :reviewing(scan) =>
+      "it's unsteady in {diagnosis.shaky_pair_count(scan, dish)} of its 7 pairs"
+    :drop(_) => "it's noisy"
+    :include(_) => "it's steady enough"
+    :restore(_) => "it's quiet"
+    else => panic("only a switch is suggested, and a dish's only in a review")
+  }
 }

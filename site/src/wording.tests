@@ -3,7 +3,7 @@ import ./logs {
   opened_without, replayed,
 }
 import ./rules/array { Dish, Pair, Selection, pairs }
-import ./rules/fixtures { pass, shaking, still_sky }
+import ./rules/fixtures { pass, satellite, shaking, still_sky }
 import ./rules/instruments { Scan }
 
 fn headline_when_f_and_g_wobble_by(degrees: u8) -> Text {
@@ -74,6 +74,22 @@ test "with no room for another visit, uncalibrated dishes wait for the last call
   night = on_first_light("{before}{after}, 03:50 end").night
   expect message(night).headline == "Calibrate at 03:55, in 5 min"
   expect cautions(night)[0] == not_good_for("G and H")
+}
+
+test "the card lists exclusions, drops, dishes to bring back and channels to restore, in that order" {
+  sky = still_sky([shaking(:h, 0, 3)], [satellite(7, 0, 3)])
+  var night = Night()
+  pass(edit night, sky, 3)
+  for dish in [Dish.b, :a] { night.toggle_dish(dish) }
+
+  night.toggle_channel(0)
+  expect suggestions(night) == [
+    "Exclude dish H: it's unsteady in 7 of its 7 pairs.",
+    "Drop channel 8: it's noisy.",
+    "Bring back dish A: it's steady enough.",
+    "Bring back dish B: it's steady enough.",
+    "Restore channel 1: it's quiet.",
+  ]
 }
 
 type Few = List<Dish> where it.size <= 8

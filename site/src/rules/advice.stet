@@ -1,7 +1,7 @@
 // What the console has to say at any moment, and which of those things can't wait.
 import ./array { Channel, Dish, channels }
 import ./calibration
-import ./diagnosis
+import ./moves
 import ./night { Night, last_call }
 import ./schedule
 
@@ -37,12 +37,17 @@ pub fn alarms(night: Night) -> List<Alarm> {
 
   if night.stage != :observing { return [] }
   due = schedule.next_calibration(night) else return []
-  var raised = changes(night).drop.map(channel => Alarm.interference(channel))
+  var raised = channels_to_drop(night).map(channel => Alarm.interference(channel))
   if due == night.now() {
     raised.push(if due == last_call { :last_call } else { :due })
   }
 
   raised
+}
+
+pub fn channels_to_drop(night: Night) -> List<Channel> {
+  switches = moves.suggested(night)
+  channels.filter(channel => switches.has(:drop(channel)))
 }
 
 // The dishes in use whose data can't count, because the last calibration wasn't good for them.
@@ -56,24 +61,4 @@ pub fn uncalibrated_dishes(night: Night) -> List<Dish> {
 
   last = night.calibrations.last() else return []
   night.selection.dishes().filter(dish => not last.is_good_for(dish))
-}
-
-// The difference between what's in use and what the console recommends.
-pub data Changes {
-  exclude: List<Dish>,
-  include: List<Dish>,
-  drop: List<Channel>,
-  restore: List<Channel>,
-}
-
-pub fn changes(night: Night) -> Changes {
-  (now, advised) = (night.selection, diagnosis.recommended(night))
-  Changes {
-    exclude: Dish.all.filter(dish => now.has_dish(dish) and not advised.has_dish(dish)),
-    include: Dish.all.filter(dish => advised.has_dish(dish) and not now.has_dish(dish)),
-    drop: channels.filter(channel => now.has_channel(channel) and not advised.has_channel(channel)),
-    restore: channels.filter(
-      channel => advised.has_channel(channel) and not now.has_channel(channel)
-    ),
-  }
 }

@@ -2,6 +2,7 @@ import ./advice
 import ./fixtures {
   accept_and_return, exclude, observe_then_scan, opened, pass, shaking, slip, still_sky,
 }
+import ./moves
 import ./observers { Observer }
 import ./sky { Fault, Sky }
 
@@ -160,7 +161,7 @@ test "two nights get the same advice for as long as they've measured the same" {
     one.advance(calm)
     other.advance(stormy)
     expect next_calibration(one) == next_calibration(other)
-    expect advice.changes(one) == advice.changes(other)
+    expect moves.suggested(one) == moves.suggested(other)
     expect advice.alarms(one) == advice.alarms(other)
     Observer.console.act(edit one)
     Observer.console.act(edit other)

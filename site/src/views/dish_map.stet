@@ -1,6 +1,6 @@
 // A map of the site, with a switch for each dish and a line for each pair that's in use.
-import ../rules/advice
 import ../rules/array { Dish, Pair, pair_count }
+import ../rules/moves
 import ../session
 
 // Places on the map are percentages of its side.
@@ -14,7 +14,7 @@ fn state_of(pair: Pair) -> Literal {
 
 pub view DishMap() {
   live in_use = session.night.selection.pairs()
-  live accused = advice.changes(session.night).exclude
+  live suggested = moves.suggested(session.night)
 
   <section class="panel" aria-label="Dishes">
     <header>
@@ -35,7 +35,7 @@ pub view DishMap() {
         }
       </svg>
       for dish in Dish.all {
-        <DishSwitch dish={dish} is_accused={@accused.has(dish)}/>
+        <DishSwitch dish={dish} is_accused={@suggested.has(:exclude(dish))}/>
       }
     </div>
     <p class="note">"Press a dish to exclude or restore it."</p>

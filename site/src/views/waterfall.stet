@@ -9,7 +9,7 @@ const minutes_shown = 30
 pub view Waterfall() {
   live now = session.night.now()
   live first = @now - minutes_shown
-  live accused = advice.changes(session.night).drop
+  live accused = advice.channels_to_drop(session.night)
 
   <section class="panel" aria-label="Channels">
     <header>
