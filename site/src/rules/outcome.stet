@@ -13,15 +13,24 @@ pub data Outcome { banked: Int, largest_loss: Loss?, untaken: List<Move> }
 
 // What comes of accepting the scan that's under review.
 pub fn of_accepting(review: Night) -> Outcome {
-  var accepted = copy review
-  accepted.accept()
-  rows = ledger.rows_of(accepted)
-  visit = rows[(review.calibrations.last()?.end else 0)..]
+  visit = visit_once_accepted(review)
   Outcome {
     banked: ledger.usable(visit),
     largest_loss: largest_loss(visit),
     untaken: moves.suggested(review),
   }
+}
+
+// Just the outcome's `banked`, which is quicker.
+pub fn banked_by_accepting(review: Night) -> Int { ledger.usable(visit_once_accepted(review)) }
+
+// The rows since the calibration before, as they'll stand when the scan has been accepted.
+fn visit_once_accepted(review: Night) -> List<ledger.Row> {
+  var accepted = copy review
+  accepted.accept()
+  var rows = ledger.rows_of(accepted)
+  rows.remove_range(0, review.calibrations.last()?.end else 0)
+  rows
 }
 
 fn largest_loss(rows: [ledger.Row]) -> Loss? {

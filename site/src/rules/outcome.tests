@@ -2,6 +2,9 @@ import ./fixtures {
   accept_and_return, drop, exclude, observe_then_scan, opened, pass, satellite, shaking, still_sky,
 }
 import ./ledger { samples_a_minute }
+import ./logged_night { LoggedNight }
+import ./presses { Presses, press }
+import ./programs { Program, Seed }
 
 test "a visit that lost nothing names no loss, whatever the visit before it lost" {
   sky = still_sky(bursts: [satellite(2, 6, 9)])
@@ -38,4 +41,22 @@ test "the suggestions that weren't taken are those still on the card" {
   expect of_accepting(night).untaken == [:include(:a), :exclude(:d), :drop(4)]
   exclude(edit night, :d)
   expect of_accepting(night).untaken == [:include(:a), :drop(4)]
+}
+
+test "an acceptance banks the usable data of the visit before it, and the tally gains just that" (
+  program: Program,
+  seed: Seed,
+  presses: Presses,
+) {
+  var logged = LoggedNight(program, seed)
+  for pressed in presses { press(edit logged, pressed) }
+
+  rows = ledger.rows_of(logged.night)
+  var since = 0
+  for index, made in logged.night.calibrations {
+    expect logged.outcomes[index].banked == ledger.usable(rows[since..made.start])
+    since = made.end
+  }
+
+  expect logged.outcomes.sum(outcome => outcome.banked) == ledger.usable(rows)
 }

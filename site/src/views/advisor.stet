@@ -1,5 +1,6 @@
 // The card in which the console advises, and the trainee answers.
 import ../rules/ledger
+import ../rules/outcome
 import ../session
 import ../verdict
 import ../wording { Message }
@@ -42,7 +43,7 @@ fn farewell() -> Message {
 // What accepting the scan would do for the data that has been waiting for it.
 view Stakes() {
   live waiting = ledger.samples(session.rows, :waiting)
-  live gain = ledger.usable_in(session.outlook) - session.usable
+  live gain = outcome.banked_by_accepting(session.night)
 
   if @waiting > 0 {
     <p id="stakes">

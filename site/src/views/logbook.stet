@@ -6,6 +6,7 @@ import widgets/tabs
 import ../rules/array { Dish, Pair, channel_count, channel_name, channels, pairs }
 import ../rules/calibration { Calibration }
 import ../rules/ledger { Fate }
+import ../rules/outcome { Outcome }
 import ../rules/programs { clock_time }
 import ../session
 import ../wording
@@ -51,21 +52,17 @@ pub view Logbook() {
 data CalibrationLine { end: Int, good_dishes: Int, left_out: Text, banked: Int }
 CalibrationLine is fields.Fields
 
-// A calibration banks the data between itself and the one before.
-fn calibration_lines(calibrations: [Calibration]) -> List<CalibrationLine> {
-  var lines = List<CalibrationLine>(), since = 0
-  for made in calibrations {
-    lines.push(CalibrationLine {
+// Each calibration has the outcome of the acceptance that made it.
+fn calibration_lines(calibrations: [Calibration], outcomes: [Outcome]) -> List<CalibrationLine> {
+  List.filled_by(calibrations.size, index => {
+    made = calibrations[index]
+    CalibrationLine {
       end: made.end,
       good_dishes: made.good_dishes().size,
       left_out: left_out(made),
-      banked: ledger.samples(session.rows[since..made.start], :usable),
-    })
-
-    since = made.end
-  }
-
-  lines
+      banked: outcomes[index].banked,
+    }
+  })
 }
 
 fn left_out(made: Calibration) -> Text {
@@ -83,7 +80,7 @@ view CalibrationTable() {
     column("banked", "Minutes banked"),
     column("left_out", "Left out", cell_class: "wrap"),
   ]
-  live lines = calibration_lines(session.night.calibrations)
+  live lines = calibration_lines(session.night.calibrations, session.logged.outcomes)
   live table =
     data_table.table(@lines, line => "{line.end}", @columns, default_sort: "-end", is_paged: false)
 
