@@ -48,10 +48,9 @@ pub fn move(made: Move) -> Text {
 
 pub type Tone = calm | good | urgent
 
-pub data Message { tone: Tone = :calm, headline: Text, detail: Text }
-
-const nothing_counts =
-  "No pair in use has a good calibration behind it, so none of this data can count."
+// The detail is the card's reason. The cautions warn of any other data that this visit is going to
+// lose.
+pub data Message { tone: Tone = :calm, headline: Text, detail: Text, cautions: List<Text> = [] }
 
 pub fn message(night: Night) -> Message {
   if night.draft() is some(draft) { return review(draft) }
@@ -95,70 +94,91 @@ fn review(draft: Calibration) -> Message {
   }
 }
 
-fn plan(night: Night) -> Message {
-  due = schedule.next_calibration(night) else return Message {
-    headline: "No time for another calibration",
-    detail: "Whatever is collected from now until dawn won't count.",
+// How things stand on the target, or on the way to it.
+type Situation =
+  | too_late
+  | last_call
+  | due_for_uncalibrated_pairs
+  | due_for_drift
+  | interference
+  | staying_until_last_call
+  | due_on_arrival(Int)
+  | staying_until(Int)
+
+fn situation(night: Night) -> Situation {
+  due = schedule.next_calibration(night) else return :too_late
+  if night.stage == :observing and due == night.now() {
+    if due == last_call { return :last_call }
+    can_count = schedule.is_anchored(night) and not schedule.is_poorly_anchored(night)
+    return if can_count { :due_for_drift } else { :due_for_uncalibrated_pairs }
   }
 
-  if night.stage == :observing and due == night.now() { return call_to_calibrate(night) }
-  if not advice.channels_to_drop(night).is_empty() {
-    return Message {
-      tone: :urgent,
-      headline: "Interference in the band",
-      detail: "One noisy channel drowns the other seven for as long as it's left in.",
-    }
-  }
-
-  Message {
-    headline: "Calibrate at {clock_time(due)}, in {due - night.now()} min",
-    detail: if due == last_call {
-      "That's the last call before dawn."
-    } else {
-      reason_not_to_wait(night)
-        else "Stay longer and you collect more, but pairs that drift past 60° are lost."
-    },
-  }
+  if not advice.channels_to_drop(night).is_empty() { return :interference }
+  if due == last_call { return :staying_until_last_call }
+  if schedule.is_poorly_anchored(night) { :due_on_arrival(due) } else { :staying_until(due) }
 }
 
-fn call_to_calibrate(night: Night) -> Message {
-  if night.now() == last_call {
-    return Message {
+// Where what's uncalibrated is the reason, it isn't a caution too.
+fn plan(night: Night) -> Message {
+  match situation(night) {
+    :too_late => Message {
+      headline: "No time for another calibration",
+      detail: "Whatever is collected from now until dawn won't count.",
+      cautions: uncalibrated_caution(night),
+    }
+    :last_call => Message {
       tone: :urgent,
       headline: "Last call: calibrate now",
       detail: "A minute later, dawn would cut the scan short, and the data since the last one would be lost.",
+      cautions: uncalibrated_caution(night) + drift_caution(night),
+    }
+    :due_for_uncalibrated_pairs => Message {
+      tone: :urgent,
+      headline: "Time to calibrate",
+      detail: what_is_uncalibrated(night),
+      cautions: drift_caution(night),
+    }
+    :due_for_drift => Message {
+      tone: :urgent,
+      headline: "Time to calibrate",
+      detail: "The drift goes on during the turn and the scan, and the longest pairs go first.",
+      cautions: uncalibrated_caution(night) + drift_caution(night),
+    }
+    :interference => Message {
+      tone: :urgent,
+      headline: "Interference in the band",
+      detail: "One noisy channel drowns the other seven for as long as it's left in.",
+      cautions: uncalibrated_caution(night) + drift_caution(night),
+    }
+    :staying_until_last_call => Message {
+      headline: calibrate_at(last_call, night),
+      detail: "That's the last call before dawn.",
+      cautions: uncalibrated_caution(night) + drift_caution(night),
+    }
+    :due_on_arrival(due) => Message {
+      headline: calibrate_at(due, night),
+      detail: what_is_uncalibrated(night),
+      cautions: drift_caution(night),
+    }
+    :staying_until(due) => Message {
+      headline: calibrate_at(due, night),
+      detail: "Stay longer and you collect more, but pairs that drift past 60° are lost.",
+      cautions: uncalibrated_caution(night) + drift_caution(night),
     }
   }
+}
 
-  Message {
-    tone: :urgent,
-    headline: "Time to calibrate",
-    detail: if schedule.is_anchored(night) {
-      reason_not_to_wait(night)
-        else "The drift goes on during the turn and the scan, and the longest pairs go first."
-    } else {
-      nothing_counts
-    },
+fn calibrate_at(due: Int, night: Night) -> Text {
+  "Calibrate at {clock_time(due)}, in {due - night.now()} min"
+}
+
+fn what_is_uncalibrated(night: Night) -> Text {
+  if not schedule.is_anchored(night) {
+    return "No pair in use has a good calibration behind it, so none of this data can count."
   }
-}
 
-fn reason_not_to_wait(night: Night) -> Text? {
-  if schedule.is_poorly_anchored(night) { uncalibrated_caution(night) } else { none }
-}
-
-// Warns of the data that this visit is going to lose, unless the card's reason already does.
-pub fn cautions(night: Night) -> List<Text> {
-  if night.stage is not :returning(_) | :observing { return [] }
-  detail = message(night).detail
-  [uncalibrated_caution(night), drift_caution(night)]
-    .filter_map(line => line)
-    .filter(line => line != detail)
-}
-
-fn uncalibrated_caution(night: Night) -> Text? {
   letters = advice.uncalibrated_dishes(night).map(dish => dish.letter)
-  final = try letters.last()
-  if not schedule.is_anchored(night) { return nothing_counts }
+  final = letters.last() else panic("an uncalibrated pair has an uncalibrated dish")
   whose = if letters.size == 1 {
     "dish {final}, so its"
   } else {
@@ -168,11 +188,15 @@ fn uncalibrated_caution(night: Night) -> Text? {
   "The last calibration wasn't good for {whose} data can't count until one is."
 }
 
-fn drift_caution(night: Night) -> Text? {
-  if not schedule.gives_up_pairs(night) { return none }
+fn uncalibrated_caution(night: Night) -> List<Text> {
+  if advice.uncalibrated_dishes(night).is_empty() { [] } else { [what_is_uncalibrated(night)] }
+}
+
+fn drift_caution(night: Night) -> List<Text> {
+  if not schedule.gives_up_pairs(night) { return [] }
   is_due = schedule.next_calibration(night) == night.now()
   why = if is_due { "" } else { ", since leaving sooner would bank less" }
-  "The plan expects to give up the longest pairs{why}."
+  ["The plan expects to give up the longest pairs{why}."]
 }
 
 // A line for each switch that the console suggests. Unlike the log, the card puts what's losing

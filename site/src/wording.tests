@@ -26,7 +26,7 @@ test "any number of samples is shown to the nearest tenth of a minute" {
 
 fn card(night: Night) -> Text {
   said = message(night)
-  ([said.headline, said.detail] + cautions(night) + suggestions(night)).join(" ")
+  ([said.headline, said.detail] + said.cautions + suggestions(night)).join(" ")
 }
 
 fn not_good_for(dishes: Str) -> Text {
@@ -64,7 +64,7 @@ test "six or two dishes that missed the opening calibration make another due on 
 test "one dish that missed it is named, and raises no alarm" {
   night = opened_without("H").night
   expect message(night).headline == "Calibrate at 22:37, in 32 min"
-  expect cautions(night)[0].starts_with("The last calibration wasn't good for dish H,")
+  expect message(night).cautions[0].starts_with("The last calibration wasn't good for dish H,")
   expect advice.alarms(night).is_empty()
 }
 
@@ -73,7 +73,23 @@ test "with no room for another visit, uncalibrated dishes wait for the last call
   after = "03:02 exclude G, 03:02 exclude H, 03:02 accept, 03:50 include G, 03:50 include H"
   night = on_first_light("{before}{after}, 03:50 end").night
   expect message(night).headline == "Calibrate at 03:55, in 5 min"
-  expect cautions(night)[0] == not_good_for("G and H")
+  expect message(night).cautions[0] == not_good_for("G and H")
+}
+
+test "with no pair in use, the card says that none can count only if it's time or a dish is at fault" {
+  no_pair = "No pair in use has a good calibration behind it, so none of this data can count."
+  stay = "Stay longer and you collect more, but pairs that drift past 60° are lost."
+  (is_at_fault, turning) = each((false, stay), (true, "{stay} {no_pair}"))
+  var night = Night()
+  pass(edit night, still_sky(), 3)
+  if is_at_fault { night.toggle_dish(:a) }
+  night.accept()
+  night.select(Selection())
+  for dish in Dish.all[1..] { night.toggle_dish(dish) }
+
+  expect card(night) == "Calibrate at 22:05, in 2 min {turning}"
+  pass(edit night, still_sky(), 2)
+  expect card(night) == "Time to calibrate {no_pair}"
 }
 
 test "the card lists exclusions, drops, dishes to bring back and channels to restore, in that order" {
@@ -158,7 +174,7 @@ test "the card calls at once for a calibration just when the tally is losing ove
     expect advice.alarms(night).has(:due) == (due == night.now())
     if is_due and lost > 0 {
       reason = if kept == 0 { "No pair in use" } else { "The last calibration wasn't good" }
-      expect message(night).detail.starts_with(reason) and cautions(night).is_empty()
+      expect message(night).detail.starts_with(reason) and message(night).cautions.is_empty()
     }
   }
 }

@@ -8,7 +8,6 @@ import ../wording { Message }
 pub view Advisor() {
   live is_over = session.night.is_over()
   live message = if @is_over { farewell() } else { wording.message(session.night) }
-  live cautions = if @is_over { [] } else { wording.cautions(session.night) }
   live suggestions = if @is_over { [] } else { wording.suggestions(session.night) }
 
   <section class="panel console" aria-label="The console's advice" data-tone={@message.tone.name}>
@@ -25,7 +24,7 @@ pub view Advisor() {
         </div>
       }
       // These come and go as the clock runs, so they go where they can't move a button.
-      for line in @cautions { <p class="caution">{line}</p> }
+      for line in @message.cautions { <p class="caution">{line}</p> }
     </div>
     if @is_over { <Encore/> } else { <Orders/> }
   </section>
