@@ -47,7 +47,8 @@ fn accepted(take night: Night) -> Night {
   night
 }
 
-// Opening a log is the only way for a night to be given another past.
+// This is counted so that the picture is repainted. An opened log can give the night another past
+// with the same number of calibrations, and nothing else can.
 pub var logs_opened = 0
 
 pub var has_begun = false
@@ -55,8 +56,10 @@ pub var is_paused = false
 pub var speed = Speed.normal
 pub var waits_for_alarms = true
 
-// A night in which the autopilot decided anything sets no record.
+// Whether Autopilot is switched on now.
 pub var is_automatic = false
+
+// A night in which the autopilot has had a turn sets no record, even if it made no move.
 var was_flown = false
 
 // The night waits while a dialog covers it.

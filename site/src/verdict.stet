@@ -9,7 +9,7 @@ import ./wording
 // The trainee's usable samples as a percentage of the console's, rounded down.
 pub fn percent_of_console(own: Int, console: Int) -> Int { 100 * own / max(console, 1) }
 
-pub fn standing(own: Int, console: Int) -> Text {
+pub fn who_is_ahead(own: Int, console: Int) -> Text {
   ahead = habits.lead(own, console)
   if ahead == 0 { return "You matched the console's advice." }
   if ahead > 0 {

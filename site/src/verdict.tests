@@ -12,22 +12,22 @@ import ./rules/programs { Program, Seed }
 import ./rules/sky { Sky }
 import ./rules/moves { Move }
 
-test "the standing says who is ahead, and by how much" {
+test "dawn says who is ahead, and by how much" {
   bold = ledger.usable_in(night_of(still_sky(), [27]))
   fussy = ledger.usable_in(night_of(still_sky(), [10, 10]))
-  expect standing(bold, fussy) == "You beat the console's advice by 7.0 min."
-  expect standing(fussy, bold) == "The console's advice would have banked 7.0 min more."
+  expect who_is_ahead(bold, fussy) == "You beat the console's advice by 7.0 min."
+  expect who_is_ahead(fussy, bold) == "The console's advice would have banked 7.0 min more."
   expect percent_of_console(bold, fussy) == 135 and percent_of_console(fussy, bold) == 74
 }
 
 test "a gap that's too small to show is a match" {
-  expect standing(20, 31) == "You matched the console's advice."
-  expect standing(20, 32) == "The console's advice would have banked 0.1 min more."
+  expect who_is_ahead(20, 31) == "You matched the console's advice."
+  expect who_is_ahead(20, 32) == "The console's advice would have banked 0.1 min more."
 }
 
 fn at_dawn(logged: LoggedNight) -> Text {
   console = Observer.console.run(Sky(logged.program, logged.seed))
-  "{standing(ledger.usable_in(logged.night), ledger.usable_in(console))} {lesson(logged, console)}"
+  "{who_is_ahead(ledger.usable_in(logged.night), ledger.usable_in(console))} {lesson(logged, console)}"
 }
 
 // Takes all the advice on discards at once, and calibrates at just these times.
@@ -232,7 +232,8 @@ test "a lesson on timing goes only to someone who's told that they're behind" (
   sky = Sky(program, seed)
   (own, console) = (play(style, LoggedNight(program, seed)).0, Observer.console.run(sky))
   if lesson(own, console).starts_with("Calibrate") {
-    expect standing(ledger.usable_in(own.night), ledger.usable_in(console)).ends_with("min more.")
+    expect who_is_ahead(ledger.usable_in(own.night), ledger.usable_in(console))
+      .ends_with("min more.")
   }
 }
 

@@ -31,7 +31,9 @@ pub fn alarms(night: Night) -> List<Alarm> {
 
   // Nor does one that over a third of the pairs spend uncalibrated, while there's room for another
   // visit.
-  claim if night.stage == :observing and schedule.is_wasteful(night) and night.now() + 7 < 355 {
+  claim if night.stage == :observing
+      and schedule.is_poorly_anchored_by_rule(night)
+      and night.now() + 7 < 355 {
     result.has(:due)
   }
 

@@ -16,7 +16,8 @@ pub type Mover = trainee | autopilot
 // A move, and the minute in which it was made.
 pub data Entry { at: Int, move: Move, by: Mover }
 
-// Only a fresh night can set a record. An opened one is still just as its file had it.
+// Whether a night counts or is practice. Only a fresh one can set a record. An opened one is still
+// just as its file had it.
 pub type Standing = fresh | opened | practice
 
 pub type LoggedNight {

@@ -1,4 +1,4 @@
-// One night at the telescope: where the dishes point, and the log of what they did.
+// One night at the telescope: where the dishes point, and what they did in each minute.
 import ./array { Channel, Dish, Pair, Selection }
 import ./calibration { Calibration }
 import ./instruments { Reading, Scan }
@@ -49,7 +49,7 @@ pub type Night {
   pub readonly selection: Selection,
   pub readonly stage: Stage,
 }
-  // No minute is logged on the target unless a whole turn separates it from every minute on the
+  // No minute is on the target unless a whole turn separates it from every minute on the
   // calibrator.
   claim every i in 0..@minutes.size {
     every j in 0..@minutes.size {
@@ -87,7 +87,7 @@ pub type Night {
       if (old self).is_under(sky) { @is_under(sky) }
     }
   }
-  // The rest say that the stage agrees with the log, which is what keeps those true.
+  // The rest say that the stage agrees with the minutes, which is what keeps those true.
   claim match @stage {
     :scanning(done) => 0 <= done < scan_minutes
     :returning(turned) | :leaving(turned) => 0 <= turned < turn_minutes
@@ -116,7 +116,8 @@ spec fn Night.minutes_abandoned(self) -> Int {
     - @stage.minutes_scanned()
 }
 
-// Whether this night's log is the earlier one's, with more at its end and no calibration backdated.
+// Whether this night's past is the earlier one's, with more at its end and no calibration
+// backdated.
 pub spec fn Night.follows(self, earlier: Night) -> Bool {
   earlier.minutes.size <= @minutes.size
     and earlier.calibrations.size <= @calibrations.size
@@ -133,7 +134,7 @@ pub proof fn following_carries_on(first: Night, second: Night, third: Night) {
   claim third.follows(first)
 }
 
-// Whether each reading and each scan in the log is this sky's, for those very minutes.
+// Whether each of the night's readings and scans is this sky's, for those very minutes.
 pub spec fn Night.is_under(self, sky: Sky) -> Bool {
   (every at, minute in @minutes { minute.reading == sky.reading(at) })
     and (every made in @calibrations { made.scan == sky.scan(made.start, made.end) })
@@ -291,7 +292,7 @@ pub fn Night.accept(edit self) {
   @stage = :returning(0)
 }
 
-// A selection holds from now on, and for the scan under review. It never rewrites the log.
+// A selection holds from now on, and for the scan under review. It never rewrites the past.
 pub fn Night.select(edit self, selection: Selection) {
   claim @minutes == old @minutes and @calibrations == old @calibrations and @stage == old @stage
   claim @selection == if @is_over() { old @selection } else { selection }
@@ -339,8 +340,8 @@ pub fn Night.toggle_channel(edit self, channel: Channel) {
   @select(selection)
 }
 
-// No calibration is trusted if the log shows interference, in a channel that it was solved with, in
-// any minute of its scan.
+// No calibration is trusted if any minute of its scan had interference in a channel that it was
+// solved with.
 pub proof fn a_good_calibration_had_quiet_minutes(
   night: Night,
   sky: Sky,

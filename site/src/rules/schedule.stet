@@ -67,7 +67,7 @@ pub fn is_anchored(night: Night) -> Bool { not anchored_pairs(night).is_empty() 
 
 // Whether so many of the pairs in use can bank nothing that a calibration can't wait for the drift.
 pub fn is_poorly_anchored(night: Night) -> Bool {
-  claim result == is_wasteful(night)
+  claim result == is_poorly_anchored_by_rule(night)
 
   if night.calibrations.is_empty() { return false }
   anchored = anchored_pairs(night)
@@ -97,7 +97,7 @@ pub fn next_calibration(night: Night) -> Int? {
   spec back = night.now() + night.stage.distance()
   claim if result is some(due)
       and night.stage is :returning(_) | :observing
-      and is_wasteful(night) {
+      and is_poorly_anchored_by_rule(night) {
     due == if is_anchored(night) and back + 7 >= 355 { 355 } else { back }
   }
 
@@ -141,8 +141,9 @@ pub spec fn has_data_at_stake(night: Night) -> Bool {
   night.calibrations.last() is some(last) and last.end + turn_minutes < night.now()
 }
 
-// More than a third of the pairs in use have no good calibration behind them.
-pub spec fn is_wasteful(night: Night) -> Bool {
+// More than a third of the pairs in use have no good calibration behind them. This is what
+// `is_poorly_anchored` has to find, and it's kept apart so that one slip can't change both.
+pub spec fn is_poorly_anchored_by_rule(night: Night) -> Bool {
   last = night.calibrations.last() else return false
   in_use = pairs.count(pair => night.selection.has_pair(pair))
   lost = pairs.count(pair => night.selection.has_pair(pair) and not last.is_good_for_both(pair))

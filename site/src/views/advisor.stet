@@ -35,7 +35,7 @@ fn farewell() -> Message {
   Message {
     tone: :good,
     headline: "Dawn, with {wording.minutes(session.usable)} min usable",
-    detail: "{verdict.standing(session.usable, session.console_usable)} {lesson}",
+    detail: "{verdict.who_is_ahead(session.usable, session.console_usable)} {lesson}",
   }
 }
 
