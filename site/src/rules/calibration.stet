@@ -108,24 +108,8 @@ pub fn Calibration.error_since(self, earlier: Calibration, dish: Dish) -> F64 {
   F64(total) / F64(dishes)
 }
 
-// Nobody is told to trust a dish that was excluded, that shook against another dish in use, or that
-// was measured through interference.
-pub proof fn a_good_calibration_is_clean(calibration: Calibration, pair: Pair, channel: Channel) {
-  spec is_trusted = calibration.is_good_for(pair.first) or calibration.is_good_for(pair.second)
-  claim every dish: Dish {
-    if calibration.is_good_for(dish) { calibration.selection.has_dish(dish) }
-  }
-
-  claim if is_trusted and calibration.selection.has_pair(pair) {
-    calibration.scan.wobbles[pair.index()] <= 25
-  }
-
-  claim if is_trusted and calibration.selection.has_channel(channel) {
-    not calibration.scan.had_interference[channel]
-  }
-}
-
-// A calibration in which nothing is wrong isn't refused.
+// A calibration in which nothing is wrong isn't refused. No other claim ties `is_steady`, which
+// colors the map and which the advice is proved by, to `is_good_for`, which the tally goes by.
 pub proof fn a_steady_calibration_is_good(calibration: Calibration, pair: Pair, kept: Channel) {
   require calibration.selection.has_pair(pair) and calibration.selection.has_channel(kept)
   require pairs.all(

@@ -79,7 +79,8 @@ pub proof fn each_sample_has_one_fate(row: Row, pair: Pair) {
 }
 
 // Nobody is handed data that has no good calibration of both dishes on one side of it, or that was
-// taken while the dishes were turning.
+// taken while the dishes were turning. The exact claims go by `is_usable` and `fate_of`. This uses
+// neither, so a change that loosened the rule and the code together would still be refused.
 pub proof fn usable_data_can_be_trusted(night: Night, at: Int, pair: Pair) {
   require 0 <= at < night.minutes.size
 
