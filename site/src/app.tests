@@ -13,6 +13,31 @@ test "nothing happens until the night is begun" {
   expect text(tab, "#clock") == "22:00" and tab.is_disabled("Pause")
 }
 
+test "the example in README.md runs as shown" {
+  set_time_limit(120s)
+  tab = open_tab("/")
+  expect text(tab, "#night-name") == "First light, sky 25"
+  for (button, clock, shown) in [
+    ("Begin the night", "22:03", "Good calibration for 8 dishes"),
+    ("Accept the calibration", "22:34", "Interference in the band | Drop channel 3: it's noisy."),
+    ("Take the advice", "22:35", "Time to calibrate"),
+    (
+      "Calibrate now",
+      "22:40",
+      "Good calibration for 8 dishes | Accepting it banks 28.9 of 28.9 min.",
+    ),
+  ] {
+    tab.click(button)
+    wait(1m)
+    expect text(tab, "#clock, #headline, #stakes, .suggestions li") == "{clock} | {shown}"
+  }
+
+  tab.click("Autopilot")
+  wait(5m)
+  expect text(tab, "#clock, #headline, #detail")
+    == "04:00 | Dawn, with 275.6 min usable | You matched the console's advice. No one habit cost much."
+}
+
 test "the clock stops for a review, and then the dishes turn to the target" {
   tab = at_first_review()
   wait(1m)
