@@ -90,8 +90,10 @@ type Visit {
   start: Int,
   end: Int,
   has_bad_scan: Bool,
-  // A fault begins before a scan can show it, and ends before one can show that.
+  // The dishes that the console would have left out of either. A fault begins before a scan can
+  // show it, and ends before one can show that.
   rightly_out: List<Dish>,
+  // The dishes that were left out of either, though the console would have kept them in it.
   wrongly_out: List<Dish>,
 }
 
